@@ -1,0 +1,98 @@
+// The committed rows, and the drafts that hold an attempt's changes until it commits.
+import sorted { SortedMap }
+import ./values { Kind, Row, SortKey, Value }
+
+pub data Column { name: Text, kind: Kind, is_required: Bool = false }
+
+// `key` is the position of the primary key among the columns.
+pub data Schema { name: Text, columns: List<Column>, key: Size } where key < columns.size
+
+// A row's new contents, or none if it's deleted.
+pub data Write { table: Text, key: Value, row: Row? }
+
+// Both ends are included, and none leaves that end open.
+pub data KeyRange { low: SortKey? = none, high: SortKey? = none }
+
+type Table { schema: Schema, rows: SortedMap<SortKey, Row> }
+
+pub type Tables { by_name: Map<Text, Table> }
+
+pub fn Tables.new() -> Tables { Tables { by_name: Map() } }
+
+pub fn Tables.schema(self, name: Str) -> read Schema? { (try @by_name.get(name)).schema }
+
+pub fn Tables.create(edit self, take schema: Schema) {
+  require @schema(schema.name) is none
+
+  name = copy schema.name
+  @by_name[name] = Table { schema, rows: SortedMap.new() }
+}
+
+pub fn Tables.apply(edit self, writes: [Write]) {
+  for write in writes {
+    edit table = @by_name.get(write.table) else panic("tables are never dropped")
+    _ = if write.row is some(row) {
+      table.rows.put(write.key.sort_key(), row)
+    } else {
+      table.rows.remove(write.key.sort_key())
+    }
+  }
+}
+
+// Changes that lie over the committed rows. Whoever reads through a draft sees the latest
+// committed version of each row that the draft hasn't touched.
+pub type Draft { by_table: Map<Text, SortedMap<SortKey, Write>> }
+
+pub fn Draft.new() -> Draft { Draft { by_table: Map() } }
+
+pub fn Draft.write(edit self, take write: Write) {
+  edit changes = @by_table.get_or_insert_by(write.table, () => SortedMap.new())
+  _ = changes.put(write.key.sort_key(), write)
+}
+
+pub fn Draft.writes(self) -> List<Write> {
+  var writes = List<Write>()
+  for _, changes in @by_table { writes.append(changes.values()) }
+  writes
+}
+
+fn KeyRange.narrow<V>(self, entries: sorted.Iter<SortKey, V>) -> sorted.Iter<SortKey, V> {
+  from_low = if @low is some(low) { entries.at_least(low) } else { entries }
+  if @high is some(high) { from_low.at_most(high) } else { from_low }
+}
+
+// Visits the table's rows within the range in the order of their keys, until `visit` returns false.
+pub fn Draft.scan<E>(
+  self,
+  tables: Tables,
+  name: Str,
+  range: KeyRange,
+  visit: fn(Row) -> Bool fails E,
+) {
+  table = tables.by_name.get(name) else panic("tables are never dropped")
+  var committed = range.narrow(table.rows.iter())
+  var waiting = committed.next()
+
+  if @by_table.get(name) is some(changes) {
+    for (key, change) in range.narrow(changes.iter()).pairs() {
+      while waiting is some(entry) and entry.key <= key {
+        if entry.key < key and not visit(entry.value) { return }
+        waiting = committed.next()
+      }
+
+      if change.row is some(row) and not visit(row) { return }
+    }
+  }
+
+  while waiting is some(entry) and visit(entry.value) { waiting = committed.next() }
+}
+
+pub fn Draft.has(self, tables: Tables, name: Str, key: Value) -> Bool {
+  var is_found = false
+  @scan(tables, name, KeyRange { low: key.sort_key(), high: key.sort_key() }, _ => {
+    is_found = true
+    false
+  })
+
+  is_found
+}
