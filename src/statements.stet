@@ -1,0 +1,55 @@
+// The statements of the engine's small SQL, as the parser reads them.
+import ./tables { Schema }
+import ./values { Value }
+
+pub type Operand = column(Text) | constant(Value)
+pub type Sign = plus | minus
+
+// A lone operand, or a sum such as `credit - price + 1`.
+pub data Expression { first: Operand, rest: List<(Sign, Operand)> = [] }
+
+// A symbol that begins another comes after it, so that the parser tries the longer one first.
+pub table Comparison | symbol: Str {
+  not_equal          | "<>"
+  at_most            | "<="
+  at_least           | ">="
+  less               | "<"
+  greater            | ">"
+  equal              | "="
+}
+
+pub type Condition =
+  | compare(Expression, Comparison, Expression)
+  | is_null(Expression)
+  | is_not_null(Expression)
+
+pub data Ordering { column: Text, is_descending: Bool }
+
+// Chooses the rows that meet every condition. Those that `order` doesn't tell apart come in the
+// order of their keys, so the same data always gives the same answer.
+pub data Selection {
+  table: Text,
+  conditions: List<Condition> = [],
+  order: List<Ordering> = [],
+  limit: Size? = none,
+}
+
+pub type Output = every_column | named(Text, Expression)
+pub data Assignment { column: Text, value: Expression }
+
+// With no `columns`, each row has a value for every column of the table.
+pub data Insertion { table: Text, columns: List<Text>?, rows: List<List<Expression>> }
+
+pub type Action =
+  | compute
+  | select(Selection)
+  | count(Selection)
+  | insert(Insertion)
+  | update(Selection, List<Assignment>)
+  | delete(Selection)
+
+// `outputs` is a select's list, or what follows `returning`.
+pub data Statement { action: Action, outputs: List<Output> = [] }
+
+// A table is created outside any sale, so that isn't a Statement.
+pub type Sql = create(Schema) | statement(Statement)
