@@ -48,6 +48,14 @@ pub type Action =
   | update(Selection, List<Assignment>)
   | delete(Selection)
 
+pub fn Action.table(self) -> Str? {
+  match self {
+    :compute => none
+    :select(chosen) | :count(chosen) | :update(chosen, _) | :delete(chosen) => chosen.table
+    :insert(insertion) => insertion.table
+  }
+}
+
 // `outputs` is a select's list, or what follows `returning`.
 pub data Statement { action: Action, outputs: List<Output> = [] }
 
