@@ -1,0 +1,69 @@
+// The file that holds all of a database, as a list of records that only grows. Several processes
+// can share it, by taking turns.
+import io
+import ./framing
+
+const signature = "vend journal 1\n"
+
+// The journal's contents can't be trusted, so nothing is read from it or added to it.
+pub type Unusable = not_a_journal | damaged(offset: Int) | replaced
+
+// `end` is how far this process has read.
+pub type Journal { path: Path, end: Size, bookmark: io.Bookmark? }
+
+// Other processes wait until it's finished.
+pub unique type Turn { log: io.Appender }
+
+// Creates the folder and the journal if they're missing.
+pub fn open(folder: Path) -> Journal {
+  path: Path = "{folder}/journal"
+  io.make_folders(folder)
+  if not io.exists(path) {
+    io.save_new(path, signature) catch io.Error { reason: :exists, .. } {}
+  }
+
+  // Whoever created the journal may have been killed before its name was durable.
+  io.sync(folder)
+  if io.open(path).read_exact(0, signature.size) is not some(found) or found != signature.bytes {
+    fail Unusable.not_a_journal
+  }
+
+  Journal { path, end: signature.size, bookmark: none }
+}
+
+// Waits for a turn, and passes `load` each record that this process hasn't seen. They're all
+// durable when it returns, so they may be reported to a client.
+pub fn Journal.start_turn<E>(edit self, load: fn([u8]) fails E) -> Turn {
+  had_bookmark = @bookmark is not none
+  var log = io.open_appender(@path, @bookmark.take())
+  if (had_bookmark and log.change is :other) or log.size < @end { fail Unusable.replaced }
+
+  unread = log.file.read_exact(@end, log.size - @end) else fail Unusable.replaced
+  contents = framing.read(unread, @end) catch e { fail Unusable.damaged(e.offset) }
+  for record in contents.records { load(record) }
+  log.cut_to(contents.end)
+  if contents.needs_seal { seal(edit log) }
+  Turn { log }
+}
+
+// Adds the record, if there is one. If this fails, the record may or may not have been added.
+pub fn Journal.finish_turn(edit self, take turn: Turn, record: [u8]?) {
+  var log = take turn.log
+  if record is some(bytes) {
+    log.add(framing.frame(bytes, log.size))
+    seal(edit log)
+  }
+
+  @end = log.size
+  @bookmark = log.into_bookmark()
+}
+
+fn seal(edit log: io.Appender) {
+  // A seal vouches for what's before it, so it mustn't reach the disk first.
+  claim before io.Appender.add(_, _) { io.Appender.sync returned _ }
+  claim if succeeds { log.synced_size == log.size }
+
+  log.sync()
+  log.add(framing.seal(log.size))
+  log.sync()
+}

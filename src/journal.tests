@@ -1,0 +1,72 @@
+import system { FakeDisk }
+
+with Fs, Disk, FileInfo, FileControl = FakeDisk.new()
+
+// Takes a turn, and returns the records that were new.
+fn Journal.add(edit self, record: Str?) -> List<Text> {
+  var seen = List<Text>()
+  turn = @start_turn(bytes => seen.push(bytes.utf8_lossy()))
+  @finish_turn(turn, record?.bytes)
+  seen
+}
+
+fn stored() -> List<Text> {
+  var journal = open("db")
+  journal.add(none)
+}
+
+test "each process sees what the others have added, once" {
+  var first = open("db"), second = open("db")
+  expect first.add("a") == []
+  expect second.add("b") == ["a"]
+  expect second.add("c") == []
+  expect first.add(none) == ["b", "c"]
+  expect stored() == ["a", "b", "c"]
+}
+
+test "a power loss keeps every record that was acknowledged" {
+  var journal = open("db"), is_acknowledged = true
+  _ = journal.add("a")
+  Disk.power_loss_after = each(0..8)
+  _ = journal.add("b") catch _ { is_acknowledged = false }
+  Disk.restart(each(0..10))
+
+  survivors = stored()
+  expect survivors == ["a", "b"] or (survivors == ["a"] and not is_acknowledged)
+  journal = open("db")
+  _ = journal.add("c")
+  expect stored() == survivors + ["c"]
+}
+
+test "a killed writer's record is made durable before anyone acts on it" {
+  _ = open("db")
+  io.open_to_write("db/journal").write_at(signature.size, framing.frame("a", signature.size))
+  expect stored() == ["a"]
+  Disk.restart(each(0..10))
+  expect stored() == ["a"]
+}
+
+test "a damaged or foreign file is refused, and left as it is" {
+  var journal = open("db")
+  _ = journal.add("a")
+  var bytes = io.read("db/journal")
+  bytes[signature.size + 12] = 'b'
+  io.save("db/journal", bytes)
+  expect stored() fails Unusable.damaged(signature.size)
+  expect io.read("db/journal") == bytes
+
+  foreign = each("", "Dear diary, today I sold a voucher.")
+  io.save("db/journal", foreign)
+  expect stored() fails Unusable.not_a_journal
+  expect io.read_text("db/journal") == foreign
+}
+
+test "a process stops if an older journal is restored under it" {
+  var journal = open("db")
+  backup = io.read("db/journal")
+  _ = journal.add("a")
+  io.save("db/journal", backup)
+  var other = open("db")
+  if each(false, true) { _ = other.add("a longer record") }
+  expect journal.add("b") fails Unusable.replaced
+}
