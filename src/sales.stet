@@ -1,0 +1,98 @@
+// What is known of each sale: its latest attempt, how that stands, and what its client has seen.
+import ./tables { Write }
+import ./values { Answer }
+
+// Names one attempt at a sale. Every message from a client carries one.
+pub data Ticket { sale: Text, attempt: Int }
+
+// A statement, and the answer that the client was given.
+pub data Step { text: Text, answer: Answer }
+
+pub type Response = answered(Answer) | failed(message: Text)
+
+// The step at `index` gave `now` when it was replayed.
+pub data Difference { index: Size, now: Response }
+
+pub type Ending = rolled_back | failed(message: Text) | differed(Difference)
+
+// `commit_sent` means that the client has asked to commit, and the message hasn't arrived.
+pub type Status = open | commit_sent | committed | ended(Ending)
+
+pub data Sale { vendor: Text, attempt: Int = 1, status: Status = :open, steps: List<Step> = [] }
+
+// `live` is the only standing from which an attempt can commit. `unknown` hasn't begun.
+pub type Standing = unknown | live | committed | blocked
+
+// `resume` and `restart` both begin the next attempt. Only `resume` keeps the steps.
+pub type Change = record(Step) | send_commit | commit(List<Write>) | end(Ending) | resume | restart
+
+// The sale's state doesn't allow the change.
+pub data IllegalChange {}
+
+pub type Sales { pub readonly by_name: Map<Text, Sale> }
+  // An attempt that has been declared uncommitted stays so, and one that has committed stays so.
+  claim every method {
+    every ticket: Ticket {
+      (old self).standing(ticket) is :unknown | :live
+        or @standing(ticket) == (old self).standing(ticket)
+    }
+  }
+
+  // A committed sale's record never changes, so its client can always learn what it sold.
+  claim every method {
+    every name, sale in old @by_name { sale.status is not :committed or @by_name.get(name) == sale }
+  }
+
+pub fn Sales.new() -> Sales { Sales { by_name: Map() } }
+
+pub fn Sales.standing(self, ticket: Ticket) -> Standing {
+  sale = @by_name.get(ticket.sale) else return :unknown
+  if not 1 <= ticket.attempt <= sale.attempt { return :unknown }
+  if ticket.attempt < sale.attempt { return :blocked }
+  match sale.status {
+    :open | :commit_sent => :live
+    :committed => :committed
+    :ended(_) => :blocked
+  }
+}
+
+// Once one attempt at a sale has committed, no other has committed or ever can.
+pub proof fn one_commit_for_each_sale(sales: Sales, first: Ticket, second: Ticket) {
+  require first.sale == second.sale and first.attempt != second.attempt
+  require sales.standing(first) is :committed
+  claim sales.standing(second) is :unknown | :blocked
+}
+
+pub fn Sales.open(edit self, name: Str, vendor: Str) fails IllegalChange {
+  claim fails == (old @by_name).has(name)
+
+  if @by_name.has(name) { fail IllegalChange {} }
+  @by_name[name] = Sale { vendor }
+}
+
+table allows(status: Status, change: Change) -> Bool {
+  :open                 | :record(_) or :send_commit       => true
+  :open or :commit_sent | :commit(_) or :end(_) or :resume => true
+  :ended(_)             | :restart                         => true
+  _                     | _                                => false
+}
+
+pub fn Sales.change(edit self, ticket: Ticket, change: Change) fails IllegalChange {
+  // Only a live attempt commits, and a live attempt always can.
+  claim if change is :commit(_) { succeeds == ((old self).standing(ticket) is :live) }
+  claim if change is :commit(_) and succeeds { @standing(ticket) is :committed }
+  claim if change is :resume | :end(_) and succeeds { @standing(ticket) is :blocked }
+  claim if fails { identical(self, old self) }
+
+  edit sale = @by_name.get(ticket.sale) else fail IllegalChange {}
+  is_latest = ticket.attempt == sale.attempt and ticket.attempt >= 1
+  if not is_latest or not allows(sale.status, change) { fail IllegalChange {} }
+  match change {
+    :record(step) => sale.steps.push(step)
+    :send_commit => sale.status = :commit_sent
+    :commit(_) => sale.status = :committed
+    :end(ending) => sale.status = :ended(ending)
+    :resume => (sale.attempt, sale.status) = (sale.attempt + 1, :open)
+    :restart => sale = Sale { vendor: sale.vendor, attempt: sale.attempt + 1 }
+  }
+}
