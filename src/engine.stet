@@ -3,11 +3,17 @@
 import bytes { Bytes }
 import ./executor
 import ./formulas { Problem }
+import ./replay
+import ./sales { Change, Ending, Sale, Sales, Step, Ticket }
 import ./statements { Statement }
 import ./tables { Draft, Schema, Tables, Write }
 import ./values { Answer }
 
-type Event = created(Schema) | written(List<Write>)
+type Event =
+  | created(Schema)
+  | written(List<Write>)  // by a statement outside any sale
+  | opened(sale: Text, vendor: Text)
+  | changed(Ticket, Change)
 
 // One record of the journal. Its events take effect together or not at all.
 data Entry { events: List<Event> }
@@ -16,13 +22,26 @@ Entry is Bytes { is_saved = true }
 // A record is intact, but isn't one that this version could have written at that point.
 pub data BadRecord {}
 
-pub type Engine { tables: Tables, unsaved: List<Event> = [] }
+// Why a client's message was turned down. Nothing has changed.
+pub type Refusal =
+  | no_such_sale(Text)
+  | other_vendor(sale: Text, vendor: Text)
+  | unfinished(sale: Text)
+  | blocked(Ticket)
+  | already_committed(Ticket)
 
-pub fn Engine.new() -> Engine { Engine { tables: Tables.new() } }
+// `ended` means that the attempt hasn't committed, and now never can.
+pub type Verdict = committed | ended(Ending)
+
+pub type Engine { tables: Tables, pub readonly sales: Sales, unsaved: List<Event> = [] }
+
+pub fn Engine.new() -> Engine { Engine { tables: Tables.new(), sales: Sales.new() } }
 
 pub fn Engine.load(edit self, record: [u8]) {
   entry = bytes.try_decode<Entry>(record) else fail BadRecord {}
-  for event in entry.events { @apply(event) }
+  for event in entry.events {
+    @apply(event) catch _ { fail BadRecord {} }
+  }
 }
 
 // Returns the record of what has changed since the last call, if anything has.
@@ -35,11 +54,16 @@ fn Engine.apply(edit self, event: Event) {
   match event {
     :created(schema) => @tables.create(schema)
     :written(writes) => @tables.apply(writes)
+    :opened(name, vendor) => @sales.open(name, vendor)
+    :changed(ticket, change) => {
+      @sales.change(ticket, change)
+      if change is :commit(writes) { @tables.apply(writes) }
+    }
   }
 }
 
 fn Engine.record(edit self, take event: Event) {
-  @apply(event)
+  @apply(event) catch _ { panic("the sale's state was checked first") }
   @unsaved.push(event)
 }
 
@@ -58,4 +82,83 @@ pub fn Engine.run_alone(edit self, statement: Statement) -> Answer {
   writes = draft.writes()
   if not writes.is_empty() { @record(:written(writes)) }
   answer
+}
+
+pub fn Engine.sale(self, name: Str) -> read Sale fails Refusal {
+  @sales.by_name.get(name) else fail Refusal.no_such_sale(name)
+}
+
+// Returns the ticket of the sale's latest attempt, if the sale is this vendor's.
+fn Engine.latest(self, name: Str, vendor: Str) -> Ticket {
+  sale = @sale(name)
+  if sale.vendor != vendor { fail Refusal.other_vendor(name, sale.vendor) }
+  Ticket { sale: name, attempt: sale.attempt }
+}
+
+fn Engine.check_live(self, ticket: Ticket) {
+  match @sales.standing(ticket) {
+    :live => {}
+    :committed => fail Refusal.already_committed(ticket)
+    :blocked => fail Refusal.blocked(ticket)
+    :unknown => panic("a ticket is for an attempt that has begun")
+  }
+}
+
+// Begins a new sale, or begins again one that ended without committing.
+pub fn Engine.begin(edit self, name: Str, vendor: Str) -> Ticket {
+  if not @sales.by_name.has(name) {
+    @record(:opened(name, vendor))
+    return @latest(name, vendor)
+  }
+
+  previous = @latest(name, vendor)
+  match @sale(name).status {
+    :ended(_) => @record(:changed(previous, :restart))
+    :committed => fail Refusal.already_committed(previous)
+    :open | :commit_sent => fail Refusal.unfinished(name)
+  }
+
+  @latest(name, vendor)
+}
+
+// Runs a statement of a sale, and records it with its answer. One that fails ends the attempt,
+// since the rest of the sale mustn't commit without it.
+pub fn Engine.execute(
+  edit self,
+  ticket: Ticket,
+  text: Str,
+  statement: Statement,
+  edit draft: Draft,
+) -> Answer {
+  @check_live(ticket)
+  answer = executor.run(statement, @tables, edit draft) catch problem {
+    @record(:changed(ticket, :end(:failed(problem.message))))
+    fail problem
+  }
+
+  @record(:changed(ticket, :record(Step { text, answer })))
+  answer
+}
+
+// No locks are held while a sale is open, so others may have changed what it saw. It's replayed
+// here, and commits the changes of that replay. That makes it as if the whole sale had run alone,
+// at this moment.
+pub fn Engine.commit(edit self, ticket: Ticket) -> Verdict {
+  if @sales.standing(ticket) is :committed { return :committed }
+  @check_live(ticket)
+  match replay.replay(@sale(ticket.sale).steps, @tables) {
+    :matched(draft) => {
+      @record(:changed(ticket, :commit(draft.writes())))
+      :committed
+    }
+    :differed(difference) => {
+      @record(:changed(ticket, :end(:differed(difference))))
+      :ended(:differed(difference))
+    }
+  }
+}
+
+pub fn Engine.roll_back(edit self, ticket: Ticket) {
+  @check_live(ticket)
+  @record(:changed(ticket, :end(:rolled_back)))
 }

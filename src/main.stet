@@ -9,7 +9,7 @@ import ./engine { Engine }
 import ./journal { Journal }
 import ./replies { Reply }
 import ./script { Command }
-import ./sessions
+import ./sessions { Sessions }
 
 // Runs a script of sales against the database in a folder, which is created if it's missing.
 data Options {
@@ -33,14 +33,14 @@ fn unusable(reason: journal.Unusable) -> Stop {
   })
 }
 
-type Run { log: Journal, database: Engine }
+type Run { log: Journal, database: Engine, vendors: Sessions }
 
 // After a failure, the engine may hold changes that the journal doesn't, so the run has to stop.
 fn Run.take_turn(edit self, command: Command) -> Reply {
   claim if succeeds { Journal.finish_turn returned _ }
 
   turn = @log.start_turn(record => @database.load(record))
-  reply = sessions.perform(command, edit @database)
+  reply = @vendors.perform(command, edit @database)
   @log.finish_turn(turn, @database.take_unsaved())
   reply
 }
@@ -73,7 +73,7 @@ fn run_script(options: Options) -> Bool {
     }
   }
 
-  var run = Run { log, database: Engine.new() }, number = 0, is_ok = true
+  var run = Run { log, database: Engine.new(), vendors: Sessions.new() }, number = 0, is_ok = true
   while (input.read_line() catch e { fail bad_script("{e}") }) is some(bytes) {
     number += 1
     line = bytes.utf8() else fail bad_script("line {number}: it isn't UTF-8")

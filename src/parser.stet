@@ -7,7 +7,7 @@ import ./statements {
 import ./tables { Column, Schema }
 import ./values { Kind, Value }
 
-const name_characters = ascii_set_where(c => c is 'a'..='z' | 'A'..='Z' | '0'..='9' | '_')
+pub const name_characters = ascii_set_where(c => c is 'a'..='z' | 'A'..='Z' | '0'..='9' | '_')
 const digits = ascii_set("0123456789")
 const reserved_words: List<Text> = ["and", "as", "from", "limit", "null", "order", "where"]
 

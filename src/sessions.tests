@@ -1,0 +1,133 @@
+import ./script
+
+// Plays a transcript on a database with three vouchers in stock. A line that starts with `> ` is
+// the script's, and the rest are what it should print. `> restart` rebuilds the engine from its
+// records and drops every connection.
+fn expect_transcript(transcript: Str) {
+  var database = Engine.new(), vendors = Sessions.new(), records = List<List<u8>>()
+  setup: List<Text> = [
+    "create table stock (serial int primary key, pin text not null)",
+    "create table issued (sale text primary key, serial int not null)",
+    "insert into stock values (1, '1111'), (2, '2222'), (3, '3333')",
+  ]
+  lines = transcript.lines().filter_map(line => line.strip_prefix("> ").map(rest => "{rest}"))
+  var played = List<Text>()
+  for index, line in setup + lines {
+    if index >= setup.size { played.push("> {line}") }
+    if line == "restart" {
+      (database, vendors) = (Engine.new(), Sessions.new())
+      for record in records { database.load(record) }
+    } else {
+      reply = vendors.perform(script.parse(line) else panic("it isn't blank"), edit database)
+      if database.take_unsaved() is some(record) { records.push(record) }
+      if index >= setup.size { played.push(reply.text) }
+    }
+  }
+
+  expect played.join("\n") == transcript
+}
+
+test "a sale's changes are its own until it commits" {
+  expect_transcript("""
+    > ann: begin a
+    ann: a attempt 1 began
+    > ann: delete from stock limit 1 returning pin
+    ann: 1 row
+      pin='1111'
+    > ann: select count(*) from stock
+    ann: 1 row
+      count=2
+    > select count(*) from stock
+    1 row
+      count=3
+    > ann: commit
+    ann: a attempt 1 committed
+    > restart
+    > select count(*) from stock
+    1 row
+      count=2
+    > bob: begin a
+    bob: error: a is ann's sale
+    """)
+}
+
+test "of two vendors who pick the same voucher, the first to commit sells it" {
+  expect_transcript("""
+    > ann: begin a
+    ann: a attempt 1 began
+    > ann: delete from stock limit 1 returning serial
+    ann: 1 row
+      serial=1
+    > bob: begin b
+    bob: b attempt 1 began
+    > bob: delete from stock limit 1 returning serial
+    bob: 1 row
+      serial=1
+    > bob: commit
+    bob: b attempt 1 committed
+    > ann: commit
+    ann: a attempt 1 did not commit: answer 1 differs
+      statement: delete from stock limit 1 returning serial
+      saw: 1 row
+        serial=1
+      now: 1 row
+        serial=2
+    > ann: begin a
+    ann: a attempt 2 began
+    """)
+}
+
+test "a commit doesn't undo another vendor's change to the same row" {
+  expect_transcript("""
+    > insert into issued values ('total', 0)
+    1 row
+    > ann: begin a
+    ann: a attempt 1 began
+    > ann: update issued set serial = serial + 1
+    ann: 1 row
+    > update issued set serial = serial + 10
+    1 row
+    > ann: commit
+    ann: a attempt 1 committed
+    > select serial from issued
+    1 row
+      serial=11
+    """)
+}
+
+test "a failed statement or a rollback ends the attempt, and later lines do nothing" {
+  expect_transcript("""
+    > ann: begin a
+    ann: a attempt 1 began
+    > ann: delete from stock
+    ann: 3 rows
+    > ann: insert into issued values ('a', null)
+    ann: a attempt 1 did not commit: serial can't be null
+    > ann: commit
+    ann: error: not in a sale
+    > ann: begin a
+    ann: a attempt 2 began
+    > ann: delete from stock
+    ann: 3 rows
+    > ann: rollback
+    ann: a attempt 2 rolled back
+    > ann: delete from stock
+    ann: error: not in a sale
+    > select count(*) from stock
+    1 row
+      count=3
+    """)
+}
+
+test "after a refused begin, statements don't land in the vendor's previous sale" {
+  expect_transcript("""
+    > bob: begin b
+    bob: b attempt 1 began
+    > ann: begin a
+    ann: a attempt 1 began
+    > ann: begin b
+    ann: error: b is bob's sale
+    > ann: delete from stock
+    ann: error: not in a sale
+    """)
+}
