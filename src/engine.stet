@@ -33,6 +33,12 @@ pub type Refusal =
 // `ended` means that the attempt hasn't committed, and now never can.
 pub type Verdict = committed | ended(Ending)
 
+// Where a vendor stands after connecting to a sale.
+pub type Opening =
+  | began(Ticket)
+  | resumed(Ticket, Draft)  // The ticket is the new attempt's.
+  | settled(Ticket, Verdict)
+
 pub type Engine { tables: Tables, pub readonly sales: Sales, unsaved: List<Event> = [] }
 
 pub fn Engine.new() -> Engine { Engine { tables: Tables.new(), sales: Sales.new() } }
@@ -105,10 +111,10 @@ fn Engine.check_live(self, ticket: Ticket) {
 }
 
 // Begins a new sale, or begins again one that ended without committing.
-pub fn Engine.begin(edit self, name: Str, vendor: Str) -> Ticket {
+pub fn Engine.begin(edit self, name: Str, vendor: Str) -> Opening {
   if not @sales.by_name.has(name) {
     @record(:opened(name, vendor))
-    return @latest(name, vendor)
+    return :began(@latest(name, vendor))
   }
 
   previous = @latest(name, vendor)
@@ -118,7 +124,29 @@ pub fn Engine.begin(edit self, name: Str, vendor: Str) -> Ticket {
     :open | :commit_sent => fail Refusal.unfinished(name)
   }
 
-  @latest(name, vendor)
+  :began(@latest(name, vendor))
+}
+
+// Settles whether the sale's latest attempt committed. If it didn't, it's blocked for good, and
+// the next attempt begins only if a replay gives every answer that the client saw.
+pub fn Engine.resume(edit self, name: Str, vendor: Str) -> Opening {
+  previous = @latest(name, vendor)
+  match @sale(name).status {
+    :committed => :settled(previous, :committed)
+    :ended(ending) => :settled(previous, :ended(ending))
+    :open | :commit_sent => match replay.replay(@sale(name).steps, @tables) {
+      :matched(draft) => {
+        @record(:changed(previous, :resume))
+        :resumed(@latest(name, vendor), draft)
+      }
+      :differed(difference) => :settled(previous, @end(previous, :differed(difference)))
+    }
+  }
+}
+
+fn Engine.end(edit self, ticket: Ticket, ending: Ending) -> Verdict {
+  @record(:changed(ticket, :end(ending)))
+  :ended(ending)
 }
 
 // Runs a statement of a sale, and records it with its answer. One that fails ends the attempt,
@@ -132,7 +160,7 @@ pub fn Engine.execute(
 ) -> Answer {
   @check_live(ticket)
   answer = executor.run(statement, @tables, edit draft) catch problem {
-    @record(:changed(ticket, :end(:failed(problem.message))))
+    _ = @end(ticket, :failed(problem.message))
     fail problem
   }
 
@@ -151,14 +179,11 @@ pub fn Engine.commit(edit self, ticket: Ticket) -> Verdict {
       @record(:changed(ticket, :commit(draft.writes())))
       :committed
     }
-    :differed(difference) => {
-      @record(:changed(ticket, :end(:differed(difference))))
-      :ended(:differed(difference))
-    }
+    :differed(difference) => @end(ticket, :differed(difference))
   }
 }
 
 pub fn Engine.roll_back(edit self, ticket: Ticket) {
   @check_live(ticket)
-  @record(:changed(ticket, :end(:rolled_back)))
+  _ = @end(ticket, :rolled_back)
 }

@@ -1,6 +1,6 @@
 // The words of what the command prints. A reply's first line is flush left, and the rest are
 // indented.
-import ./engine { Refusal }
+import ./engine { Refusal, Verdict }
 import ./sales { Ending, Sale, Ticket }
 import ./values { Answer }
 
@@ -8,6 +8,8 @@ import ./values { Answer }
 pub data Reply { text: Text, is_ok: Bool = true }
 
 pub fn error(message: Str) -> Reply { Reply { text: "error: {message}", is_ok: false } }
+
+pub fn not_in_a_sale() -> Reply { error("not in a sale") }
 
 pub fn refusal(reason: Refusal) -> Reply {
   error(match reason {
@@ -23,6 +25,36 @@ fn attempt(ticket: Ticket) -> Text { "{ticket.sale} attempt {ticket.attempt}" }
 
 // Says what has happened to an attempt.
 pub fn news(ticket: Ticket, what: Str) -> Reply { Reply { text: "{attempt(ticket)} {what}" } }
+
+pub fn verdict(ticket: Ticket, sale: Sale, given: Verdict) -> Reply {
+  match given {
+    :committed => news(ticket, "committed")
+    :ended(ending) => ended(ticket, sale, ending)
+  }
+}
+
+// A client that reconnects may have lost what it saw, so these two replies repeat all of it.
+pub fn found_committed(ticket: Ticket, sale: Sale) -> Reply {
+  news(ticket, "had committed{record_text(sale)}")
+}
+
+pub fn resumed(ticket: Ticket, sale: Sale) -> Reply {
+  previous = Ticket { ..ticket, attempt: ticket.attempt - 1 }
+  matched = sale.steps.size.with_noun("answer", "answers")
+  news(
+    previous,
+    "is blocked; {matched} matched, so attempt {ticket.attempt} goes on{record_text(sale)}",
+  )
+}
+
+fn record_text(sale: Sale) -> Text {
+  var text = ""
+  for index, step in sale.steps {
+    text.add("\n  {index + 1}. {step.text}\n     {answer_text(step.answer, "       ")}")
+  }
+
+  text
+}
 
 pub fn ended(ticket: Ticket, sale: Sale, ending: Ending) -> Reply {
   reason = match ending {

@@ -6,7 +6,13 @@ import ./statements { Sql, Statement }
 const name_characters = ascii_set_where(c => c is 'a'..='z' | 'A'..='Z' | '0'..='9' | '_' | '-')
 
 // What a vendor's session does.
-pub type Request = begin(sale: Text) | execute(text: Text, Statement) | commit | roll_back
+pub type Request =
+  | begin(sale: Text)
+  | resume(sale: Text)
+  | execute(text: Text, Statement)
+  | commit
+  | roll_back
+  | disconnect
 
 pub type Command = sql(Sql) | request(vendor: Text, Request)
 
@@ -23,6 +29,8 @@ fn request(edit scanner: scan.Scanner) -> Request {
   text = scanner.rest.trim()
   asked: Request = match keyword(edit scanner) {
     "begin" => :begin(sale_name(edit scanner))
+    "resume" => :resume(sale_name(edit scanner))
+    "disconnect" => :disconnect
     "commit" => :commit
     "rollback" => :roll_back
     else => return match parser.parse(text) {

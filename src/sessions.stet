@@ -1,5 +1,5 @@
 // Carries out a script's commands, and keeps each vendor's connection.
-import ./engine { Engine, Refusal }
+import ./engine { Engine, Opening }
 import ./formulas { Problem }
 import ./replies { Reply }
 import ./sales { Ticket }
@@ -33,17 +33,13 @@ pub fn Sessions.perform(edit self, command: Command, edit database: Engine) -> R
 // So after anything has gone wrong, the vendor's next lines can't land in the wrong sale.
 fn Sessions.serve(edit self, vendor: Str, request: Request, edit database: Engine) -> Reply {
   held = @connections.swap_remove(vendor)
-  if request is :begin(name) {
-    ticket = database.begin(name, vendor)
-    @connections[vendor] = Connection { ticket, draft: Draft.new() }
-    return replies.news(ticket, "began")
-  }
-
-  var connection = held else return replies.error("not in a sale")
-  ticket = copy connection.ticket
   match request {
-    :begin(_) => panic("it needs no connection")
+    :begin(name) => @connect(vendor, database.begin(name, vendor), database)
+    :resume(name) => @connect(vendor, database.resume(name, vendor), database)
+    :disconnect => Reply { text: "disconnected" }
     :execute(text, statement) => {
+      var connection = held else return replies.not_in_a_sale()
+      ticket = connection.ticket
       answer = database.execute(ticket, text, statement, edit connection.draft) catch Problem(e) {
         return replies.ended(ticket, database.sale(ticket.sale), :failed(e.message))
       }
@@ -51,17 +47,34 @@ fn Sessions.serve(edit self, vendor: Str, request: Request, edit database: Engin
       @connections[vendor] = connection
       replies.answer(answer)
     }
-    :commit => commit(ticket, edit database)
+    :commit => {
+      ticket = held?.ticket else return replies.not_in_a_sale()
+      verdict = database.commit(ticket)
+      replies.verdict(ticket, database.sale(ticket.sale), verdict)
+    }
     :roll_back => {
+      ticket = held?.ticket else return replies.not_in_a_sale()
       database.roll_back(ticket)
       replies.news(ticket, "rolled back")
     }
   }
 }
 
-fn commit(ticket: Ticket, edit database: Engine) -> Reply {
-  match database.commit(ticket) {
-    :committed => replies.news(ticket, "committed")
-    :ended(ending) => replies.ended(ticket, database.sale(ticket.sale), ending)
+fn Sessions.connect(edit self, vendor: Str, take opening: Opening, database: Engine) -> Reply {
+  match take opening {
+    :began(ticket) => {
+      @connections[vendor] = Connection { ticket, draft: Draft.new() }
+      replies.news(ticket, "began")
+    }
+    :resumed(ticket, draft) => {
+      @connections[vendor] = Connection { ticket, draft }
+      replies.resumed(ticket, database.sale(ticket.sale))
+    }
+    // It stays connected, so that a script can say `commit` without knowing what it will find.
+    :settled(ticket, :committed) => {
+      @connections[vendor] = Connection { ticket, draft: Draft.new() }
+      replies.found_committed(ticket, database.sale(ticket.sale))
+    }
+    :settled(ticket, :ended(ending)) => replies.ended(ticket, database.sale(ticket.sale), ending)
   }
 }

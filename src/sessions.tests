@@ -131,3 +131,84 @@ test "after a refused begin, statements don't land in the vendor's previous sale
     ann: error: not in a sale
     """)
 }
+
+test "an interrupted sale goes on if its answers still hold" {
+  expect_transcript("""
+    > ann: begin a
+    ann: a attempt 1 began
+    > ann: delete from stock limit 1 returning serial
+    ann: 1 row
+      serial=1
+    > ann: disconnect
+    ann: disconnected
+    > delete from stock where serial = 3
+    1 row
+    > restart
+    > bob: resume a
+    bob: error: a is ann's sale
+    > ann: resume a
+    ann: a attempt 1 is blocked; 1 answer matched, so attempt 2 goes on
+      1. delete from stock limit 1 returning serial
+         1 row
+           serial=1
+    > ann: select serial from stock
+    ann: 1 row
+      serial=2
+    > ann: commit
+    ann: a attempt 2 committed
+    > select serial from stock
+    1 row
+      serial=2
+    """)
+}
+
+test "a difference is reported again, even after the data has changed back" {
+  expect_transcript("""
+    > ann: begin a
+    ann: a attempt 1 began
+    > ann: select count(*) from stock
+    ann: 1 row
+      count=3
+    > ann: insert into issued values ('a', 1)
+    ann: 1 row
+    > insert into issued values ('a', 2)
+    1 row
+    > ann: resume a
+    ann: a attempt 1 did not commit: answer 2 differs
+      statement: insert into issued values ('a', 1)
+      saw: 1 row
+      now: error: issued already has the key 'a'
+    > ann: commit
+    ann: error: not in a sale
+    > delete from issued
+    1 row
+    > restart
+    > ann: resume a
+    ann: a attempt 1 did not commit: answer 2 differs
+      statement: insert into issued values ('a', 1)
+      saw: 1 row
+      now: error: issued already has the key 'a'
+    """)
+}
+
+test "resuming a committed sale shows what it sold, and can't add to it" {
+  expect_transcript("""
+    > ann: resume a
+    ann: error: there is no sale a
+    > ann: begin a
+    ann: a attempt 1 began
+    > ann: delete from stock limit 1 returning pin
+    ann: 1 row
+      pin='1111'
+    > ann: commit
+    ann: a attempt 1 committed
+    > restart
+    > ann: resume a
+    ann: a attempt 1 had committed
+      1. delete from stock limit 1 returning pin
+         1 row
+           pin='1111'
+    > ann: delete from stock limit 1 returning pin
+    ann: error: a attempt 1 has already committed
+    """)
+}
