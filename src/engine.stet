@@ -27,6 +27,7 @@ pub type Refusal =
   | no_such_sale(Text)
   | other_vendor(sale: Text, vendor: Text)
   | unfinished(sale: Text)
+  | no_commit_sent(Ticket)
   | blocked(Ticket)
   | already_committed(Ticket)
 
@@ -181,6 +182,23 @@ pub fn Engine.commit(edit self, ticket: Ticket) -> Verdict {
     }
     :differed(difference) => @end(ticket, :differed(difference))
   }
+}
+
+// Notes that the client has sent a commit that the network is holding up, for `deliver`.
+pub fn Engine.delay_commit(edit self, ticket: Ticket) {
+  if @sales.standing(ticket) is :live { @record(:changed(ticket, :send_commit)) }
+}
+
+// A delayed commit message arrives, perhaps not for the first time.
+pub fn Engine.deliver(edit self, ticket: Ticket) -> Verdict {
+  is_unsent = match @sales.standing(ticket) {
+    :unknown => true
+    :live => @sale(ticket.sale).status is not :commit_sent
+    :committed | :blocked => false
+  }
+
+  if is_unsent { fail Refusal.no_commit_sent(ticket) }
+  @commit(ticket)
 }
 
 pub fn Engine.roll_back(edit self, ticket: Ticket) {

@@ -16,6 +16,7 @@ pub fn refusal(reason: Refusal) -> Reply {
     :no_such_sale(name) => "there is no sale {name}"
     :other_vendor(name, vendor) => "{name} is {vendor}'s sale"
     :unfinished(name) => "{name} is unfinished"
+    :no_commit_sent(ticket) => "{attempt(ticket)} hasn't sent a commit"
     :blocked(ticket) => "{attempt(ticket)} is blocked"
     :already_committed(ticket) => "{attempt(ticket)} has already committed"
   })

@@ -1,20 +1,25 @@
 // Reads one line of a script.
 import scan
 import ./parser
+import ./sales { Ticket }
 import ./statements { Sql, Statement }
 
 const name_characters = ascii_set_where(c => c is 'a'..='z' | 'A'..='Z' | '0'..='9' | '_' | '-')
+
+// What the network does with a commit. With `unanswered`, it arrives and its reply is lost. With
+// `delayed`, it's held up until a `deliver`. Both break the connection.
+pub type Delivery = prompt | unanswered | delayed
 
 // What a vendor's session does.
 pub type Request =
   | begin(sale: Text)
   | resume(sale: Text)
   | execute(text: Text, Statement)
-  | commit
+  | commit(Delivery)
   | roll_back
   | disconnect
 
-pub type Command = sql(Sql) | request(vendor: Text, Request)
+pub type Command = sql(Sql) | request(vendor: Text, Request) | deliver(Ticket)
 
 // Returns none for a blank line or a comment.
 pub fn parse(line: Str) -> Command? fails scan.ParseError {
@@ -22,7 +27,13 @@ pub fn parse(line: Str) -> Command? fails scan.ParseError {
   _ = try scanner.skip_to_token()
   first = scanner.eat_word(name_characters)
   if not first.is_empty() and scanner.eat(":") { return :request(first, request(edit scanner)) }
-  :sql(parser.parse(line))
+  command: Command = match first.lower_ascii() {
+    "deliver" => :deliver(ticket(edit scanner))
+    else => return :sql(parser.parse(line))
+  }
+
+  finish(edit scanner)
+  command
 }
 
 fn request(edit scanner: scan.Scanner) -> Request {
@@ -31,7 +42,12 @@ fn request(edit scanner: scan.Scanner) -> Request {
     "begin" => :begin(sale_name(edit scanner))
     "resume" => :resume(sale_name(edit scanner))
     "disconnect" => :disconnect
-    "commit" => :commit
+    "commit" => :commit(match keyword(edit scanner) {
+      "" => :prompt
+      "unanswered" => :unanswered
+      "delayed" => :delayed
+      else => fail scanner.error("a commit can be `delayed` or `unanswered`")
+    })
     "rollback" => :roll_back
     else => return match parser.parse(text) {
       :statement(statement) => :execute(text, statement)
@@ -53,6 +69,12 @@ fn sale_name(edit scanner: scan.Scanner) -> Text {
   name
 }
 
+fn ticket(edit scanner: scan.Scanner) -> Ticket {
+  sale = sale_name(edit scanner)
+  attempt = keyword(edit scanner).to_int() else fail scanner.error("expected an attempt's number")
+  Ticket { sale, attempt }
+}
+
 fn finish(edit scanner: scan.Scanner) {
   _ = scanner.eat_token(";")
   scanner.expect_end()
@@ -60,10 +82,11 @@ fn finish(edit scanner: scan.Scanner) {
 
 expect parse(each("", "  ", " -- a comment")) is none
 expect parse(" ann: BEGIN Sale-1; -- a comment") == Command.request("ann", :begin("Sale-1"))
-expect parse("ann:commit") == Command.request("ann", :commit)
+expect parse("ann:commit") == Command.request("ann", :commit(:prompt))
+expect parse("deliver s-1 2") == Command.deliver(Ticket { sale: "s-1", attempt: 2 })
 
 expect parse(
-  each("ann:", "ann: begin", "ann: commit now", ": commit", "commit")
+  each("ann:", "ann: begin", "ann: commit now", ": commit", "commit", "deliver s")
 ) fails scan.ParseError { .. }
 
 expect parse("ann: create table t (k int primary key)") fails scan.ParseError { .. }

@@ -1,9 +1,9 @@
 // Carries out a script's commands, and keeps each vendor's connection.
-import ./engine { Engine, Opening }
+import ./engine { Engine, Opening, Refusal }
 import ./formulas { Problem }
 import ./replies { Reply }
 import ./sales { Ticket }
-import ./script { Command, Request }
+import ./script { Command, Delivery, Request }
 import ./tables { Draft }
 
 // A connection is all that an interruption loses. The engine has the rest.
@@ -22,6 +22,7 @@ pub fn Sessions.perform(edit self, command: Command, edit database: Engine) -> R
     :sql(:statement(statement)) => {
       replies.answer(database.run_alone(statement)) catch problem { replies.error(problem.message) }
     }
+    :deliver(ticket) => deliver(ticket, edit database) catch reason { replies.refusal(reason) }
     :request(vendor, request) => {
       reply = @serve(vendor, request, edit database) catch reason { replies.refusal(reason) }
       Reply { ..reply, text: "{vendor}: {reply.text}" }
@@ -47,10 +48,9 @@ fn Sessions.serve(edit self, vendor: Str, request: Request, edit database: Engin
       @connections[vendor] = connection
       replies.answer(answer)
     }
-    :commit => {
+    :commit(delivery) => {
       ticket = held?.ticket else return replies.not_in_a_sale()
-      verdict = database.commit(ticket)
-      replies.verdict(ticket, database.sale(ticket.sale), verdict)
+      commit(ticket, delivery, edit database)
     }
     :roll_back => {
       ticket = held?.ticket else return replies.not_in_a_sale()
@@ -77,4 +77,23 @@ fn Sessions.connect(edit self, vendor: Str, take opening: Opening, database: Eng
     }
     :settled(ticket, :ended(ending)) => replies.ended(ticket, database.sale(ticket.sale), ending)
   }
+}
+
+fn commit(ticket: Ticket, delivery: Delivery, edit database: Engine) -> Reply {
+  match delivery {
+    :prompt => {
+      verdict = database.commit(ticket)
+      return replies.verdict(ticket, database.sale(ticket.sale), verdict)
+    }
+    // A refusal is lost like any other reply.
+    :unanswered => _ = database.commit(ticket) catch Refusal(_) {}
+    :delayed => database.delay_commit(ticket)
+  }
+
+  replies.news(ticket, "sent its commit and lost the connection")
+}
+
+fn deliver(ticket: Ticket, edit database: Engine) -> Reply {
+  verdict = database.deliver(ticket)
+  replies.verdict(ticket, database.sale(ticket.sale), verdict)
 }

@@ -212,3 +212,59 @@ test "resuming a committed sale shows what it sold, and can't add to it" {
     ann: error: a attempt 1 has already committed
     """)
 }
+
+test "a commit that arrives before the vendor resumes is found, with or without its reply" {
+  expect_transcript("""
+    > ann: begin a
+    ann: a attempt 1 began
+    > ann: commit unanswered
+    ann: a attempt 1 sent its commit and lost the connection
+    > ann: resume a
+    ann: a attempt 1 had committed
+    > ann: commit
+    ann: a attempt 1 committed
+    > ann: begin b
+    ann: b attempt 1 began
+    > ann: delete from stock limit 1
+    ann: 1 row
+    > deliver b 1
+    error: b attempt 1 hasn't sent a commit
+    > ann: commit delayed
+    ann: b attempt 1 sent its commit and lost the connection
+    > restart
+    > deliver b 1
+    b attempt 1 committed
+    > deliver b 1
+    b attempt 1 committed
+    > select count(*) from stock
+    1 row
+      count=2
+    """)
+}
+
+test "a delayed commit can't revive a blocked attempt" {
+  expect_transcript("""
+    > ann: begin a
+    ann: a attempt 1 began
+    > ann: delete from stock limit 1
+    ann: 1 row
+    > ann: commit delayed
+    ann: a attempt 1 sent its commit and lost the connection
+    > ann: resume a
+    ann: a attempt 1 is blocked; 1 answer matched, so attempt 2 goes on
+      1. delete from stock limit 1
+         1 row
+    > deliver a 1
+    error: a attempt 1 is blocked
+    > ann: commit
+    ann: a attempt 2 committed
+    > restart
+    > deliver a 1
+    error: a attempt 1 is blocked
+    > deliver a 3
+    error: a attempt 3 hasn't sent a commit
+    > select count(*) from stock
+    1 row
+      count=2
+    """)
+}
