@@ -1,17 +1,20 @@
 // The whole database, in memory. Every change to it is an Event. The caller saves those in the
 // journal before it reports anything, and other processes load them from there.
 import bytes { Bytes }
+import uuid
 import ./executor
 import ./formulas { Problem }
 import ./replay
 import ./sales { Change, Ending, Sale, Sales, Step, Ticket }
-import ./statements { Statement }
+import ./sequences { Sequences }
+import ./statements { Input, Statement }
 import ./tables { Draft, Schema, Tables, Write }
-import ./values { Answer }
+import ./values { Answer, Value }
 
 type Event =
   | created(Schema)
   | written(List<Write>)  // by a statement outside any sale
+  | drew(sequence: Text)
   | opened(sale: Text, vendor: Text)
   | changed(Ticket, Change)
 
@@ -40,9 +43,16 @@ pub type Opening =
   | resumed(Ticket, Draft)  // The ticket is the new attempt's.
   | settled(Ticket, Verdict)
 
-pub type Engine { tables: Tables, pub readonly sales: Sales, unsaved: List<Event> = [] }
+pub type Engine {
+  tables: Tables,
+  pub readonly sales: Sales,
+  sequences: Sequences,
+  unsaved: List<Event> = [],
+}
 
-pub fn Engine.new() -> Engine { Engine { tables: Tables.new(), sales: Sales.new() } }
+pub fn Engine.new() -> Engine {
+  Engine { tables: Tables.new(), sales: Sales.new(), sequences: Sequences.new() }
+}
 
 pub fn Engine.load(edit self, record: [u8]) {
   entry = bytes.try_decode<Entry>(record) else fail BadRecord {}
@@ -61,6 +71,7 @@ fn Engine.apply(edit self, event: Event) {
   match event {
     :created(schema) => @tables.create(schema)
     :written(writes) => @tables.apply(writes)
+    :drew(sequence) => @sequences.advance(sequence)
     :opened(name, vendor) => @sales.open(name, vendor)
     :changed(ticket, change) => {
       @sales.change(ticket, change)
@@ -82,10 +93,40 @@ pub fn Engine.create_table(edit self, schema: Schema) {
   @record(:created(schema))
 }
 
+// Works out a statement's inputs.
+fn Engine.inputs(edit self, wanted: [Input], sale: Str?) -> List<Value> {
+  now = Clock.now()
+  var given = List<Value>()
+  for input in wanted {
+    given.push(match input {
+      :now => :int(now.ms())
+      :uuid => :text("{uuid.v4(Random.bytes(16))}")
+      :next(sequence) => {
+        @record(:drew(sequence))
+        :int(@sequences.latest(sequence))
+      }
+      :earlier_answer(column) => @earlier_answer(sale, column)
+        else fail Problem { message: ":{column} needs an earlier answer with exactly one row" }
+    })
+  }
+
+  given
+}
+
+// Only the latest answer with that column counts. If that found nothing, an older value mustn't
+// stand in for it.
+fn Engine.earlier_answer(self, sale: Str?, column: Str) -> Value? {
+  steps = (try @sales.by_name.get(try sale)).steps
+  answer = (try steps.last_where(step => step.answer.columns.has(column))).answer
+  [row] = answer.rows else return none
+  row[try answer.columns.find(column)]
+}
+
 // Runs a statement outside any sale, and commits it at once.
 pub fn Engine.run_alone(edit self, statement: Statement) -> Answer {
   var draft = Draft.new()
-  answer = executor.run(statement, @tables, edit draft)
+  inputs = @inputs(statement.inputs, none)
+  answer = executor.run(statement, inputs, @tables, edit draft)
   writes = draft.writes()
   if not writes.is_empty() { @record(:written(writes)) }
   answer
@@ -160,13 +201,16 @@ pub fn Engine.execute(
   edit draft: Draft,
 ) -> Answer {
   @check_live(ticket)
-  answer = executor.run(statement, @tables, edit draft) catch problem {
+  step = {
+    inputs = @inputs(statement.inputs, ticket.sale)
+    Step { text, inputs, answer: executor.run(statement, inputs, @tables, edit draft) }
+  } catch problem {
     _ = @end(ticket, :failed(problem.message))
     fail problem
   }
 
-  @record(:changed(ticket, :record(Step { text, answer })))
-  answer
+  @record(:changed(ticket, :record(step)))
+  step.answer
 }
 
 // No locks are held while a sale is open, so others may have changed what it saw. It's replayed

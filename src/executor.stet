@@ -6,10 +6,14 @@ import ./values { Answer, Row, Value }
 
 // Puts the statement's changes in the draft. If it fails, some of them may be there, so the caller
 // has to drop the draft.
-pub fn run(statement: Statement, tables: Tables, edit draft: Draft) -> Answer fails Problem {
-  name = statement.action.table() else return answer(Scope { columns: [] }, statement.outputs, [[]])
+pub fn run(statement: Statement, inputs: [Value], tables: Tables, edit draft: Draft) -> Answer
+    fails Problem {
+  require inputs.size == statement.inputs.size
+
+  name = statement.action.table()
+    else return answer(Scope { columns: [], inputs }, statement.outputs, [[]])
   schema = tables.schema(name) else fail Problem { message: "there is no table {name}" }
-  target = Target { tables, schema, scope: Scope { columns: schema.columns } }
+  target = Target { tables, schema, scope: Scope { columns: schema.columns, inputs } }
   rows = match statement.action {
     :compute => panic("it has no table")
     :select(selection) => target.select(selection, draft)

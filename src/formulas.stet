@@ -8,7 +8,7 @@ import ./values { Kind, Row, Value }
 pub data Problem { message: Text }
 
 // What an expression may refer to.
-pub data Scope { columns: [Column] }
+pub data Scope { columns: [Column], inputs: [Value] }
 
 type Term = column(Size) | constant(Value)
 
@@ -26,6 +26,7 @@ fn Scope.term(self, operand: Operand) -> Term {
   match operand {
     :column(name) => :column(@position(name))
     :constant(value) => :constant(value)
+    :input(position) => :constant(@inputs[position])
   }
 }
 

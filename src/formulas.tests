@@ -9,7 +9,7 @@ const columns: List<Column> = [
 fn tests_in(clause: Str) -> List<Test> {
   sql = parser.parse("delete from x where {clause}")
   :statement(statements.Statement { action: :delete(selection), .. }) = sql else panic("a delete")
-  selection.conditions.map(condition => Scope { columns }.test(condition))
+  selection.conditions.map(condition => Scope { columns, inputs: [] }.test(condition))
 }
 
 fn holds(clause: Str, key: Int = 5) -> Bool {

@@ -1,6 +1,7 @@
 // These tests run the real main on a simulated machine.
 import server/scenarios {
-  CommandResult, check_all_or_nothing, check_concurrent, read_file_bytes, run_command, write_file,
+  CommandResult, check_all_or_nothing, check_concurrent, read_file_bytes, run_command, wait,
+  write_file,
 }
 
 const setup = """
@@ -74,5 +75,19 @@ test "two runs that create a database at once take turns" with scenarios {
   create = "create table t (k int primary key)"
   scenarios.run(main, autostart: false, files: [("create", create)], () => {
     check_concurrent("db create", "db create", reads: ["db create"])
+  })
+}
+
+test "a sale that's resumed later commits the time and the id that its client saw" with scenarios {
+  with_stock(() => {
+    _ = vend("create table receipts (id text primary key, at int)")
+    insert = "insert into receipts values (uuid(), now()) returning *"
+    seen = vend("ann: begin a\nann: {insert}").stdout.lines()[2]
+    wait(1h)
+    expect vend("ann: resume a\nann: commit").exit_code == 0
+    expect vend("select * from receipts").stdout == "1 row\n{seen}\n"
+    expect vend("{insert}\nselect count(*) from receipts where at < now() - 3000000").stdout
+      .ends_with("count=1\n")
+    expect vend("select count(*) from receipts").stdout.ends_with("count=2\n")
   })
 }

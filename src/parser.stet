@@ -1,8 +1,8 @@
 // Reads one statement of SQL. README.md has the grammar.
 import scan
 import ./statements {
-  Assignment, Comparison, Condition, Expression, Insertion, Operand, Ordering, Output, Selection,
-  Sign, Sql, Statement,
+  Assignment, Comparison, Condition, Expression, Input, Insertion, Operand, Ordering, Output,
+  Selection, Sign, Sql, Statement,
 }
 import ./tables { Column, Schema }
 import ./values { Kind, Value }
@@ -11,14 +11,15 @@ pub const name_characters = ascii_set_where(c => c is 'a'..='z' | 'A'..='Z' | '0
 const digits = ascii_set("0123456789")
 const reserved_words: List<Text> = ["and", "as", "from", "limit", "null", "order", "where"]
 
-type Parser { scanner: scan.Scanner }
+type Parser { scanner: scan.Scanner, inputs: List<Input> = [] }
 
 pub fn parse(text: Str) -> Sql {
   var parser = Parser { scanner: scan.new(text, scan.Comments { line: "--" }) }
   sql: Sql = if parser.eat("create") {
     :create(parser.schema())
   } else {
-    :statement(parser.statement())
+    statement = parser.statement()
+    :statement(Statement { ..statement, inputs: take parser.inputs })
   }
 
   _ = parser.scanner.eat_token(";")
@@ -95,7 +96,11 @@ fn Parser.column(edit self) -> (Column, Bool) {
 }
 
 fn Parser.statement(edit self) -> Statement {
-  if @eat("select") { return @select() }
+  if @eat("select") {
+    statement = @select()
+    if statement.action is not :compute { @refuse_unique_inputs(0) }
+    return statement
+  }
 
   action: statements.Action = if @eat("insert") {
     :insert(@insertion())
@@ -112,7 +117,17 @@ fn Parser.statement(edit self) -> Statement {
     fail @scanner.error("expected a statement")
   }
 
-  Statement { action, outputs: if @eat("returning") { @list(Parser.output) } else { [] } }
+  per_row_from = if action is :insert(_) { @inputs.size } else { 0 }
+  outputs: List<Output> = if @eat("returning") { @list(Parser.output) } else { [] }
+  @refuse_unique_inputs(per_row_from)
+  Statement { action, outputs }
+}
+
+// An input has one value for the whole statement, so several rows would share a "unique" one.
+fn Parser.refuse_unique_inputs(self, from: Size) {
+  if @inputs[from..].any(input => input is :uuid | :next(_)) {
+    fail @scanner.error("next() and uuid() only go in `values`, or in a select with no table")
+  }
 }
 
 fn Parser.select(edit self) -> Statement {
@@ -217,7 +232,28 @@ fn Parser.sign(edit self) -> Sign? {
   if @scanner.eat_token("+") { :plus } else if @scanner.eat_token("-") { :minus } else { none }
 }
 
+fn Parser.input(edit self) -> Input? {
+  if @scanner.eat_token(":") { return :earlier_answer(@name()) }
+  input: Input = if @eat_call("now") {
+    :now
+  } else if @eat_call("uuid") {
+    :uuid
+  } else if @eat_call("next") {
+    :next(@name())
+  } else {
+    return none
+  }
+
+  @scanner.expect_token(")")
+  input
+}
+
 fn Parser.operand(edit self) -> Operand {
+  if @input() is some(input) {
+    @inputs.push(input)
+    return :input(@inputs.size - 1)
+  }
+
   match @scanner.skip_to_token() {
     some('\'') => :constant(:text(@quoted()))
     some('-' | '0'..='9') => :constant(:int(@number()))

@@ -41,6 +41,22 @@ test "every value reads back from its literal" (value: Value) {
     == :statement(Statement { action: :compute, outputs: [:named("v", constant(value))] })
 }
 
+test "inputs are listed in the order that they're written" {
+  expect parse("insert into t values (next(n), :a, uuid()) returning now() as at, now")
+      is :statement(statement)
+    and statement.inputs == [:next("n"), :earlier_answer("a"), :uuid, :now]
+}
+
+test "rows can't share a value that should be unique" {
+  text = each(
+    "update t set a = uuid()",
+    "select next(n) as n from t",
+    "delete from t where a = next(n)",
+    "insert into t values (1), (2) returning uuid() as u",
+  )
+  expect complaint(text) == "next() and uuid() only go in `values`, or in a select with no table"
+}
+
 test "mistakes are refused" {
   expect complaint("") == "expected a statement"
   expect complaint("select from t") == "expected a name"

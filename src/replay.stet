@@ -39,5 +39,5 @@ pub fn replay(steps: [Step], tables: Tables) -> Replay {
 fn rerun(step: Step, tables: Tables, edit draft: Draft) -> Response {
   sql = parser.parse(step.text) catch _ { panic("it was parsed before it was recorded") }
   :statement(statement) = sql else panic("no sale creates a table")
-  :answered(executor.run(statement, tables, edit draft) catch e { return :failed(e.message) })
+  :answered(executor.run(statement, step.inputs, tables, edit draft)) catch e { :failed(e.message) }
 }

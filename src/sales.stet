@@ -1,12 +1,12 @@
 // What is known of each sale: its latest attempt, how that stands, and what its client has seen.
 import ./tables { Write }
-import ./values { Answer }
+import ./values { Answer, Value }
 
 // Names one attempt at a sale. Every message from a client carries one.
 pub data Ticket { sale: Text, attempt: Int }
 
-// A statement, and the answer that the client was given.
-pub data Step { text: Text, answer: Answer }
+// A statement, the values that its inputs had, and the answer that the client was given.
+pub data Step { text: Text, inputs: List<Value> = [], answer: Answer }
 
 pub type Response = answered(Answer) | failed(message: Text)
 

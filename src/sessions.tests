@@ -268,3 +268,49 @@ test "a delayed commit can't revive a blocked attempt" {
       count=2
     """)
 }
+
+test "a replay keeps generated numbers, and nobody else is given them" {
+  expect_transcript("""
+    > ann: begin a
+    ann: a attempt 1 began
+    > ann: insert into issued values ('a', next(receipts)) returning serial
+    ann: 1 row
+      serial=1
+    > restart
+    > select next(receipts) as n, next(others) as m
+    1 row
+      n=2 m=1
+    > insert into stock values (next(receipts), 'taken')
+    error: stock already has the key 3
+    > restart
+    > ann: resume a
+    ann: a attempt 1 is blocked; 1 answer matched, so attempt 2 goes on
+      1. insert into issued values ('a', next(receipts)) returning serial
+         1 row
+           serial=1
+    > ann: select :serial as kept, next(receipts) as fresh
+    ann: 1 row
+      kept=1 fresh=4
+    > ann: commit
+    ann: a attempt 2 committed
+    > select * from issued
+    1 row
+      sale='a' serial=1
+    """)
+}
+
+test "a sale that finds no voucher fails, and doesn't use an older one" {
+  expect_transcript("""
+    > ann: begin a
+    ann: a attempt 1 began
+    > ann: select serial from stock limit 1
+    ann: 1 row
+      serial=1
+    > ann: select serial from stock where serial > :serial + 5
+    ann: 0 rows
+    > ann: insert into issued values ('a', :serial)
+    ann: a attempt 1 did not commit: :serial needs an earlier answer with exactly one row
+    > select :serial as s
+    error: :serial needs an earlier answer with exactly one row
+    """)
+}

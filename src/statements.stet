@@ -2,7 +2,12 @@
 import ./tables { Schema }
 import ./values { Value }
 
-pub type Operand = column(Text) | constant(Value)
+// A value that comes from outside the tables. It's worked out once, before the statement first
+// runs, and a replay is given the same one.
+pub type Input = earlier_answer(column: Text) | now | uuid | next(sequence: Text)
+
+// `input` is a position among the statement's inputs.
+pub type Operand = column(Text) | constant(Value) | input(Size)
 pub type Sign = plus | minus
 
 // A lone operand, or a sum such as `credit - price + 1`.
@@ -57,7 +62,7 @@ pub fn Action.table(self) -> Str? {
 }
 
 // `outputs` is a select's list, or what follows `returning`.
-pub data Statement { action: Action, outputs: List<Output> = [] }
+pub data Statement { action: Action, outputs: List<Output> = [], inputs: List<Input> = [] }
 
 // A table is created outside any sale, so that isn't a Statement.
 pub type Sql = create(Schema) | statement(Statement)
