@@ -29,7 +29,6 @@ pub data BadRecord {}
 pub type Refusal =
   | no_such_sale(Text)
   | other_vendor(sale: Text, vendor: Text)
-  | unfinished(sale: Text)
   | no_commit_sent(Ticket)
   | blocked(Ticket)
   | already_committed(Ticket)
@@ -143,7 +142,7 @@ fn Engine.latest(self, name: Str, vendor: Str) -> Ticket {
   Ticket { sale: name, attempt: sale.attempt }
 }
 
-fn Engine.check_live(self, ticket: Ticket) {
+pub fn Engine.check_live(self, ticket: Ticket) {
   match @sales.standing(ticket) {
     :live => {}
     :committed => fail Refusal.already_committed(ticket)
@@ -152,7 +151,8 @@ fn Engine.check_live(self, ticket: Ticket) {
   }
 }
 
-// Begins a new sale, or begins again one that ended without committing.
+// Begins a new sale, or begins again one that ended without committing. Any other is resumed, so
+// it's always safe to run a script again.
 pub fn Engine.begin(edit self, name: Str, vendor: Str) -> Opening {
   if not @sales.by_name.has(name) {
     @record(:opened(name, vendor))
@@ -160,12 +160,8 @@ pub fn Engine.begin(edit self, name: Str, vendor: Str) -> Opening {
   }
 
   previous = @latest(name, vendor)
-  match @sale(name).status {
-    :ended(_) => @record(:changed(previous, :restart))
-    :committed => fail Refusal.already_committed(previous)
-    :open | :commit_sent => fail Refusal.unfinished(name)
-  }
-
+  if @sale(name).status is not :ended(_) { return @resume(name, vendor) }
+  @record(:changed(previous, :restart))
   :began(@latest(name, vendor))
 }
 
@@ -199,7 +195,7 @@ pub fn Engine.execute(
   text: Str,
   statement: Statement,
   edit draft: Draft,
-) -> Answer {
+) -> Step {
   @check_live(ticket)
   step = {
     inputs = @inputs(statement.inputs, ticket.sale)
@@ -210,7 +206,7 @@ pub fn Engine.execute(
   }
 
   @record(:changed(ticket, :record(step)))
-  step.answer
+  step
 }
 
 // No locks are held while a sale is open, so others may have changed what it saw. It's replayed

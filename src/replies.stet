@@ -1,6 +1,7 @@
 // The words of what the command prints. A reply's first line is flush left, and the rest are
 // indented.
 import ./engine { Refusal, Verdict }
+import ./progress { Mismatch }
 import ./sales { Ending, Sale, Ticket }
 import ./values { Answer }
 
@@ -15,10 +16,17 @@ pub fn refusal(reason: Refusal) -> Reply {
   error(match reason {
     :no_such_sale(name) => "there is no sale {name}"
     :other_vendor(name, vendor) => "{name} is {vendor}'s sale"
-    :unfinished(name) => "{name} is unfinished"
     :no_commit_sent(ticket) => "{attempt(ticket)} hasn't sent a commit"
     :blocked(ticket) => "{attempt(ticket)} is blocked"
     :already_committed(ticket) => "{attempt(ticket)} has already committed"
+  })
+}
+
+pub fn mismatch(reason: Mismatch) -> Reply {
+  error(match reason {
+    :expected(index, text) => "this sale's statement {index + 1} is: {text}"
+    :already_ran(index) => "that already ran as statement {index + 1}; run the sale from `begin`"
+    :begun_again => "another run has begun this sale again; run it from `begin`"
   })
 }
 

@@ -1,17 +1,26 @@
 // Carries out a script's commands, and keeps each vendor's connection.
 import ./engine { Engine, Opening, Refusal }
 import ./formulas { Problem }
+import ./progress { Mismatch, Progress }
 import ./replies { Reply }
 import ./sales { Ticket }
 import ./script { Command, Delivery, Request }
+import ./statements { Statement }
 import ./tables { Draft }
 
-// A connection is all that an interruption loses. The engine has the rest.
+// A connection is all that an interruption loses.
 type Connection { ticket: Ticket, draft: Draft }
 
-pub type Sessions { connections: Map<Text, Connection> }
+type Session {
+  vendor: Text,
+  sale: Text? = none,  // the one that its latest `begin` or `resume` named
+  connection: Connection? = none,
+  progress: Map<Text, Progress> = Map(),  // by sale
+}
 
-pub fn Sessions.new() -> Sessions { Sessions { connections: Map() } }
+pub type Sessions { by_vendor: Map<Text, Session> }
+
+pub fn Sessions.new() -> Sessions { Sessions { by_vendor: Map() } }
 
 pub fn Sessions.perform(edit self, command: Command, edit database: Engine) -> Reply {
   match command {
@@ -24,7 +33,14 @@ pub fn Sessions.perform(edit self, command: Command, edit database: Engine) -> R
     }
     :deliver(ticket) => deliver(ticket, edit database) catch reason { replies.refusal(reason) }
     :request(vendor, request) => {
-      reply = @serve(vendor, request, edit database) catch reason { replies.refusal(reason) }
+      edit session = @by_vendor.get_or_insert(vendor, Session { vendor })
+      reply = session.serve(request, edit database) catch failure {
+        match failure {
+          Refusal(reason) => replies.refusal(reason)
+          Mismatch(reason) => replies.mismatch(reason)
+        }
+      }
+
       Reply { ..reply, text: "{vendor}: {reply.text}" }
     }
   }
@@ -32,25 +48,22 @@ pub fn Sessions.perform(edit self, command: Command, edit database: Engine) -> R
 
 // The connection is taken away first, and only put back by a request that leaves the sale going.
 // So after anything has gone wrong, the vendor's next lines can't land in the wrong sale.
-fn Sessions.serve(edit self, vendor: Str, request: Request, edit database: Engine) -> Reply {
-  held = @connections.swap_remove(vendor)
+fn Session.serve(edit self, request: Request, edit database: Engine) -> Reply {
+  held = @connection.take()
   match request {
-    :begin(name) => @connect(vendor, database.begin(name, vendor), database)
-    :resume(name) => @connect(vendor, database.resume(name, vendor), database)
+    :begin(name) => @begin(name, edit database)
+    :resume(name) => @resume(name, edit database)
     :disconnect => Reply { text: "disconnected" }
     :execute(text, statement) => {
-      var connection = held else return replies.not_in_a_sale()
-      ticket = connection.ticket
-      answer = database.execute(ticket, text, statement, edit connection.draft) catch Problem(e) {
-        return replies.ended(ticket, database.sale(ticket.sale), :failed(e.message))
-      }
-
-      @connections[vendor] = connection
-      replies.answer(answer)
+      if @sale is some(name) and edit @progress.get(name) is some(place) { place.note_sent(text) }
+      @execute(held else return replies.not_in_a_sale(), text, statement, edit database)
     }
     :commit(delivery) => {
       ticket = held?.ticket else return replies.not_in_a_sale()
-      commit(ticket, delivery, edit database)
+      @progress[ticket.sale].check_caught_up()
+      reply = commit(ticket, delivery, edit database)
+      if database.sales.standing(ticket) is :committed { _ = @progress.swap_remove(ticket.sale) }
+      reply
     }
     :roll_back => {
       ticket = held?.ticket else return replies.not_in_a_sale()
@@ -60,23 +73,62 @@ fn Sessions.serve(edit self, vendor: Str, request: Request, edit database: Engin
   }
 }
 
-fn Sessions.connect(edit self, vendor: Str, take opening: Opening, database: Engine) -> Reply {
+fn Session.begin(edit self, name: Str, edit database: Engine) -> Reply {
+  @sale = name
+  opening = database.begin(name, @vendor)
+  @progress[name] = Progress.at_start(database.sale(name).steps)
+  @connect(opening, database)
+}
+
+fn Session.resume(edit self, name: Str, edit database: Engine) -> Reply {
+  @sale = name
+  if edit @progress.get(name) is some(place) { place.follow(database.sale(name).steps) }
+  opening = database.resume(name, @vendor)
+  if not @progress.has(name) { @progress[name] = Progress.at_end(database.sale(name).steps) }
+  @connect(opening, database)
+}
+
+fn Session.connect(edit self, take opening: Opening, database: Engine) -> Reply {
   match take opening {
     :began(ticket) => {
-      @connections[vendor] = Connection { ticket, draft: Draft.new() }
+      @connection = Connection { ticket, draft: Draft.new() }
       replies.news(ticket, "began")
     }
     :resumed(ticket, draft) => {
-      @connections[vendor] = Connection { ticket, draft }
+      @connection = Connection { ticket, draft }
       replies.resumed(ticket, database.sale(ticket.sale))
     }
     // It stays connected, so that a script can say `commit` without knowing what it will find.
     :settled(ticket, :committed) => {
-      @connections[vendor] = Connection { ticket, draft: Draft.new() }
+      @connection = Connection { ticket, draft: Draft.new() }
       replies.found_committed(ticket, database.sale(ticket.sale))
     }
     :settled(ticket, :ended(ending)) => replies.ended(ticket, database.sale(ticket.sale), ending)
   }
+}
+
+fn Session.execute(
+  edit self,
+  take connection: Connection,
+  text: Str,
+  statement: Statement,
+  edit database: Engine,
+) -> Reply {
+  ticket = copy connection.ticket
+  edit place = @progress[ticket.sale]
+  answer = place.repeat(text) else {
+    database.check_live(ticket)
+    place.check_new(text, statement)
+    step = database.execute(ticket, text, statement, edit connection.draft) catch Problem(e) {
+      return replies.ended(ticket, database.sale(ticket.sale), :failed(e.message))
+    }
+
+    place.add(step)
+    step.answer
+  }
+
+  @connection = connection
+  replies.answer(answer)
 }
 
 fn commit(ticket: Ticket, delivery: Delivery, edit database: Engine) -> Reply {

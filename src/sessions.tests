@@ -314,3 +314,89 @@ test "a sale that finds no voucher fails, and doesn't use an older one" {
     error: :serial needs an earlier answer with exactly one row
     """)
 }
+
+test "a script that's run again is answered from the record until it has caught up" {
+  expect_transcript("""
+    > ann: begin a
+    ann: a attempt 1 began
+    > ann: delete from stock limit 1
+    ann: 1 row
+    > restart
+    > ann: begin a
+    ann: a attempt 1 is blocked; 1 answer matched, so attempt 2 goes on
+      1. delete from stock limit 1
+         1 row
+    > ann: resume a
+    ann: a attempt 2 is blocked; 1 answer matched, so attempt 3 goes on
+      1. delete from stock limit 1
+         1 row
+    > ann: delete from stock limit 1
+    ann: 1 row
+    > ann: commit
+    ann: a attempt 3 committed
+    > ann: begin a
+    ann: a attempt 3 had committed
+      1. delete from stock limit 1
+         1 row
+    > ann: delete from stock limit 1
+    ann: 1 row
+    > ann: commit
+    ann: a attempt 3 committed
+    > select count(*) from stock
+    1 row
+      count=2
+    """)
+}
+
+test "a script that doesn't agree with the record is refused" {
+  expect_transcript("""
+    > ann: begin a
+    ann: a attempt 1 began
+    > ann: delete from stock limit 1
+    ann: 1 row
+    > ann: begin a
+    ann: a attempt 1 is blocked; 1 answer matched, so attempt 2 goes on
+      1. delete from stock limit 1
+         1 row
+    > ann: delete from stock limit 2
+    ann: error: this sale's statement 1 is: delete from stock limit 1
+    > ann: resume a
+    ann: a attempt 2 is blocked; 1 answer matched, so attempt 3 goes on
+      1. delete from stock limit 1
+         1 row
+    > ann: commit
+    ann: error: this sale's statement 1 is: delete from stock limit 1
+    > restart
+    > ann: resume a
+    ann: a attempt 3 is blocked; 1 answer matched, so attempt 4 goes on
+      1. delete from stock limit 1
+         1 row
+    > ann: delete from stock limit 1
+    ann: error: that already ran as statement 1; run the sale from `begin`
+    """)
+}
+
+test "a sale can't go on or commit without a statement that was lost" {
+  expect_transcript("""
+    > ann: begin a
+    ann: a attempt 1 began
+    > ann: disconnect
+    ann: disconnected
+    > ann: delete from stock limit 1
+    ann: error: not in a sale
+    > ann: resume a
+    ann: a attempt 1 is blocked; 0 answers matched, so attempt 2 goes on
+    > ann: commit
+    ann: error: this sale's statement 1 is: delete from stock limit 1
+    > ann: resume a
+    ann: a attempt 2 is blocked; 0 answers matched, so attempt 3 goes on
+    > ann: insert into issued values ('a', 1)
+    ann: error: this sale's statement 1 is: delete from stock limit 1
+    > ann: resume a
+    ann: a attempt 3 is blocked; 0 answers matched, so attempt 4 goes on
+    > ann: delete from stock limit 1
+    ann: 1 row
+    > ann: commit
+    ann: a attempt 4 committed
+    """)
+}

@@ -1,0 +1,66 @@
+// How far a run's script has got through a sale's record. The record can be ahead, if an earlier
+// run of the script was killed. The script is then answered from the record until it has caught
+// up, so that no statement takes effect twice and none is left out.
+import ./sales { Step }
+import ./statements { Statement }
+import ./values { Answer }
+
+// The script doesn't agree with the record. Each index is that of a step.
+pub type Mismatch = expected(index: Size, text: Text) | already_ran(index: Size) | begun_again
+
+// The script has reached `position`. It skipped the first `inherited` steps, by resuming a sale
+// that it hadn't begun. `unanswered` is a statement that it has sent, but that hasn't run.
+pub type Progress { steps: List<Step>, position: Size, inherited: Size, unanswered: Text? = none }
+  where inherited <= position <= steps.size
+
+pub fn Progress.at_start(steps: [Step]) -> Progress {
+  Progress { steps: copy steps, position: 0, inherited: 0 }
+}
+
+pub fn Progress.at_end(steps: [Step]) -> Progress {
+  Progress { steps: copy steps, position: steps.size, inherited: steps.size }
+}
+
+// Keeps the script's place in the sale's current record, which has to begin with all that the
+// script has seen. It may not if another run has begun the sale again.
+pub fn Progress.follow(edit self, steps: [Step]) fails Mismatch {
+  if steps.first_items(@position) != @steps[..@position] { fail Mismatch.begun_again }
+  @steps = copy steps
+}
+
+// A script doesn't wait to see whether a statement ran. So if one doesn't, the sale can't go on
+// or commit until it has been sent again.
+pub fn Progress.note_sent(edit self, text: Str) {
+  if @unanswered is none { @unanswered = text }
+}
+
+// Returns the recorded answer, or none if the statement is new and has to be run.
+pub fn Progress.repeat(edit self, text: Str) -> Answer? fails Mismatch {
+  if @unanswered is some(owed) and owed != text { fail Mismatch.expected(@position, owed) }
+  step = try @steps.get(@position)
+  if step.text != text { fail Mismatch.expected(@position, step.text) }
+  (@position, @unanswered) = (@position + 1, none)
+  step.answer
+}
+
+// A script that starts with `resume` may be on its second run, and there's no way to tell. So it
+// can't make a change that the sale has made already.
+pub fn Progress.check_new(self, text: Str, statement: Statement) fails Mismatch {
+  if statement.action is :insert(_) | :update(_, _) | :delete(_)
+      and @steps[..@inherited].find_where(step => step.text == text) is some(index) {
+    fail Mismatch.already_ran(index)
+  }
+}
+
+pub fn Progress.add(edit self, take step: Step) {
+  require @position == @steps.size
+
+  @steps.push(step)
+  (@position, @unanswered) = (@position + 1, none)
+}
+
+// A commit covers the whole record, so that has to be just what the script has asked for.
+pub fn Progress.check_caught_up(self) fails Mismatch {
+  if @steps.get(@position) is some(step) { fail Mismatch.expected(@position, step.text) }
+  if @unanswered is some(owed) { fail Mismatch.expected(@position, owed) }
+}
