@@ -5,7 +5,7 @@ import uuid
 import ./executor
 import ./formulas { Problem }
 import ./replay
-import ./sales { Change, Ending, Sale, Sales, Step, Ticket }
+import ./sales { Change, Ending, Sale, Sales, Standing, Step, Ticket }
 import ./sequences { Sequences }
 import ./statements { Input, Statement }
 import ./tables { Draft, Schema, Tables, Write }
@@ -48,6 +48,18 @@ pub type Engine {
   sequences: Sequences,
   unsaved: List<Event> = [],
 }
+  // Whatever a client sends or the journal holds, an attempt that has been settled stays so.
+  claim every method {
+    every ticket: Ticket {
+      (old @sales).standing(ticket) is :unknown | :live
+        or @sales.standing(ticket) == (old @sales).standing(ticket)
+    }
+  }
+
+  // Nothing that a sale does before it commits changes the tables.
+  claim every pub method except [load, create_table, run_alone, commit, deliver] {
+    identical(@tables, old @tables)
+  }
 
 pub fn Engine.new() -> Engine {
   Engine { tables: Tables.new(), sales: Sales.new(), sequences: Sequences.new() }
@@ -67,6 +79,11 @@ pub fn Engine.take_unsaved(edit self) -> List<u8>? {
 }
 
 fn Engine.apply(edit self, event: Event) {
+  // A sale's changes reach the tables only as its live attempt becomes the committed one.
+  claim if event is :changed(ticket, _) and not identical(@tables, old @tables) {
+    (old @sales).standing(ticket) is :live and @sales.standing(ticket) is :committed
+  }
+
   match event {
     :created(schema) => @tables.create(schema)
     :written(writes) => @tables.apply(writes)
@@ -151,6 +168,15 @@ pub fn Engine.check_live(self, ticket: Ticket) {
   }
 }
 
+// The sale's whole record was replayed on this engine's tables, and matched.
+spec fn replay_matched(engine: Engine, name: Str) -> Bool {
+  any replay.replay(steps, tables) returned :matched(_) {
+    engine.sales.by_name.get(name) is some(sale)
+      and steps == sale.steps
+      and identical(tables, engine.tables)
+  }
+}
+
 // Begins a new sale, or begins again one that ended without committing. Any other is resumed, so
 // it's always safe to run a script again.
 pub fn Engine.begin(edit self, name: Str, vendor: Str) -> Opening {
@@ -168,6 +194,15 @@ pub fn Engine.begin(edit self, name: Str, vendor: Str) -> Opening {
 // Settles whether the sale's latest attempt committed. If it didn't, it's blocked for good, and
 // the next attempt begins only if a replay gives every answer that the client saw.
 pub fn Engine.resume(edit self, name: Str, vendor: Str) -> Opening {
+  // A vendor always gets a verdict on its own sale, and the verdict is true.
+  claim succeeds == ((old @sales).by_name.get(name) is some(sale) and sale.vendor == vendor)
+  claim if succeeds and (old @sales).by_name.get(name) is some(sale) {
+    @sales.standing(Ticket { sale: name, attempt: sale.attempt })
+      == if result is :settled(_, :committed) { Standing.committed } else { Standing.blocked }
+  }
+
+  claim if succeeds and result is :resumed(_, _) { replay_matched((old self), name) }
+
   previous = @latest(name, vendor)
   match @sale(name).status {
     :committed => :settled(previous, :committed)
@@ -213,6 +248,22 @@ pub fn Engine.execute(
 // here, and commits the changes of that replay. That makes it as if the whole sale had run alone,
 // at this moment.
 pub fn Engine.commit(edit self, ticket: Ticket) -> Verdict {
+  // A commit that comes late or comes twice changes nothing.
+  claim if (old @sales).standing(ticket) is not :live { identical(self, old self) }
+  claim fails == ((old @sales).standing(ticket) is :blocked)
+
+  // The verdict is true, and an attempt only commits if its answers still hold.
+  claim if succeeds {
+    @sales.standing(ticket)
+      == if result is :committed { Standing.committed } else { Standing.blocked }
+  }
+
+  claim if (old @sales).standing(ticket) is :live and succeeds and result is :committed {
+    replay_matched((old self), ticket.sale)
+  }
+
+  claim if succeeds and result is :ended(_) { identical(@tables, old @tables) }
+
   if @sales.standing(ticket) is :committed { return :committed }
   @check_live(ticket)
   match replay.replay(@sale(ticket.sale).steps, @tables) {
@@ -231,6 +282,9 @@ pub fn Engine.delay_commit(edit self, ticket: Ticket) {
 
 // A delayed commit message arrives, perhaps not for the first time.
 pub fn Engine.deliver(edit self, ticket: Ticket) -> Verdict {
+  claim if (old @sales).standing(ticket) is not :live { identical(self, old self) }
+  claim if (old @sales).standing(ticket) is :blocked { fails }
+
   is_unsent = match @sales.standing(ticket) {
     :unknown => true
     :live => @sale(ticket.sale).status is not :commit_sent

@@ -10,6 +10,7 @@ import ./journal { Journal }
 import ./replies { Reply }
 import ./script { Command }
 import ./sessions { Sessions }
+import ./tables
 
 // Runs a script of sales against the database in a folder, which is created if it's missing.
 data Options {
@@ -18,6 +19,9 @@ data Options {
 }
 
 Options is cli.Cli { database as "DATABASE", script as "SCRIPT" }
+
+// There's no way to change a table but through an event that the engine has checked.
+claim never uses tables.Tables.apply except [Engine.load, Engine.record]
 
 // Why a script was stopped.
 data Stop { exit_code: u8, message: Text }

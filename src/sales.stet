@@ -18,7 +18,9 @@ pub type Ending = rolled_back | failed(message: Text) | differed(Difference)
 // `commit_sent` means that the client has asked to commit, and the message hasn't arrived.
 pub type Status = open | commit_sent | committed | ended(Ending)
 
-pub data Sale { vendor: Text, attempt: Int = 1, status: Status = :open, steps: List<Step> = [] }
+pub type Attempt = Int where it >= 1
+
+pub data Sale { vendor: Text, attempt: Attempt = 1, status: Status = :open, steps: List<Step> = [] }
 
 // `live` is the only standing from which an attempt can commit. `unknown` hasn't begun.
 pub type Standing = unknown | live | committed | blocked
@@ -85,8 +87,7 @@ pub fn Sales.change(edit self, ticket: Ticket, change: Change) fails IllegalChan
   claim if fails { identical(self, old self) }
 
   edit sale = @by_name.get(ticket.sale) else fail IllegalChange {}
-  is_latest = ticket.attempt == sale.attempt and ticket.attempt >= 1
-  if not is_latest or not allows(sale.status, change) { fail IllegalChange {} }
+  if ticket.attempt != sale.attempt or not allows(sale.status, change) { fail IllegalChange {} }
   match change {
     :record(step) => sale.steps.push(step)
     :send_commit => sale.status = :commit_sent

@@ -15,5 +15,5 @@ pub fn Sequences.latest(self, name: Str) -> Int { @drawn.get(name) else 0 }
 pub fn Sequences.advance(edit self, name: Str) {
   claim @latest(name) == (old self).latest(name) + 1
 
-  @drawn.increment(name)
+  @drawn.get_or_insert(name, 0) += 1
 }
