@@ -1,7 +1,7 @@
 // These tests run the real main on a simulated machine.
 import server/scenarios {
-  CommandResult, check_all_or_nothing, check_concurrent, read_file_bytes, run_command, wait,
-  write_file,
+  CommandResult, check_all_or_nothing, check_concurrent, read_file_bytes, power_loss, run_command,
+  start_command, wait, write_file,
 }
 
 const setup = """
@@ -89,5 +89,69 @@ test "a sale that's resumed later commits the time and the id that its client sa
     expect vend("{insert}\nselect count(*) from receipts where at < now() - 3000000").stdout
       .ends_with("count=1\n")
     expect vend("select count(*) from receipts").stdout.ends_with("count=2\n")
+  })
+}
+
+fn sale(vendor: Str) -> Text {
+  """
+    {vendor}: begin {vendor}-1
+    {vendor}: delete from stock limit 1 returning serial
+    {vendor}: insert into issued values ('{vendor}-1', :serial)
+    {vendor}: commit
+    """
+}
+
+test "whatever fails, a sale happens whole or not at all, and a second run finishes it"
+    with scenarios {
+  set_time_limit(120s)
+  with_stock(() => check_all_or_nothing("db", input: sale("ann"), reads: ["db report"]))
+}
+
+test "whatever fails, what a client has been told stays true" with scenarios {
+  set_time_limit(120s)
+  with_stock(() => {
+    _ = vend("{sale("ann")} delayed")
+    told = simulate(() => vend("ann: resume ann-1\nann: commit")).stdout
+    power_loss()
+
+    late = vend("deliver ann-1 1").stdout
+    if told.contains("attempt 1 is blocked") {
+      expect late == "error: ann-1 attempt 1 is blocked\n"
+    }
+
+    settled = vend("ann: resume ann-1\nann: commit")
+    if told.contains("committed") { expect settled.stdout.contains("attempt 2 had committed") }
+    expect settled.exit_code == 0
+    expect run_command("db report").stdout
+      == "2 rows\n  serial=2 pin='2222'\n  serial=3 pin='3333'\n1 row\n  sale='ann-1' serial=1\n"
+  })
+}
+
+test "a delayed commit that races a resume is either found or blocked" with scenarios {
+  set_time_limit(120s)
+  with_stock(() => {
+    _ = vend("{sale("ann")} delayed")
+    check_concurrent(
+      "db",
+      "db",
+      reads: ["db report"],
+      first_input: "ann: resume ann-1",
+      second_input: "deliver ann-1 1",
+    )
+  })
+}
+
+test "a run that was taken for dead can't commit after another has resumed its sale"
+    with scenarios {
+  with_stock(() => {
+    stalled = start_command("db")
+    stalled.type_text("ann: begin a\nann: delete from stock limit 1\n")
+    wait(1s)
+    expect vend("ann: resume a\nann: commit").exit_code == 0
+
+    stalled.type_text("ann: commit\nselect count(*) from stock\n")
+    stalled.close_input()
+    expect stalled.wait_for_exit(1m) == 1
+    expect stalled.stdout().ends_with("ann: error: a attempt 1 is blocked\n1 row\n  count=2\n")
   })
 }

@@ -400,3 +400,98 @@ test "a sale can't go on or commit without a statement that was lost" {
     ann: a attempt 4 committed
     """)
 }
+
+type Seller = ann | bob
+type Trouble = nothing | disconnect | unanswered | delayed
+type RunNumber = Int where 0 <= it < 4
+type Lines = Int where 1 <= it <= 6
+type AttemptNumber = Int where 1 <= it <= 4
+type Move = advance(RunNumber, Lines) | kill(RunNumber, Trouble) | deliver(Seller, AttemptNumber)
+
+// The key of `issued` is a receipt number, so only the engine keeps a sale from issuing twice.
+fn sale_script(seller: Seller, trouble: Trouble) -> Deque<Text> {
+  (take_voucher, issue) = (
+    "delete from stock limit 1 returning serial",
+    "insert into issued values (next(receipts), '{seller.name}', :serial)",
+  )
+  resume = "resume {seller.name}"
+  requests: List<Text> = match trouble {
+    :nothing => [take_voucher, issue, "commit"]
+    :disconnect => [take_voucher, "disconnect", resume, issue, "disconnect", resume, "commit"]
+    :unanswered | :delayed => [take_voucher, issue, "commit {trouble.name}", resume, "commit"]
+  }
+
+  var lines = Deque<Text>()
+  lines.push_back("{seller.name}: begin {seller.name}")
+  for request in requests { lines.push_back("{seller.name}: {request}") }
+  lines
+}
+
+fn Sessions.say(edit self, line: Str, edit database: Engine) -> Text {
+  @perform(script.parse(line) else panic("it isn't blank"), edit database).text
+}
+
+fn count_of(rows: Str, edit database: Engine) -> Int {
+  var operator = Sessions.new()
+  reply = operator.say("select count(*) from {rows}", edit database)
+  (reply.cut('=').1 else "").to_int() else panic("it's a count")
+}
+
+// Two runs of each vendor's script race each other, as if each had been taken for dead.
+test "a sale issues one whole voucher, however its runs are interrupted" (moves: List<Move>) {
+  var database = Engine.new(), network = Sessions.new(), told = Set<Seller>()
+  for line in [
+    "create table stock (serial int primary key)",
+    "create table issued (receipt int primary key, sale text, serial int)",
+    "insert into stock values (1), (2), (3), (4)",
+  ] {
+    _ = network.say(line, edit database)
+  }
+
+  var runs = List.filled(4, Sessions.new())
+  var scripts = List.filled_by(4, run => sale_script(Seller.all[run % 2], Trouble.all[run]))
+  last_runs: List<Move> = [:kill(0, :nothing), :advance(0, 4), :kill(1, :nothing), :advance(1, 4)]
+  for move in moves + last_runs + last_runs {
+    match move {
+      :kill(run, trouble) => {
+        runs[run] = Sessions.new()
+        scripts[run] = sale_script(Seller.all[run % 2], trouble)
+      }
+      :deliver(seller, attempt) => _ = network.say("deliver {seller.name} {attempt}", edit database)
+      :advance(run, lines) => for _ in 0..lines {
+        line = scripts[run].pop_front() else break
+        if runs[run].say(line, edit database).lines()[0].ends_with(" committed") {
+          told.add(Seller.all[run % 2])
+        }
+      }
+    }
+
+    for seller in Seller.all {
+      issued = count_of("issued where sale = '{seller.name}'", edit database)
+      expect issued == 1 or (issued == 0 and not told.has(seller))
+    }
+
+    for serial in 1..=4 {
+      in_stock = count_of("stock where serial = {serial}", edit database)
+      expect in_stock + count_of("issued where serial = {serial}", edit database) == 1
+    }
+  }
+
+  expect told.size == 2
+}
+
+test "a run can't take up a record that another run has begun again" {
+  var database = Engine.new(), first = Sessions.new(), second = Sessions.new()
+  for line in ["ann: begin a", "ann: select next(n) as n"] { _ = first.say(line, edit database) }
+  for line in ["ann: resume a", "ann: rollback", "ann: begin a", "ann: select next(n) as n"] {
+    _ = second.say(line, edit database)
+  }
+
+  expect first.say("ann: commit", edit database) == "ann: error: a attempt 1 is blocked"
+  for _ in 0..2 {
+    expect first.say("ann: resume a", edit database)
+      == "ann: error: another run has begun this sale again; run it from `begin`"
+  }
+
+  expect second.say("ann: commit", edit database) == "ann: a attempt 3 committed"
+}
