@@ -49,7 +49,7 @@ pub fn found_committed(ticket: Ticket, sale: Sale) -> Reply {
 
 pub fn resumed(ticket: Ticket, sale: Sale) -> Reply {
   previous = Ticket { ..ticket, attempt: ticket.attempt - 1 }
-  matched = sale.steps.size.with_noun("answer", "answers")
+  matched = counted(sale.steps.size, "answer")
   news(
     previous,
     "is blocked; {matched} matched, so attempt {ticket.attempt} goes on{record_text(sale)}",
@@ -87,7 +87,7 @@ pub fn ended(ticket: Ticket, sale: Sale, ending: Ending) -> Reply {
 pub fn answer(given: Answer) -> Reply { Reply { text: answer_text(given, "  ") } }
 
 fn answer_text(given: Answer, indent: Str) -> Text {
-  var text = given.count.with_noun("row", "rows")
+  var text = counted(given.count, "row")
   for row in given.rows {
     text.add("\n{indent}")
     for position, value in row {
@@ -98,3 +98,8 @@ fn answer_text(given: Answer, indent: Str) -> Text {
 
   text
 }
+
+// Programs read these numbers, so they have no commas.
+fn counted(count: Int, noun: Str) -> Text { "{count} {noun}{if count == 1 { "" } else { "s" }}" }
+
+expect answer(Answer { count: 1000 }).text == "1000 rows"
