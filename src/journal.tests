@@ -46,6 +46,15 @@ test "a killed writer's record is made durable before anyone acts on it" {
   expect stored() == ["a"]
 }
 
+test "a process carries on after another has cut off a torn write" {
+  var first = open("db"), second = open("db")
+  _ = first.add("a")
+  io.open_to_write("db/journal").add("torn")
+  record: Str? = each(none, "b")
+  expect second.add(record) == ["a"]
+  expect first.add("c") == if record is none { List<Text>() } else { ["b"] }
+}
+
 test "a damaged or foreign file is refused, and left as it is" {
   var journal = open("db")
   _ = journal.add("a")

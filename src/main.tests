@@ -155,3 +155,13 @@ test "a run that was taken for dead can't commit after another has resumed its s
     expect stalled.stdout().ends_with("ann: error: a attempt 1 is blocked\n1 row\n  count=2\n")
   })
 }
+
+const example: [u8] = embed "../examples/interrupted.vend"
+const example_output: [u8] = embed "../examples/interrupted.out"
+
+test "the example prints what its .out file says" with scenarios {
+  scenarios.run(main, autostart: false, () => {
+    expect run_command("db", input: example)
+      == CommandResult { exit_code: 1, stdout: example_output.utf8_lossy() }
+  })
+}

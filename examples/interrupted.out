@@ -1,0 +1,51 @@
+created stock
+created issued
+4 rows
+ann: s1 attempt 1 began
+ann: 1 row
+  pin='1111-0417'
+ann: 1 row
+  receipt=1
+ann: s1 attempt 1 sent its commit and lost the connection
+ann: s1 attempt 1 had committed
+  1. delete from stock limit 1 returning pin
+     1 row
+       pin='1111-0417'
+  2. insert into issued values ('s1', next(receipts), :pin) returning receipt
+     1 row
+       receipt=1
+ann: s2 attempt 1 began
+ann: 1 row
+  pin='2222-9035'
+ann: 1 row
+  receipt=2
+ann: s2 attempt 1 sent its commit and lost the connection
+ann: s2 attempt 1 is blocked; 2 answers matched, so attempt 2 goes on
+  1. delete from stock limit 1 returning pin
+     1 row
+       pin='2222-9035'
+  2. insert into issued values ('s2', next(receipts), :pin) returning receipt
+     1 row
+       receipt=2
+error: s2 attempt 1 is blocked
+ann: s2 attempt 2 committed
+ann: s3 attempt 1 began
+ann: 1 row
+  pin='3333-5862'
+ann: disconnected
+bob: s4 attempt 1 began
+bob: 1 row
+  pin='3333-5862'
+bob: 1 row
+  receipt=3
+bob: s4 attempt 1 committed
+ann: s3 attempt 1 did not commit: answer 1 differs
+  statement: delete from stock limit 1 returning pin
+  saw: 1 row
+    pin='3333-5862'
+  now: 1 row
+    pin='4444-7120'
+3 rows
+  sale='s1' receipt=1 pin='1111-0417'
+  sale='s2' receipt=2 pin='2222-9035'
+  sale='s4' receipt=3 pin='3333-5862'
