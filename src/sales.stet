@@ -86,6 +86,12 @@ pub fn Sales.change(edit self, ticket: Ticket, change: Change) fails IllegalChan
   claim if change is :resume | :end(_) and succeeds { @standing(ticket) is :blocked }
   claim if fails { identical(self, old self) }
 
+  // Until the sale is begun again, its record loses nothing that the client has seen.
+  claim if succeeds and change is not :restart {
+    before = (old @by_name)[ticket.sale].steps
+    @by_name[ticket.sale].steps == if change is :record(step) { before + [step] } else { before }
+  }
+
   edit sale = @by_name.get(ticket.sale) else fail IllegalChange {}
   if ticket.attempt != sale.attempt or not allows(sale.status, change) { fail IllegalChange {} }
   match change {
