@@ -19,3 +19,29 @@
 5. A sale takes effect whole or not at all, and nobody sees its changes before it commits.
 6. Two vendors never sell the same voucher: a sale commits only if what it saw is still true.
 7. A sequence never gives the same number twice.
+
+## Other rules
+- A sale belongs to the vendor who first began it. Nobody else can begin or resume it.
+- Names of vendors and sales are letters, digits, `_` and `-`, and their case matters. In SQL it
+  doesn't.
+- `begin` and `resume` drop the vendor's current connection, and so does any line of that vendor's
+  that's refused. An open sale never expires.
+- A statement in a sale sees the latest committed rows, under the sale's own changes.
+- Only what the client was shown is compared. A change with no `returning` answers with a count, so
+  its replay may change other rows, or start from other values, and still match.
+- A statement that fails in a replay counts as an answer that differs.
+- Once an answer has differed, `resume` reports the same difference, even if the data changes back.
+- If a vendor's statement is refused or is sent with no connection, that run can't go on with the
+  sale or commit it until it has sent the statement again.
+- A script that's run again has to repeat the sale's recorded statements letter for letter.
+- A run that resumes a sale which it didn't begin can't repeat one of its recorded changes, since
+  that run may itself be a repeat. Running the sale from `begin` can.
+- A run can't resume a sale whose record no longer starts with the answers that it saw, as when
+  another run has begun the sale again.
+- A number from a sequence is used up even if its statement or its sale fails.
+- `next()` and `uuid()` are refused where several rows would share one value.
+- A table has exactly one primary key, which can't be updated. Tables can't be dropped or altered.
+- Integers have 64 bits, and a sum that doesn't fit fails. Text is ordered by its bytes, and null
+  sorts first.
+- A run stops if its journal is replaced or cut short. But if that's done between runs, as by
+  restoring a backup, later sales are forgotten and could be issued again.
