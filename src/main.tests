@@ -165,3 +165,25 @@ test "the example prints what its .out file says" with scenarios {
       == CommandResult { exit_code: 1, stdout: example_output.utf8_lossy() }
   })
 }
+
+test "a resumed sale can't take a second voucher by spelling its change another way"
+    with scenarios {
+  with_stock(() => {
+    _ = vend("ann: begin s1\nann: delete from stock limit 1 returning pin")
+    for again in [
+      "DELETE from stock limit 1 returning pin",
+      "delete  from Stock limit 01 returning PIN;",
+      "delete from stock limit 1 returning pin -- once more",
+      "delete from stock limit 1 returning serial, now() as at",
+      "delete from stock limit 1",
+    ] {
+      expect vend("ann: resume s1\nann: {again}\nann: commit").stdout.ends_with(
+        "ann: error: that already ran as statement 1; run the sale from `begin`\n"
+          + "ann: error: not in a sale\n"
+      )
+    }
+
+    expect vend("ann: resume s1\nann: commit").exit_code == 0
+    expect vend("select count(*) from stock").stdout == "1 row\n  count=2\n"
+  })
+}

@@ -27,6 +27,13 @@ pub fn parse(text: Str) -> Sql {
   sql
 }
 
+// Reads a statement from a sale's record.
+pub fn parse_recorded(text: Str) -> Statement {
+  sql = parse(text) catch _ { panic("it was parsed before it was recorded") }
+  :statement(statement) = sql else panic("no sale creates a table")
+  statement
+}
+
 // Consumes the keyword if it comes next, in either case.
 fn Parser.eat(edit self, keyword: Str) -> Bool {
   var ahead = copy @scanner
@@ -117,10 +124,10 @@ fn Parser.statement(edit self) -> Statement {
     fail @scanner.error("expected a statement")
   }
 
-  per_row_from = if action is :insert(_) { @inputs.size } else { 0 }
+  inputs_before_returning = @inputs.size
   outputs: List<Output> = if @eat("returning") { @list(Parser.output) } else { [] }
-  @refuse_unique_inputs(per_row_from)
-  Statement { action, outputs }
+  @refuse_unique_inputs(if action is :insert(_) { inputs_before_returning } else { 0 })
+  Statement { action, outputs, inputs_before_returning }
 }
 
 // An input has one value for the whole statement, so several rows would share a "unique" one.

@@ -1,24 +1,31 @@
 // How far a run's script has got through a sale's record. The record can be ahead, if an earlier
 // run of the script was killed. The script is then answered from the record until it has caught
 // up, so that no statement takes effect twice and none is left out.
+import ./parser
 import ./sales { Step }
-import ./statements { Statement }
+import ./statements { Effect, Statement }
 import ./values { Answer }
 
 // The script doesn't agree with the record. Each index is that of a step.
 pub type Mismatch = expected(index: Size, text: Text) | already_ran(index: Size) | begun_again
 
-// The script has reached `position`. It skipped the first `inherited` steps, by resuming a sale
-// that it hadn't begun. `unanswered` is a statement that it has sent, but that hasn't run.
-pub type Progress { steps: List<Step>, position: Size, inherited: Size, unanswered: Text? = none }
-  where inherited <= position <= steps.size
+// The script has reached `position`. If it resumed a sale that it hadn't begun, it skipped the
+// first steps, and `inherited` has the effect of each. `unanswered` is a statement that it has
+// sent, but that hasn't run.
+pub type Progress {
+  steps: List<Step>,
+  position: Size,
+  inherited: List<Effect?>,
+  unanswered: Text? = none,
+} where inherited.size <= position <= steps.size
 
 pub fn Progress.at_start(steps: [Step]) -> Progress {
-  Progress { steps: copy steps, position: 0, inherited: 0 }
+  Progress { steps: copy steps, position: 0, inherited: [] }
 }
 
 pub fn Progress.at_end(steps: [Step]) -> Progress {
-  Progress { steps: copy steps, position: steps.size, inherited: steps.size }
+  inherited = steps.map(step => parser.parse_recorded(step.text).effect())
+  Progress { steps: copy steps, position: steps.size, inherited }
 }
 
 // Keeps the script's place in the sale's current record, which has to begin with all that the
@@ -45,9 +52,9 @@ pub fn Progress.repeat(edit self, text: Str) -> Answer? fails Mismatch {
 
 // A script that starts with `resume` may be on its second run, and there's no way to tell. So it
 // can't make a change that the sale has made already.
-pub fn Progress.check_new(self, text: Str, statement: Statement) fails Mismatch {
-  if statement.action is :insert(_) | :update(_, _) | :delete(_)
-      and @steps[..@inherited].find_where(step => step.text == text) is some(index) {
+pub fn Progress.check_new(self, statement: Statement) fails Mismatch {
+  effect = statement.effect()
+  if effect is not none and @inherited.find(effect) is some(index) {
     fail Mismatch.already_ran(index)
   }
 }

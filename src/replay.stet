@@ -37,7 +37,6 @@ pub fn replay(steps: [Step], tables: Tables) -> Replay {
 }
 
 fn rerun(step: Step, tables: Tables, edit draft: Draft) -> Response {
-  sql = parser.parse(step.text) catch _ { panic("it was parsed before it was recorded") }
-  :statement(statement) = sql else panic("no sale creates a table")
+  statement = parser.parse_recorded(step.text)
   :answered(executor.run(statement, step.inputs, tables, edit draft)) catch e { :failed(e.message) }
 }

@@ -118,7 +118,7 @@ fn Session.execute(
   edit place = @progress[ticket.sale]
   answer = place.repeat(text) else {
     database.check_live(ticket)
-    place.check_new(text, statement)
+    place.check_new(statement)
     step = database.execute(ticket, text, statement, edit connection.draft) catch Problem(e) {
       return replies.ended(ticket, database.sale(ticket.sale), :failed(e.message))
     }

@@ -62,7 +62,25 @@ pub fn Action.table(self) -> Str? {
 }
 
 // `outputs` is a select's list, or what follows `returning`.
-pub data Statement { action: Action, outputs: List<Output> = [], inputs: List<Input> = [] }
+pub data Statement {
+  action: Action,
+  outputs: List<Output> = [],
+  inputs: List<Input> = [],
+  inputs_before_returning: Size = 0,
+}
+
+// The change that a statement asks for, however it's spelled and whatever it returns.
+pub data Effect { action: Action, inputs: List<Input> }
+
+// Returns none for a statement that only reads.
+pub fn Statement.effect(self) -> Effect? {
+  match @action {
+    :compute | :select(_) | :count(_) => none
+    :insert(_) | :update(_, _) | :delete(_) => {
+      Effect { action: @action, inputs: copy @inputs.first_items(@inputs_before_returning) }
+    }
+  }
+}
 
 // A table is created outside any sale, so that isn't a Statement.
 pub type Sql = create(Schema) | statement(Statement)
