@@ -10,13 +10,13 @@ import ./values { Answer }
 pub type Mismatch = expected(index: Size, text: Text) | already_ran(index: Size) | begun_again
 
 // The script has reached `position`. If it resumed a sale that it hadn't begun, it skipped the
-// first steps, and `inherited` has the effect of each. `unanswered` is a statement that it has
-// sent, but that hasn't run.
+// first steps, and `inherited` has the effect of each. `unanswered` has the statements that it
+// has sent but that haven't run, oldest first.
 pub type Progress {
   steps: List<Step>,
   position: Size,
   inherited: List<Effect?>,
-  unanswered: Text? = none,
+  unanswered: List<Text> = [],
 } where inherited.size <= position <= steps.size
 
 pub fn Progress.at_start(steps: [Step]) -> Progress {
@@ -37,16 +37,15 @@ pub fn Progress.follow(edit self, steps: [Step]) fails Mismatch {
 
 // A script doesn't wait to see whether a statement ran. So if one doesn't, the sale can't go on
 // or commit until it has been sent again.
-pub fn Progress.note_sent(edit self, text: Str) {
-  if @unanswered is none { @unanswered = text }
-}
+pub fn Progress.note_sent(edit self, text: Str) { _ = @unanswered.push_unique(text) }
 
 // Returns the recorded answer, or none if the statement is new and has to be run.
 pub fn Progress.repeat(edit self, text: Str) -> Answer? fails Mismatch {
-  if @unanswered is some(owed) and owed != text { fail Mismatch.expected(@position, owed) }
+  if @unanswered.first() is some(owed) and owed != text { fail Mismatch.expected(@position, owed) }
   step = try @steps.get(@position)
   if step.text != text { fail Mismatch.expected(@position, step.text) }
-  (@position, @unanswered) = (@position + 1, none)
+  @position += 1
+  @unanswered.retain(owed => owed != text)
   step.answer
 }
 
@@ -62,12 +61,13 @@ pub fn Progress.check_new(self, statement: Statement) fails Mismatch {
 pub fn Progress.add(edit self, take step: Step) {
   require @position == @steps.size
 
+  @unanswered.retain(owed => owed != step.text)
   @steps.push(step)
-  (@position, @unanswered) = (@position + 1, none)
+  @position += 1
 }
 
 // A commit covers the whole record, so that has to be just what the script has asked for.
 pub fn Progress.check_caught_up(self) fails Mismatch {
   if @steps.get(@position) is some(step) { fail Mismatch.expected(@position, step.text) }
-  if @unanswered is some(owed) { fail Mismatch.expected(@position, owed) }
+  if @unanswered.first() is some(owed) { fail Mismatch.expected(@position, owed) }
 }

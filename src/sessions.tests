@@ -396,8 +396,39 @@ test "a sale can't go on or commit without a statement that was lost" {
     ann: a attempt 3 is blocked; 0 answers matched, so attempt 4 goes on
     > ann: delete from stock limit 1
     ann: 1 row
+    > ann: insert into issued values ('a', 1)
+    ann: 1 row
     > ann: commit
     ann: a attempt 4 committed
+    """)
+}
+
+test "a sale can't commit with only the first of two statements that were lost" {
+  expect_transcript("""
+    > ann: begin a
+    ann: a attempt 1 began
+    > ann: disconnect
+    ann: disconnected
+    > ann: delete from stock limit 1
+    ann: error: not in a sale
+    > ann: insert into issued values ('a', 1)
+    ann: error: not in a sale
+    > ann: delete from stock limit 1
+    ann: error: not in a sale
+    > ann: resume a
+    ann: a attempt 1 is blocked; 0 answers matched, so attempt 2 goes on
+    > ann: delete from stock limit 1
+    ann: 1 row
+    > ann: commit
+    ann: error: this sale's statement 2 is: insert into issued values ('a', 1)
+    > ann: resume a
+    ann: a attempt 2 is blocked; 1 answer matched, so attempt 3 goes on
+      1. delete from stock limit 1
+         1 row
+    > ann: insert into issued values ('a', 1)
+    ann: 1 row
+    > ann: commit
+    ann: a attempt 3 committed
     """)
 }
 
