@@ -10,10 +10,15 @@ pub data Schema { name: Text, columns: List<Column>, key: Size } where key < col
 // A row's new contents, or none if it's deleted.
 pub data Write { table: Text, key: Value, row: Row? }
 
+spec fn Write.is_at(self, name: Text, key: SortKey) -> Bool {
+  @table == name and @key.sort_key() == key
+}
+
 // Both ends are included, and none leaves that end open.
 pub data KeyRange { low: SortKey? = none, high: SortKey? = none }
 
 type Table { schema: Schema, rows: SortedMap<SortKey, Row> }
+  claim @rows.is_valid()
 
 pub type Tables { by_name: Map<Text, Table> }
 
@@ -21,15 +26,49 @@ pub fn Tables.new() -> Tables { Tables { by_name: Map() } }
 
 pub fn Tables.schema(self, name: Str) -> read Schema? { (try @by_name.get(name)).schema }
 
+// The committed row that has this key, if there is one.
+pub spec fn Tables.row(self, name: Text, key: SortKey) -> Row? {
+  (try @by_name.get(name)).rows.get(key)
+}
+
+// What becomes of a row once the writes have been made, in order.
+pub spec fn row_after(writes: [Write], name: Text, key: SortKey, row: Row?) -> Row? {
+  claim if any write in writes { write.is_at(name, key) } {
+    any write in writes { write.is_at(name, key) and write.row == result }
+  } else {
+    result == row
+  }
+
+  last = writes.last() else return row
+  if last.is_at(name, key) { return last.row }
+  row_after(writes[..writes.size - 1], name, key, row)
+}
+
 pub fn Tables.create(edit self, take schema: Schema) {
   require @schema(schema.name) is none
+  claim every name: Text {
+    every key: SortKey { @row(name, key) == (old self).row(name, key) }
+  }
 
   name = copy schema.name
   @by_name[name] = Table { schema, rows: SortedMap.new() }
 }
 
 pub fn Tables.apply(edit self, writes: [Write]) {
-  for write in writes {
+  // Every write is made, and no other row changes.
+  claim every name: Text {
+    every key: SortKey {
+      @row(name, key) == row_after(writes, name, key, (old self).row(name, key))
+    }
+  }
+
+  for done, write in writes {
+    invariant every name: Text {
+      every key: SortKey {
+        @row(name, key) == row_after(writes[..done], name, key, (old self).row(name, key))
+      }
+    }
+
     edit table = @by_name.get(write.table) else panic("tables are never dropped")
     _ = if write.row is some(row) {
       table.rows.put(write.key.sort_key(), row)
@@ -42,17 +81,68 @@ pub fn Tables.apply(edit self, writes: [Write]) {
 // Changes that lie over the committed rows. Whoever reads through a draft sees the latest
 // committed version of each row that the draft hasn't touched.
 pub type Draft { by_table: Map<Text, SortedMap<SortKey, Write>> }
+  // Each write is filed under its own table and key.
+  claim every name, changes in @by_table {
+    changes.is_valid() and every entry in changes.entries() { entry.value.is_at(name, entry.key) }
+  }
+
+spec fn Draft.write_at(self, name: Text, key: SortKey) -> Write? {
+  (try @by_table.get(name)).get(key)
+}
+
+// What the draft makes of a committed row.
+pub spec fn Draft.row(self, name: Text, key: SortKey, committed: Row?) -> Row? {
+  if @write_at(name, key) is some(write) { write.row } else { committed }
+}
+
+// `after` has every change that's in the draft, and each other row is as it was `before`.
+pub spec fn Draft.is_applied(self, before: Tables, after: Tables) -> Bool {
+  every name: Text {
+    every key: SortKey {
+      after.row(name, key) == @row(name, key, before.row(name, key))
+    }
+  }
+}
 
 pub fn Draft.new() -> Draft { Draft { by_table: Map() } }
 
 pub fn Draft.write(edit self, take write: Write) {
+  // It keeps this write, and all that it had for other rows.
+  claim every name: Text {
+    every key: SortKey {
+      every committed: Row? {
+        @row(name, key, committed)
+          == row_after([old write], name, key, (old self).row(name, key, committed))
+      }
+    }
+  }
+
   edit changes = @by_table.get_or_insert_by(write.table, () => SortedMap.new())
   _ = changes.put(write.key.sort_key(), write)
 }
 
 pub fn Draft.writes(self) -> List<Write> {
+  // Making these writes does just what the draft says, to every row.
+  claim every name: Text {
+    every key: SortKey {
+      every committed: Row? {
+        row_after(result, name, key, committed) == @row(name, key, committed)
+      }
+    }
+  }
+
   var writes = List<Write>()
-  for _, changes in @by_table { writes.append(changes.values()) }
+  for _, changes in @by_table {
+    invariant every write in writes { @write_at(write.table, write.key.sort_key()) == write }
+    invariant every name: Text {
+      every key: SortKey {
+        if not _rest.has(name) and @write_at(name, key) is some(write) { writes.has(write) }
+      }
+    }
+
+    writes.append(changes.values())
+  }
+
   writes
 }
 
