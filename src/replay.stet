@@ -7,7 +7,51 @@ import ./tables { Draft, Tables }
 // `matched` holds the changes that the statements made this time.
 pub type Replay = matched(Draft) | differed(Difference)
 
+// What a statement answered, and the sale's changes after it.
+pub data Outcome { response: Response, draft: Draft }
+
+// What the step's statement gives with its recorded values, on these tables and under this draft.
+// Only claims use it. It mustn't call `rerun`, which they check against it.
+pub fn outcome(step: Step, tables: Tables, draft: Draft) -> Outcome? {
+  :statement(statement) = (parser.parse(step.text) catch _ { return none }) else return none
+  var after = copy draft
+  answer = executor.run(statement, step.inputs, tables, edit after) catch problem {
+    return Outcome { response: :failed(problem.message), draft: after }
+  }
+
+  Outcome { response: :answered(answer), draft: after }
+}
+
+// The changes that the steps make if they're run in order on these tables, each under the changes
+// of those before it. It's none unless each gives the answer that was recorded.
+pub spec fn replayed(steps: [Step], tables: Tables) -> Draft? {
+  step = steps.last() else return Draft.new()
+  now = try outcome(step, tables, try replayed(steps[..steps.size - 1], tables))
+  if now.response == :answered(step.answer) { now.draft } else { none }
+}
+
+// The steps before it match, and it has the other response that its own step now gives.
+pub spec fn is_first_difference(difference: Difference, steps: [Step], tables: Tables) -> Bool {
+  steps.get(difference.index) is some(step)
+    and replayed(steps[..difference.index], tables) is some(draft)
+    and outcome(step, tables, draft) is some(now)
+    and now.response == difference.now
+    and now.response != :answered(step.answer)
+}
+
+proof fn no_match_after_a_difference(steps: [Step], tables: Tables, count: Int) {
+  require 0 <= count <= steps.size and replayed(steps[..count], tables) is none
+  claim replayed(steps, tables) is none
+}
+
 pub fn replay(steps: [Step], tables: Tables) -> Replay {
+  // It matches just when every answer still holds. Otherwise it names the first that doesn't.
+  claim match result {
+    :matched(draft) => identical(replayed(steps, tables), some(draft))
+    :differed(difference) =>
+      replayed(steps, tables) is none and is_first_difference(difference, steps, tables)
+  }
+
   // It goes on to a statement only if each one before it gave the answer that the client saw.
   claim before rerun(_, _, _) {
     every rerun(step, _, _) returned now { now == :answered(step.answer) }
@@ -29,14 +73,23 @@ pub fn replay(steps: [Step], tables: Tables) -> Replay {
 
   var draft = Draft.new()
   for index, step in steps {
+    invariant identical(replayed(steps[..index], tables), some(draft))
+
     now = rerun(step, tables, edit draft)
-    if now != :answered(step.answer) { return :differed(Difference { index, now }) }
+    if now != :answered(step.answer) {
+      proof no_match_after_a_difference(steps, tables, index + 1)
+      return :differed(Difference { index, now })
+    }
   }
 
   :matched(draft)
 }
 
 fn rerun(step: Step, tables: Tables, edit draft: Draft) -> Response {
+  claim outcome(step, tables, old draft) is some(now)
+    and now.response == result
+    and identical(now.draft, draft)
+
   statement = parser.parse_recorded(step.text)
   :answered(executor.run(statement, step.inputs, tables, edit draft)) catch e { :failed(e.message) }
 }
