@@ -5,18 +5,11 @@ import uuid
 import ./executor
 import ./formulas { Problem }
 import ./replay
-import ./sales { Change, Ending, Sale, Sales, Standing, Step, Ticket }
-import ./sequences { Sequences }
+import ./sales { Ending, Sale, Standing, Step, Ticket }
+import ./state { Event, State }
 import ./statements { Input, Statement }
-import ./tables { Draft, Schema, Tables, Write }
+import ./tables { Draft, Schema }
 import ./values { Answer, Value }
-
-type Event =
-  | created(Schema)
-  | written(List<Write>)  // by a statement outside any sale
-  | drew(sequence: Text)
-  | opened(sale: Text, vendor: Text)
-  | changed(Ticket, Change)
 
 // One record of the journal. Its events take effect together or not at all.
 data Entry { events: List<Event> }
@@ -42,33 +35,26 @@ pub type Opening =
   | resumed(Ticket, Draft)  // The ticket is the new attempt's.
   | settled(Ticket, Verdict)
 
-pub type Engine {
-  tables: Tables,
-  pub readonly sales: Sales,
-  sequences: Sequences,
-  unsaved: List<Event> = [],
-}
+pub type Engine { pub readonly state: State, unsaved: List<Event> = [] }
   // Whatever a client sends or the journal holds, an attempt that has been settled stays so.
   claim every method {
     every ticket: Ticket {
-      (old @sales).standing(ticket) is :unknown | :live
-        or @sales.standing(ticket) == (old @sales).standing(ticket)
+      (old @state.sales).standing(ticket) is :unknown | :live
+        or @state.sales.standing(ticket) == (old @state.sales).standing(ticket)
     }
   }
 
   // Nothing that a sale does before it commits changes the tables.
   claim every pub method except [load, create_table, run_alone, commit, deliver] {
-    identical(@tables, old @tables)
+    identical(@state.tables, old @state.tables)
   }
 
-pub fn Engine.new() -> Engine {
-  Engine { tables: Tables.new(), sales: Sales.new(), sequences: Sequences.new() }
-}
+pub fn Engine.new() -> Engine { Engine { state: State.new() } }
 
 pub fn Engine.load(edit self, record: [u8]) {
   entry = bytes.try_decode<Entry>(record) else fail BadRecord {}
   for event in entry.events {
-    @apply(event) catch _ { fail BadRecord {} }
+    @state.apply(event) catch _ { fail BadRecord {} }
   }
 }
 
@@ -78,31 +64,13 @@ pub fn Engine.take_unsaved(edit self) -> List<u8>? {
   bytes.encode(Entry { events: replace(edit @unsaved, []) })
 }
 
-fn Engine.apply(edit self, event: Event) {
-  // A sale's changes reach the tables only as its live attempt becomes the committed one.
-  claim if event is :changed(ticket, _) and not identical(@tables, old @tables) {
-    (old @sales).standing(ticket) is :live and @sales.standing(ticket) is :committed
-  }
-
-  match event {
-    :created(schema) => @tables.create(schema)
-    :written(writes) => @tables.apply(writes)
-    :drew(sequence) => @sequences.advance(sequence)
-    :opened(name, vendor) => @sales.open(name, vendor)
-    :changed(ticket, change) => {
-      @sales.change(ticket, change)
-      if change is :commit(writes) { @tables.apply(writes) }
-    }
-  }
-}
-
 fn Engine.record(edit self, take event: Event) {
-  @apply(event) catch _ { panic("the sale's state was checked first") }
+  @state.apply(event) catch _ { panic("the sale's state was checked first") }
   @unsaved.push(event)
 }
 
 pub fn Engine.create_table(edit self, schema: Schema) {
-  if @tables.schema(schema.name) is not none {
+  if @state.tables.schema(schema.name) is not none {
     fail Problem { message: "there is already a table {schema.name}" }
   }
 
@@ -119,7 +87,7 @@ fn Engine.inputs(edit self, wanted: [Input], sale: Str?) -> List<Value> {
       :uuid => :text("{uuid.v4(Random.bytes(16))}")
       :next(sequence) => {
         @record(:drew(sequence))
-        :int(@sequences.latest(sequence))
+        :int(@state.sequences.latest(sequence))
       }
       :earlier_answer(column) => @earlier_answer(sale, column)
         else fail Problem { message: ":{column} needs an earlier answer with exactly one row" }
@@ -132,7 +100,7 @@ fn Engine.inputs(edit self, wanted: [Input], sale: Str?) -> List<Value> {
 // Only the latest answer with that column counts. If that found nothing, an older value mustn't
 // stand in for it.
 fn Engine.earlier_answer(self, sale: Str?, column: Str) -> Value? {
-  steps = (try @sales.by_name.get(try sale)).steps
+  steps = (try @state.sales.by_name.get(try sale)).steps
   answer = (try steps.last_where(step => step.answer.columns.has(column))).answer
   [row] = answer.rows else return none
   row[try answer.columns.find(column)]
@@ -142,14 +110,14 @@ fn Engine.earlier_answer(self, sale: Str?, column: Str) -> Value? {
 pub fn Engine.run_alone(edit self, statement: Statement) -> Answer {
   var draft = Draft.new()
   inputs = @inputs(statement.inputs, none)
-  answer = executor.run(statement, inputs, @tables, edit draft)
+  answer = executor.run(statement, inputs, @state.tables, edit draft)
   writes = draft.writes()
   if not writes.is_empty() { @record(:written(writes)) }
   answer
 }
 
 pub fn Engine.sale(self, name: Str) -> read Sale fails Refusal {
-  @sales.by_name.get(name) else fail Refusal.no_such_sale(name)
+  @state.sales.by_name.get(name) else fail Refusal.no_such_sale(name)
 }
 
 // Returns the ticket of the sale's latest attempt, if the sale is this vendor's.
@@ -160,7 +128,7 @@ fn Engine.latest(self, name: Str, vendor: Str) -> Ticket {
 }
 
 pub fn Engine.check_live(self, ticket: Ticket) {
-  match @sales.standing(ticket) {
+  match @state.sales.standing(ticket) {
     :live => {}
     :committed => fail Refusal.already_committed(ticket)
     :blocked => fail Refusal.blocked(ticket)
@@ -171,16 +139,16 @@ pub fn Engine.check_live(self, ticket: Ticket) {
 // The sale's whole record was replayed on this engine's tables, and matched.
 spec fn replay_matched(engine: Engine, name: Str) -> Bool {
   any replay.replay(steps, tables) returned :matched(_) {
-    engine.sales.by_name.get(name) is some(sale)
+    engine.state.sales.by_name.get(name) is some(sale)
       and steps == sale.steps
-      and identical(tables, engine.tables)
+      and identical(tables, engine.state.tables)
   }
 }
 
 // Begins a new sale, or begins again one that ended without committing. Any other is resumed, so
 // it's always safe to run a script again.
 pub fn Engine.begin(edit self, name: Str, vendor: Str) -> Opening {
-  if not @sales.by_name.has(name) {
+  if not @state.sales.by_name.has(name) {
     @record(:opened(name, vendor))
     return :began(@latest(name, vendor))
   }
@@ -195,9 +163,9 @@ pub fn Engine.begin(edit self, name: Str, vendor: Str) -> Opening {
 // the next attempt begins only if a replay gives every answer that the client saw.
 pub fn Engine.resume(edit self, name: Str, vendor: Str) -> Opening {
   // A vendor always gets a verdict on its own sale, and the verdict is true.
-  claim succeeds == ((old @sales).by_name.get(name) is some(sale) and sale.vendor == vendor)
-  claim if succeeds and (old @sales).by_name.get(name) is some(sale) {
-    @sales.standing(Ticket { sale: name, attempt: sale.attempt })
+  claim succeeds == ((old @state.sales).by_name.get(name) is some(sale) and sale.vendor == vendor)
+  claim if succeeds and (old @state.sales).by_name.get(name) is some(sale) {
+    @state.sales.standing(Ticket { sale: name, attempt: sale.attempt })
       == if result is :settled(_, :committed) { Standing.committed } else { Standing.blocked }
   }
 
@@ -207,7 +175,7 @@ pub fn Engine.resume(edit self, name: Str, vendor: Str) -> Opening {
   match @sale(name).status {
     :committed => :settled(previous, :committed)
     :ended(ending) => :settled(previous, :ended(ending))
-    :open | :commit_sent => match replay.replay(@sale(name).steps, @tables) {
+    :open | :commit_sent => match replay.replay(@sale(name).steps, @state.tables) {
       :matched(draft) => {
         @record(:changed(previous, :resume))
         :resumed(@latest(name, vendor), draft)
@@ -234,7 +202,7 @@ pub fn Engine.execute(
   @check_live(ticket)
   step = {
     inputs = @inputs(statement.inputs, ticket.sale)
-    Step { text, inputs, answer: executor.run(statement, inputs, @tables, edit draft) }
+    Step { text, inputs, answer: executor.run(statement, inputs, @state.tables, edit draft) }
   } catch problem {
     _ = @end(ticket, :failed(problem.message))
     fail problem
@@ -249,24 +217,24 @@ pub fn Engine.execute(
 // at this moment.
 pub fn Engine.commit(edit self, ticket: Ticket) -> Verdict {
   // A commit that comes late or comes twice changes nothing.
-  claim if (old @sales).standing(ticket) is not :live { identical(self, old self) }
-  claim fails == ((old @sales).standing(ticket) is :blocked)
+  claim if (old @state.sales).standing(ticket) is not :live { identical(self, old self) }
+  claim fails == ((old @state.sales).standing(ticket) is :blocked)
 
   // The verdict is true, and an attempt only commits if its answers still hold.
   claim if succeeds {
-    @sales.standing(ticket)
+    @state.sales.standing(ticket)
       == if result is :committed { Standing.committed } else { Standing.blocked }
   }
 
-  claim if (old @sales).standing(ticket) is :live and succeeds and result is :committed {
+  claim if (old @state.sales).standing(ticket) is :live and succeeds and result is :committed {
     replay_matched((old self), ticket.sale)
   }
 
-  claim if succeeds and result is :ended(_) { identical(@tables, old @tables) }
+  claim if succeeds and result is :ended(_) { identical(@state.tables, old @state.tables) }
 
-  if @sales.standing(ticket) is :committed { return :committed }
+  if @state.sales.standing(ticket) is :committed { return :committed }
   @check_live(ticket)
-  match replay.replay(@sale(ticket.sale).steps, @tables) {
+  match replay.replay(@sale(ticket.sale).steps, @state.tables) {
     :matched(draft) => {
       @record(:changed(ticket, :commit(draft.writes())))
       :committed
@@ -277,15 +245,15 @@ pub fn Engine.commit(edit self, ticket: Ticket) -> Verdict {
 
 // Notes that the client has sent a commit that the network is holding up, for `deliver`.
 pub fn Engine.delay_commit(edit self, ticket: Ticket) {
-  if @sales.standing(ticket) is :live { @record(:changed(ticket, :send_commit)) }
+  if @state.sales.standing(ticket) is :live { @record(:changed(ticket, :send_commit)) }
 }
 
 // A delayed commit message arrives, perhaps not for the first time.
 pub fn Engine.deliver(edit self, ticket: Ticket) -> Verdict {
-  claim if (old @sales).standing(ticket) is not :live { identical(self, old self) }
-  claim if (old @sales).standing(ticket) is :blocked { fails }
+  claim if (old @state.sales).standing(ticket) is not :live { identical(self, old self) }
+  claim if (old @state.sales).standing(ticket) is :blocked { fails }
 
-  is_unsent = match @sales.standing(ticket) {
+  is_unsent = match @state.sales.standing(ticket) {
     :unknown => true
     :live => @sale(ticket.sale).status is not :commit_sent
     :committed | :blocked => false

@@ -84,7 +84,7 @@ fn Real.ask(edit self, text: Str) -> Answer {
 }
 
 fn Real.ticket(self, name: Name, age: Int = 0) -> Ticket {
-  Ticket { sale: name.name, attempt: @engine.sales.by_name[name.name].attempt - age }
+  Ticket { sale: name.name, attempt: @engine.state.sales.by_name[name.name].attempt - age }
 }
 
 fn described(verdict: Verdict) -> Text {

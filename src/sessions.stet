@@ -62,7 +62,10 @@ fn Session.serve(edit self, request: Request, edit database: Engine) -> Reply {
       ticket = held?.ticket else return replies.not_in_a_sale()
       @progress[ticket.sale].check_caught_up()
       reply = commit(ticket, delivery, edit database)
-      if database.sales.standing(ticket) is :committed { _ = @progress.swap_remove(ticket.sale) }
+      if database.state.sales.standing(ticket) is :committed {
+        _ = @progress.swap_remove(ticket.sale)
+      }
+
       reply
     }
     :roll_back => {
