@@ -35,7 +35,16 @@ pub type Opening =
   | resumed(Ticket, Draft)  // The ticket is the new attempt's.
   | settled(Ticket, Verdict)
 
-pub type Engine { pub readonly state: State, unsaved: List<Event> = [] }
+// `saved` is the state that the records which it has loaded or given out lead to.
+pub type Engine {
+  pub readonly state: State,
+  unsaved: List<Event> = [],
+  pub readonly saved: ProofOnly<State>,
+}
+  // Each change since then is among the events that will go to the journal, and no other is.
+  claim identical(@saved.after(@unsaved), some(@state))
+  claim every method except [load, take_unsaved] { identical(@saved, old @saved) }
+
   // Whatever a client sends or the journal holds, an attempt that has been settled stays so.
   claim every method {
     every ticket: Ticket {
@@ -49,22 +58,59 @@ pub type Engine { pub readonly state: State, unsaved: List<Event> = [] }
     identical(@state.tables, old @state.tables)
   }
 
-pub fn Engine.new() -> Engine { Engine { state: State.new() } }
+pub fn Engine.new() -> Engine {
+  Engine { state: State.new(), saved: proof_only(State.new()) }
+}
+
+pub fn Engine.is_saved(self) -> Bool { @unsaved.is_empty() }
+
+// The record's events turn one state into the other.
+pub spec fn leads_to(before: State, record: [u8], after: State) -> Bool {
+  any entry: Entry {
+    bytes.spells(record, entry) and identical(before.after(entry.events), some(after))
+  }
+}
 
 pub fn Engine.load(edit self, record: [u8]) {
+  require @is_saved()
+  claim @is_saved()
+
+  // Whoever loads a record ends up in just the state that its writer was in.
+  claim every after: State {
+    if leads_to(old @state, record, after) { succeeds and identical(@state, after) }
+  }
+
   entry = bytes.try_decode<Entry>(record) else fail BadRecord {}
-  for event in entry.events {
+  for done, event in entry.events {
+    invariant identical(@saved, @state)
+    invariant identical((old @state).after(entry.events[..done]), some(@state))
+
+    proof if (old @state).after(entry.events) is not none {
+      state.earlier_events_were_allowed(old @state, entry.events, done + 1)
+    }
+
     @state.apply(event) catch _ { fail BadRecord {} }
+    @saved = proof_only(@state)
   }
 }
 
 // Returns the record of what has changed since the last call, if anything has.
 pub fn Engine.take_unsaved(edit self) -> List<u8>? {
-  if @unsaved.is_empty() { return none }
+  claim @is_saved() and identical(@state, old @state)
+  claim if result is some(record) {
+    leads_to(old @saved, record, @state)
+  } else {
+    identical(old @saved, @state)
+  }
+
+  if @is_saved() { return none }
+  @saved = proof_only(@state)
   bytes.encode(Entry { events: replace(edit @unsaved, []) })
 }
 
 fn Engine.record(edit self, take event: Event) {
+  claim identical((old @state).applied(event), some(@state))
+
   @state.apply(event) catch _ { panic("the sale's state was checked first") }
   @unsaved.push(event)
 }
@@ -79,6 +125,8 @@ pub fn Engine.create_table(edit self, schema: Schema) {
 
 // Works out a statement's inputs.
 fn Engine.inputs(edit self, wanted: [Input], sale: Str?) -> List<Value> {
+  claim identical(@state.tables, old @state.tables) and identical(@state.sales, old @state.sales)
+
   now = Clock.now()
   var given = List<Value>()
   for input in wanted {

@@ -48,6 +48,15 @@ pub fn Journal.start_turn<E>(edit self, load: fn([u8]) fails E) -> Turn {
 
 // Adds the record, if there is one. If this fails, the record may or may not have been added.
 pub fn Journal.finish_turn(edit self, take turn: Turn, record: [u8]?) {
+  // The record is written in its frame, and synced after that.
+  claim if succeeds and record is some(bytes) {
+    any io.Appender.add(_, added) returned _ { added == framing.frame(bytes, (old turn).log.size) }
+  }
+
+  claim if succeeds {
+    after io.Appender.add(_, _) returned _ { io.Appender.sync returned _ }
+  }
+
   var log = take turn.log
   if record is some(bytes) {
     log.add(framing.frame(bytes, log.size))

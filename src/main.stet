@@ -38,10 +38,26 @@ fn unusable(reason: journal.Unusable) -> Stop {
 }
 
 type Run { log: Journal, database: Engine, vendors: Sessions }
+  // No change is left over from one turn to the next.
+  claim @database.is_saved()
 
 // After a failure, the engine may hold changes that the journal doesn't, so the run has to stop.
 fn Run.take_turn(edit self, command: Command) -> Reply {
   claim if succeeds { Journal.finish_turn returned _ }
+
+  // The command runs during the turn, and the journal is given a record of all that it changed.
+  claim before Sessions.perform(_, _, database) {
+    Journal.start_turn returned _ and identical(database.saved, database.state)
+  }
+
+  claim before Journal.finish_turn(_, _, record) {
+    last Sessions.perform(_, _, database) returned _
+      and if record is some(bytes) {
+        engine.leads_to(database.saved, bytes, database.state)
+      } else {
+        identical(database.saved, database.state)
+      }
+  }
 
   turn = @log.start_turn(record => @database.load(record))
   reply = @vendors.perform(command, edit @database)

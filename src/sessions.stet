@@ -23,6 +23,9 @@ pub type Sessions { by_vendor: Map<Text, Session> }
 pub fn Sessions.new() -> Sessions { Sessions { by_vendor: Map() } }
 
 pub fn Sessions.perform(edit self, command: Command, edit database: Engine) -> Reply {
+  // Whatever it changes is left for the caller to save.
+  claim identical(database.saved, old database.saved)
+
   match command {
     :sql(:create(schema)) => {
       database.create_table(schema) catch problem { return replies.error(problem.message) }

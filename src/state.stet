@@ -20,7 +20,30 @@ pub fn State.new() -> State {
   State { tables: Tables.new(), sales: Sales.new(), sequences: Sequences.new() }
 }
 
+// Only claims use this, since they can't call a method that edits.
+pub fn State.applied(self, event: Event) -> State? {
+  var next = copy self
+  next.apply(event) catch _ { return none }
+  next
+}
+
+// What the events make of this state, or none if one of them isn't allowed.
+pub spec fn State.after(self, events: [Event]) -> State? {
+  last = events.last() else return self
+  (try @after(events[..events.size - 1])).applied(last)
+}
+
+pub proof fn earlier_events_were_allowed(start: State, events: [Event], count: Int) {
+  require 0 <= count <= events.size and start.after(events) is not none
+  claim start.after(events[..count]) is not none
+}
+
 pub fn State.apply(edit self, event: Event) {
+  claim if succeeds { identical((old self).applied(event), some(self)) }
+  claim if fails {
+    (old self).applied(event) is none and identical(self, old self)
+  }
+
   // A sale's changes reach the tables only as its live attempt becomes the committed one.
   claim if event is :changed(ticket, _) and not identical(@tables, old @tables) {
     (old @sales).standing(ticket) is :live and @sales.standing(ticket) is :committed
