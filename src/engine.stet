@@ -53,6 +53,9 @@ pub type Engine {
     }
   }
 
+  // Beginning, resuming or ending a sale never gets to the panic in `record`.
+  claim every pub method except [load, execute, delay_commit] { State.apply never failed }
+
   // Nothing that a sale does before it commits changes the tables.
   claim every pub method except [load, create_table, run_alone, commit, deliver] {
     identical(@state.tables, old @state.tables)
@@ -193,9 +196,69 @@ spec fn replay_matched(engine: Engine, name: Str) -> Bool {
   }
 }
 
+// The changes that the sale's record makes on the current tables, or none if an answer differs.
+spec fn replayed(now: State, name: Str) -> Draft? {
+  replay.replayed((try now.sales.by_name.get(name)).steps, now.tables)
+}
+
+// The verdict names the first answer in the sale's record that no longer holds.
+spec fn names_first_difference(verdict: Verdict, now: State, name: Str) -> Bool {
+  verdict is :ended(:differed(difference))
+    and now.sales.by_name.get(name) is some(sale)
+    and replay.is_first_difference(difference, sale.steps, now.tables)
+}
+
+// An open sale goes on if every answer still holds, as its next attempt and with its replay's
+// changes. Otherwise its vendor is told the first difference. Any other is reported as it stands.
+spec fn is_resumption(opening: Opening, name: Str, before: State, after: State) -> Bool {
+  sale = before.sales.by_name.get(name) else return false
+  if after.sales.by_name.get(name)?.steps != sale.steps { return false }
+  match opening {
+    :began(_) => false
+    :resumed(ticket, draft) => {
+      sale.status is :open | :commit_sent
+        and identical(replayed(before, name), some(draft))
+        and ticket.sale == name
+        and ticket.attempt == sale.attempt + 1
+        and after.sales.standing(ticket) is :live
+    }
+    :settled(ticket, verdict) => ticket == Ticket { sale: name, attempt: sale.attempt }
+      and match sale.status {
+        :committed => verdict is :committed
+        :ended(ending) => verdict == :ended(ending)
+        :open | :commit_sent =>
+          replayed(before, name) is none and names_first_difference(verdict, before, name)
+      }
+  }
+}
+
+// If every answer still holds, the sale commits, with all of its replay's changes and no others.
+// Otherwise the tables are as they were, and its vendor is told the first difference.
+spec fn is_commit(verdict: Verdict, name: Str, before: State, after: State) -> Bool {
+  if replayed(before, name) is some(draft) {
+    verdict is :committed and draft.is_applied(before.tables, after.tables)
+  } else {
+    names_first_difference(verdict, before, name) and identical(after.tables, before.tables)
+  }
+}
+
 // Begins a new sale, or begins again one that ended without committing. Any other is resumed, so
 // it's always safe to run a script again.
 pub fn Engine.begin(edit self, name: Str, vendor: Str) -> Opening {
+  claim succeeds
+    == ((old @state.sales).by_name.get(name) is not some(sale) or sale.vendor == vendor)
+  claim if succeeds {
+    if (old @state.sales).by_name.get(name) is some(sale) and sale.status is not :ended(_) {
+      is_resumption(result, name, old @state, @state)
+    } else {
+      result is :began(ticket)
+        and ticket.sale == name
+        and (old @state.sales).standing(ticket) is :unknown
+        and @state.sales.standing(ticket) is :live
+        and @state.sales.by_name[name].steps.is_empty()
+    }
+  }
+
   if not @state.sales.by_name.has(name) {
     @record(:opened(name, vendor))
     return :began(@latest(name, vendor))
@@ -218,6 +281,7 @@ pub fn Engine.resume(edit self, name: Str, vendor: Str) -> Opening {
   }
 
   claim if succeeds and result is :resumed(_, _) { replay_matched((old self), name) }
+  claim if succeeds { is_resumption(result, name, old @state, @state) }
 
   previous = @latest(name, vendor)
   match @sale(name).status {
@@ -280,6 +344,10 @@ pub fn Engine.commit(edit self, ticket: Ticket) -> Verdict {
 
   claim if succeeds and result is :ended(_) { identical(@state.tables, old @state.tables) }
 
+  claim if (old @state.sales).standing(ticket) is :live {
+    succeeds and is_commit(result, ticket.sale, old @state, @state)
+  }
+
   if @state.sales.standing(ticket) is :committed { return :committed }
   @check_live(ticket)
   match replay.replay(@sale(ticket.sale).steps, @state.tables) {
@@ -300,6 +368,19 @@ pub fn Engine.delay_commit(edit self, ticket: Ticket) {
 pub fn Engine.deliver(edit self, ticket: Ticket) -> Verdict {
   claim if (old @state.sales).standing(ticket) is not :live { identical(self, old self) }
   claim if (old @state.sales).standing(ticket) is :blocked { fails }
+
+  // A commit that was sent is treated as if it had come at once, if its attempt is still live.
+  claim if (old @state.sales).standing(ticket) is :live
+      and (old @state.sales).by_name[ticket.sale].status is :commit_sent {
+    succeeds and is_commit(result, ticket.sale, old @state, @state)
+  } else {
+    identical(self, old self)
+  }
+
+  claim if succeeds {
+    @state.sales.standing(ticket)
+      == if result is :committed { Standing.committed } else { Standing.blocked }
+  }
 
   is_unsent = match @state.sales.standing(ticket) {
     :unknown => true

@@ -49,6 +49,11 @@ pub fn State.apply(edit self, event: Event) {
     (old @sales).standing(ticket) is :live and @sales.standing(ticket) is :committed
   }
 
+  // Every write of a commit is made, and no other row changes.
+  claim if succeeds and event is :written(writes) | :changed(_, :commit(writes)) {
+    tables.are_made(writes, old @tables, @tables)
+  }
+
   match event {
     :created(schema) => @tables.create(schema)
     :written(writes) => @tables.apply(writes)

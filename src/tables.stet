@@ -54,20 +54,20 @@ pub fn Tables.create(edit self, take schema: Schema) {
   @by_name[name] = Table { schema, rows: SortedMap.new() }
 }
 
-pub fn Tables.apply(edit self, writes: [Write]) {
-  // Every write is made, and no other row changes.
-  claim every name: Text {
+// Every write has been made, and no other row has changed.
+pub spec fn are_made(writes: [Write], before: Tables, after: Tables) -> Bool {
+  every name: Text {
     every key: SortKey {
-      @row(name, key) == row_after(writes, name, key, (old self).row(name, key))
+      after.row(name, key) == row_after(writes, name, key, before.row(name, key))
     }
   }
+}
+
+pub fn Tables.apply(edit self, writes: [Write]) {
+  claim are_made(writes, old self, self)
 
   for done, write in writes {
-    invariant every name: Text {
-      every key: SortKey {
-        @row(name, key) == row_after(writes[..done], name, key, (old self).row(name, key))
-      }
-    }
+    invariant are_made(writes[..done], old self, self)
 
     edit table = @by_name.get(write.table) else panic("tables are never dropped")
     _ = if write.row is some(row) {
