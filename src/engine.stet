@@ -10,6 +10,7 @@ import ./state { Event, State }
 import ./statements { Input, Statement }
 import ./tables { Draft, Schema }
 import ./values { Answer, Value }
+import ./parser
 
 // One record of the journal. Its events take effect together or not at all.
 data Entry { events: List<Event> }
@@ -50,6 +51,13 @@ pub type Engine {
     every ticket: Ticket {
       (old @state.sales).standing(ticket) is :unknown | :live
         or @state.sales.standing(ticket) == (old @state.sales).standing(ticket)
+    }
+  }
+
+  // Nor does a sequence go back, so a number that has been drawn is never fresh again.
+  claim every method {
+    every name: Text {
+      @state.sequences.latest(name) >= (old @state.sequences).latest(name)
     }
   }
 
@@ -126,13 +134,27 @@ pub fn Engine.create_table(edit self, schema: Schema) {
   @record(:created(schema))
 }
 
+// Each `next` is given a number of its own, which its sequence hadn't reached before and now has.
+spec fn are_fresh(wanted: [Input], given: [Value], before: State, after: State) -> Bool {
+  given.size == wanted.size and every at, input in wanted {
+    if input is :next(name) {
+      given[at] is :int(number)
+        and before.sequences.latest(name) < number <= after.sequences.latest(name)
+        and every earlier in 0..at { wanted[earlier] != input or given[earlier] != given[at] }
+    }
+  }
+}
+
 // Works out a statement's inputs.
 fn Engine.inputs(edit self, wanted: [Input], sale: Str?) -> List<Value> {
   claim identical(@state.tables, old @state.tables) and identical(@state.sales, old @state.sales)
+  claim if succeeds { are_fresh(wanted, result, old @state, @state) }
 
   now = Clock.now()
   var given = List<Value>()
-  for input in wanted {
+  for done, input in wanted {
+    invariant are_fresh(wanted[..done], given, old @state, @state)
+
     given.push(match input {
       :now => :int(now.ms())
       :uuid => :text("{uuid.v4(Random.bytes(16))}")
@@ -159,6 +181,18 @@ fn Engine.earlier_answer(self, sale: Str?, column: Str) -> Value? {
 
 // Runs a statement outside any sale, and commits it at once.
 pub fn Engine.run_alone(edit self, statement: Statement) -> Answer {
+  // It runs with fresh numbers, and takes effect whole or not at all.
+  claim if succeeds {
+    any executor.run(ran, inputs, _, draft) returned answer {
+      ran == statement
+        and answer == result
+        and are_fresh(statement.inputs, inputs, old @state, @state)
+        and draft.is_applied(old @state.tables, @state.tables)
+    }
+  }
+
+  claim if fails { identical(@state.tables, old @state.tables) }
+
   var draft = Draft.new()
   inputs = @inputs(statement.inputs, none)
   answer = executor.run(statement, inputs, @state.tables, edit draft)
@@ -311,6 +345,30 @@ pub fn Engine.execute(
   statement: Statement,
   edit draft: Draft,
 ) -> Step {
+  // The step that it returns is added to the record, and has fresh numbers.
+  claim if succeeds {
+    (old @state.sales).standing(ticket) is :live
+      and @state.sales.standing(ticket) is :live
+      and @state.sales.by_name[ticket.sale].steps
+        == (old @state.sales).by_name[ticket.sale].steps + [result]
+  }
+
+  claim if succeeds {
+    result.text == text and are_fresh(statement.inputs, result.inputs, old @state, @state)
+  }
+
+  // Its answer is the one that the recorded text gives with the recorded values.
+  claim if succeeds and parser.parse(text) returns :statement(parsed) and parsed == statement {
+    replay.outcome(result, @state.tables, old draft) is some(now)
+      and now.response == :answered(result.answer)
+      and identical(now.draft, draft)
+  }
+
+  // A live attempt's statement is never refused. If it fails, the rest of the sale can't commit.
+  claim if fails and (old @state.sales).standing(ticket) is :live {
+    fails Problem and @state.sales.standing(ticket) is :blocked
+  }
+
   @check_live(ticket)
   step = {
     inputs = @inputs(statement.inputs, ticket.sale)

@@ -14,6 +14,7 @@ pub fn Sequences.latest(self, name: Str) -> Int { @drawn.get(name) else 0 }
 
 pub fn Sequences.advance(edit self, name: Str) {
   claim @latest(name) == (old self).latest(name) + 1
+  claim every other: Text { other == name or @latest(other) == (old self).latest(other) }
 
   @drawn.get_or_insert(name, 0) += 1
 }
