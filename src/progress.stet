@@ -18,13 +18,30 @@ pub type Progress {
   inherited: List<Effect?>,
   unanswered: List<Text> = [],
 } where inherited.size <= position <= steps.size
+  claim every at, effect in @inherited { effect == recorded_effect(@steps[at]) }
+  claim every method { @skipped() == (old self).skipped() }
+
+fn recorded_effect(step: Step) -> Effect? { parser.parse_recorded(step.text).effect() }
+
+pub spec fn Progress.skipped(self) -> [Step] { @steps[..@inherited.size] }
+
+// The statement asks for the change that the step made, whatever either of them returns.
+pub fn repeats(statement: Statement, step: Step) -> Bool {
+  :statement(made) = (parser.parse(step.text) catch _ { return false }) else return false
+  made.action is :insert(_) | :update(_, _) | :delete(_)
+    and made.action == statement.action
+    and made.inputs.first_items(made.inputs_before_returning)
+      == statement.inputs.first_items(statement.inputs_before_returning)
+}
 
 pub fn Progress.at_start(steps: [Step]) -> Progress {
   Progress { steps: copy steps, position: 0, inherited: [] }
 }
 
 pub fn Progress.at_end(steps: [Step]) -> Progress {
-  inherited = steps.map(step => parser.parse_recorded(step.text).effect())
+  claim result.skipped() == steps
+
+  inherited = steps.map(recorded_effect)
   Progress { steps: copy steps, position: steps.size, inherited }
 }
 
@@ -52,6 +69,8 @@ pub fn Progress.repeat(edit self, text: Str) -> Answer? fails Mismatch {
 // A script that starts with `resume` may be on its second run, and there's no way to tell. So it
 // can't make a change that the sale has made already.
 pub fn Progress.check_new(self, statement: Statement) fails Mismatch {
+  claim fails == any step in @skipped() { repeats(statement, step) }
+
   effect = statement.effect()
   if effect is not none and @inherited.find(effect) is some(index) {
     fail Mismatch.already_ran(index)

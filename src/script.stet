@@ -23,6 +23,11 @@ pub type Command = sql(Sql) | request(vendor: Text, Request) | deliver(Ticket)
 
 // Returns none for a blank line or a comment.
 pub fn parse(line: Str) -> Command? fails scan.ParseError {
+  // The text that will be recorded and replayed is that of the statement that will be run.
+  claim if succeeds and result is some(:request(_, :execute(text, statement))) {
+    parser.parse(text) == :statement(statement)
+  }
+
   var scanner = scan.new(line, scan.Comments { line: "--" })
   _ = try scanner.skip_to_token()
   first = scanner.eat_word(name_characters)

@@ -52,6 +52,24 @@ pub fn Sessions.perform(edit self, command: Command, edit database: Engine) -> R
 // The connection is taken away first, and only put back by a request that leaves the sale going.
 // So after anything has gone wrong, the vendor's next lines can't land in the wrong sale.
 fn Session.serve(edit self, request: Request, edit database: Engine) -> Reply {
+  // A script that didn't begin a sale skips the whole record that it finds, and that's never
+  // forgotten while it keeps its place.
+  claim every name, place in @progress {
+    if request is not :begin(begun) or begun != name {
+      if (old @progress).get(name) is some(earlier) {
+        place.skipped() == earlier.skipped()
+      } else {
+        database.state.sales.by_name.get(name) is some(sale) and place.skipped() == sale.steps
+      }
+    }
+  }
+
+  // No change that it skipped is made a second time.
+  claim before Engine.execute(_, ticket, _, statement, _) {
+    (old @progress).get(ticket.sale) is some(place)
+      and every step in place.skipped() { not progress.repeats(statement, step) }
+  }
+
   held = @connection.take()
   match request {
     :begin(name) => @begin(name, edit database)
