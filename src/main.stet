@@ -73,6 +73,10 @@ fn Run.perform(edit self, command: Command) -> Bool {
   // Nothing is reported until it's in the journal.
   claim before io.write_stdout(_) { Journal.finish_turn returned _ }
 
+  claim before io.write_stdout(printed) {
+    last Sessions.perform returned reply and printed == "{reply.text}\n".bytes
+  }
+
   reply = @take_turn(command) catch failure {
     fail match failure {
       journal.Unusable(reason) => unusable(reason)

@@ -13,13 +13,21 @@ pub type Mismatch = expected(index: Size, text: Text) | already_ran(index: Size)
 // first steps, and `inherited` has the effect of each. `unanswered` has the statements that it
 // has sent but that haven't run, oldest first.
 pub type Progress {
-  steps: List<Step>,
-  position: Size,
+  pub readonly steps: List<Step>,
+  pub readonly position: Size,
   inherited: List<Effect?>,
-  unanswered: List<Text> = [],
+  pub readonly unanswered: List<Text> = [],
 } where inherited.size <= position <= steps.size
   claim every at, effect in @inherited { effect == recorded_effect(@steps[at]) }
   claim every method { @skipped() == (old self).skipped() }
+
+  // A statement stays owed until the script has got past a step with its text.
+  claim every method {
+    every owed in old @unanswered {
+      @unanswered.has(owed)
+        or (@position == old @position + 1 and @steps[old @position].text == owed)
+    }
+  }
 
 fn recorded_effect(step: Step) -> Effect? { parser.parse_recorded(step.text).effect() }
 
@@ -48,13 +56,20 @@ pub fn Progress.at_end(steps: [Step]) -> Progress {
 // Keeps the script's place in the sale's current record, which has to begin with all that the
 // script has seen. It may not if another run has begun the sale again.
 pub fn Progress.follow(edit self, steps: [Step]) fails Mismatch {
+  claim succeeds == (old @steps)[..old @position].is_prefix_of(steps)
+  claim @position == old @position and @unanswered == old @unanswered
+
   if steps.first_items(@position) != @steps[..@position] { fail Mismatch.begun_again }
   @steps = copy steps
 }
 
 // A script doesn't wait to see whether a statement ran. So if one doesn't, the sale can't go on
 // or commit until it has been sent again.
-pub fn Progress.note_sent(edit self, text: Str) { _ = @unanswered.push_unique(text) }
+pub fn Progress.note_sent(edit self, text: Str) {
+  claim @unanswered.has(text)
+
+  _ = @unanswered.push_unique(text)
+}
 
 // Returns the recorded answer, or none if the statement is new and has to be run.
 pub fn Progress.repeat(edit self, text: Str) -> Answer? fails Mismatch {

@@ -26,6 +26,15 @@ pub fn Sessions.perform(edit self, command: Command, edit database: Engine) -> R
   // Whatever it changes is left for the caller to save.
   claim identical(database.saved, old database.saved)
 
+  // A vendor's statement reaches the engine as it was written, and its reply comes back unchanged.
+  claim before Engine.execute(_, _, text, statement, _) {
+    command is :request(_, request) and request == :execute(text, statement)
+  }
+
+  claim if command is :request(vendor, _) {
+    every Session.serve returned reply { result.text == "{vendor}: {reply.text}" }
+  }
+
   match command {
     :sql(:create(schema)) => {
       database.create_table(schema) catch problem { return replies.error(problem.message) }
@@ -49,6 +58,21 @@ pub fn Sessions.perform(edit self, command: Command, edit database: Engine) -> R
   }
 }
 
+// If it's connected, its copy of the sale's record is the same as the engine's.
+spec fn Session.agrees_with(self, database: Engine) -> Bool {
+  name = @connection?.ticket.sale else return true
+  @progress.get(name) is some(place)
+    and database.state.sales.by_name.get(name) is some(sale)
+    and place.steps == sale.steps
+}
+
+// The script has been answered for each statement that it sent, and for each in its copy.
+spec fn Session.is_caught_up(self, ticket: Ticket) -> Bool {
+  @progress.get(ticket.sale) is some(place)
+    and place.position == place.steps.size
+    and place.unanswered.is_empty()
+}
+
 // The connection is taken away first, and only put back by a request that leaves the sale going.
 // So after anything has gone wrong, the vendor's next lines can't land in the wrong sale.
 fn Session.serve(edit self, request: Request, edit database: Engine) -> Reply {
@@ -69,6 +93,24 @@ fn Session.serve(edit self, request: Request, edit database: Engine) -> Reply {
     (old @progress).get(ticket.sale) is some(place)
       and every step in place.skipped() { not progress.repeats(statement, step) }
   }
+
+  // The answer that a vendor is shown is the one in the record, at the script's place in it.
+  claim if request is :execute(text, _) and succeeds and result.is_ok {
+    @connection is some(connection)
+      and (old @progress).get(connection.ticket.sale) is some(earlier)
+      and @progress.get(connection.ticket.sale) is some(place)
+      and place.position == earlier.position + 1
+      and place.steps[earlier.position].text == text
+      and result == replies.answer(place.steps[earlier.position].answer)
+  }
+
+  claim if request is :begin(_) | :resume(_) or (old self).agrees_with(old database) {
+    @agrees_with(database)
+  }
+
+  // A commit is only sent for all that the script has asked for, and no more.
+  claim before Engine.commit(_, ticket) { (old self).is_caught_up(ticket) }
+  claim before Engine.delay_commit(_, ticket) { (old self).is_caught_up(ticket) }
 
   held = @connection.take()
   match request {
