@@ -187,3 +187,30 @@ test "a resumed sale can't take a second voucher by spelling its change another 
     expect vend("select count(*) from stock").stdout == "1 row\n  count=2\n"
   })
 }
+
+test "whatever fails, a number that was shown is never given again" with scenarios {
+  set_time_limit(120s)
+  with_stock(() => {
+    draw = "select next(receipts) as n"
+    told = simulate(() => vend("{draw}\nann: begin a\nann: {draw}")).stdout
+    power_loss()
+
+    expect vend(draw).stdout.lines() is ["1 row", fresh] and not told.lines().has(fresh)
+  })
+}
+
+test "a run stops if its journal is replaced, and another won't use a foreign file" with scenarios {
+  with_stock(() => {
+    running = start_command("db")
+    running.type_text("ann: begin a\n")
+    wait(1s)
+    write_file("db/journal", "Dear diary")
+    running.type_text("ann: commit\n")
+    expect running.wait_for_exit(1m) == 3
+    expect running.stdout() == "ann: a attempt 1 began\n"
+    expect run_command("db report") == CommandResult {
+      exit_code: 3,
+      stderr: "vend: the file named journal isn't one of this program's\n",
+    }
+  })
+}

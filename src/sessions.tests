@@ -526,3 +526,76 @@ test "a run can't take up a record that another run has begun again" {
 
   expect second.say("ann: commit", edit database) == "ann: a attempt 3 committed"
 }
+
+test "a sale sees the latest committed rows, and a rollback is reported after a restart" {
+  expect_transcript("""
+    > ann: begin a
+    ann: a attempt 1 began
+    > ann: delete from stock limit 1
+    ann: 1 row
+    > delete from stock where serial = 2
+    1 row
+    > ann: select serial from stock where pin is not null
+    ann: 1 row
+      serial=3
+    > ann: rollback
+    ann: a attempt 1 rolled back
+    > ann: rollback
+    ann: error: not in a sale
+    > restart
+    > ann: resume a
+    ann: a attempt 1 did not commit: it was rolled back
+    """)
+}
+
+// A script may send these in any order. Each `take` is the same change, spelled its own way.
+table Message      | lines: Str {
+  begin            | "ann: begin a"
+  resume           | "ann: resume a"
+  resume_and_take  | "ann: resume a\nann: delete from stock limit 1 returning serial"
+  resume_and_shout | "ann: resume a\nann: DELETE FROM stock LIMIT 1;"
+  commit           | "ann: commit"
+  delay            | "ann: commit delayed"
+  roll_back        | "ann: rollback"
+  deliver          | "deliver a 2\ndeliver a 3\ndeliver a 4"
+}
+
+// A run with an engine of its own, which hears of the others only through the journal.
+type Process { database: Engine, vendors: Sessions, loaded: Size = 0, has_taken: Bool = false }
+
+fn Process.new() -> Process { Process { database: Engine.new(), vendors: Sessions.new() } }
+
+fn Process.say(edit self, line: Str, edit records: List<List<u8>>) -> Text {
+  for record in records[@loaded..] { @database.load(record) }
+  reply = @vendors.say(line, edit @database)
+  if @database.take_unsaved() is some(record) { records.push(record) }
+  @loaded = records.size
+  reply
+}
+
+test "runs that each ask for a voucher once never take two between them" (
+  moves: List<(RunNumber, Message)>,
+) {
+  var records = List<List<u8>>(), operator = Process.new(), runs = List.filled(4, Process.new())
+  for line in [
+    "create table stock (serial int primary key)",
+    "insert into stock values (1), (2), (3)",
+    "ann: begin a",
+  ] {
+    _ = operator.say(line, edit records)
+  }
+
+  for (run, message) in moves {
+    if message is :resume_and_take | :resume_and_shout {
+      if runs[run].has_taken { runs[run] = Process.new() }
+      runs[run].has_taken = true
+    }
+
+    for line in message.lines.lines() { _ = runs[run].say(line, edit records) }
+    left = operator.say("select count(*) from stock", edit records)
+    sale = operator.database.sale("a")
+    expect sale.steps.size <= 1
+    expect left
+      == "1 row\n  count={if sale.status is :committed { 3 - sale.steps.size } else { 3 }}"
+  }
+}
