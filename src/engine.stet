@@ -4,13 +4,13 @@ import bytes { Bytes }
 import uuid
 import ./executor
 import ./formulas { Problem }
+import ./parser
 import ./replay
 import ./sales { Ending, Sale, Standing, Step, Ticket }
 import ./state { Event, State }
 import ./statements { Input, Statement }
 import ./tables { Draft, Schema }
 import ./values { Answer, Value }
-import ./parser
 
 // One record of the journal. Its events take effect together or not at all.
 data Entry { events: List<Event> }
@@ -54,7 +54,7 @@ pub type Engine {
     }
   }
 
-  // Nor does a sequence go back, so a number that has been drawn is never fresh again.
+  // No sequence goes back, so a number that has been drawn is never fresh again.
   claim every method {
     every name: Text {
       @state.sequences.latest(name) >= (old @state.sequences).latest(name)
@@ -366,7 +366,9 @@ pub fn Engine.execute(
 
   // A live attempt's statement is never refused. If it fails, the rest of the sale can't commit.
   claim if fails and (old @state.sales).standing(ticket) is :live {
-    fails Problem and @state.sales.standing(ticket) is :blocked
+    (executor.run failed _ or Engine.inputs failed _)
+      and fails Problem
+      and @state.sales.standing(ticket) is :blocked
   }
 
   @check_live(ticket)

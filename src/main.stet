@@ -50,7 +50,9 @@ fn Run.take_turn(edit self, command: Command) -> Reply {
 
   // The command runs during the turn, and the journal is given a record of all that it changed.
   claim before Sessions.perform(_, _, database) {
-    Journal.start_turn returned _ and identical(database.saved, database.state)
+    Journal.start_turn returned _
+      and not Journal.finish_turn called
+      and identical(database.saved, database.state)
   }
 
   claim before Journal.finish_turn(_, _, record) {

@@ -33,7 +33,8 @@ fn recorded_effect(step: Step) -> Effect? { parser.parse_recorded(step.text).eff
 
 pub spec fn Progress.skipped(self) -> [Step] { @steps[..@inherited.size] }
 
-// The statement asks for the change that the step made, whatever either of them returns.
+// The statement asks for the change that the step made, whatever either of them returns. Only
+// claims use it. It mustn't call `effect`, which they check against it.
 pub fn repeats(statement: Statement, step: Step) -> Bool {
   :statement(made) = (parser.parse(step.text) catch _ { return false }) else return false
   made.action is :insert(_) | :update(_, _) | :delete(_)

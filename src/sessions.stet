@@ -112,6 +112,17 @@ fn Session.serve(edit self, request: Request, edit database: Engine) -> Reply {
   claim before Engine.commit(_, ticket) { (old self).is_caught_up(ticket) }
   claim before Engine.delay_commit(_, ticket) { (old self).is_caught_up(ticket) }
 
+  // Then it does reach the engine. So does a run's first `resume` of a sale.
+  claim if request is :commit(:prompt | :unanswered)
+      and (old @connection) is some(connection)
+      and (old self).is_caught_up(connection.ticket) {
+    Engine.commit(_, connection.ticket) called
+  }
+
+  claim if request is :resume(name) and not (old @progress).has(name) {
+    Engine.resume(_, name, old @vendor) called
+  }
+
   held = @connection.take()
   match request {
     :begin(name) => @begin(name, edit database)
