@@ -100,24 +100,58 @@ vouchers, that took about a second and 700 MB. A torn write is cut off, and dama
 
 ## What's proved
 
-These hold for every state of the engine in memory:
+The proofs cover every state of the engine and every line of a script. They stop at the SQL on one
+side and at the disk on the other, and are about calls that don't panic.
 
+**Attempts**
 - At most one attempt at a sale ever commits, and a sale changes the tables only at that moment.
 - A blocked attempt stays blocked, and a committed one stays committed, with the same record.
 - A commit that comes late or twice changes nothing.
-- Resuming your own sale leaves the old attempt either committed or blocked, and the engine's verdict
-  says which.
-- A sale resumes or commits only after its whole record has been replayed on the current tables, and
-  each answer was equal to the recorded one. A replay stops at the first that isn't, and names it.
-- A sequence never goes back.
+- When the engine resumes your sale, it leaves the old attempt either committed or blocked, and its
+  verdict says which.
+
+**Replays and commits**
+- A replay runs the recorded statements in order, with their recorded values, on the current tables,
+  each under the changes of those before it. What a statement does there is only tested.
+- The engine resumes or commits an open sale if every answer is then equal to the recorded one, and
+  only then. Otherwise it names the first that isn't, and what that statement gives now.
+- After a commit, the tables have every change of its replay, and all other rows are as they were. A
+  statement outside a sale also takes effect whole or not at all.
+
+**Scripts**
+- A run that resumes a sale which it didn't begin never makes a change that it found in the record,
+  until it says `begin`. Changes are compared as they're parsed, and without their `returning`. That
+  different spellings parse alike is only tested.
+- A new statement is recorded with the answer that its text and its values gave, and that's the
+  answer that's printed. A repeated one is answered from the run's copy of the record. That copy
+  equals the record when the vendor connects, and the vendor's own lines keep it so. What happens when
+  another run takes the sale over meanwhile is only tested.
+- A commit is sent only once the script has got through that copy and owes no statement. That a lost
+  statement is noted as owed is only tested.
+
+**Sequences**
+- Each `next()` is given a number of its own, above all that its sequence had reached before the
+  statement. The sequence then has reached that number, and never goes back.
+
+**The journal**
+- Every change that a line makes to the engine is in that line's record. The record is written and
+  synced before the reply is printed.
+- An engine that was in the same state as the writer, and loads that record, ends up in exactly the
+  writer's state. Getting the records back from the file is only tested.
 
 ## What's only tested
 
-- What each statement does and answers, against a plain model, and that a replay keeps generated
-  values.
-- That all of the above survives in the journal, under simulated kills, power cuts, failing disks and
-  racing runs, and with real processes that are killed at random.
-- That a script which is run again repeats no statement and leaves none out.
-- That no number of a sequence is given twice, and the words of the replies.
+- How a line is parsed, and what each statement does and answers, against a plain model. That includes
+  reading rows through a sale's own changes, and the values of `uuid()`, `now()` and `:COLUMN`.
+- That the journal gives back each synced record, once and in order, and that runs take turns. It's
+  tested under simulated kills, power cuts, failing disks and racing runs, and with real processes
+  that are killed at random.
+- That all of this adds up to one voucher for each sale, and that a script which is run again repeats
+  no statement, leaves none out and gets to its commit.
+- The words of the replies, and the exit codes.
 
-Indexes and sums that aren't proved safe are checked at run time, and so are the journal's checksums.
+## What's checked at run time
+
+The journal's checksums are checked as it's read. A run panics if an index or a sum that isn't proved
+safe is out of range, if a recorded statement no longer parses, or if an attempt that has sent its
+commit is asked to record a statement or send another.
