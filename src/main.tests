@@ -214,3 +214,19 @@ test "a run stops if its journal is replaced, and another won't use a foreign fi
     }
   })
 }
+
+test "a resumed script that's run again doesn't pick a second voucher" with scenarios {
+  with_stock(() => {
+    pick = "ann: select * from stock limit 1\nann: delete from stock where serial = :serial"
+    finish = "ann: insert into issued values ('s1', :serial)\nann: commit"
+    _ = vend("ann: begin s1")
+    _ = vend("ann: resume s1\n{pick}")
+    again = vend("ann: resume s1\n{pick}\n{finish}")
+
+    recovery = each("ann: resume s1\n{finish}", "ann: begin s1\n{pick}\n{finish}")
+    expect vend(recovery).exit_code == 0
+    expect run_command("db report").stdout
+      == "2 rows\n  serial=2 pin='2222'\n  serial=3 pin='3333'\n1 row\n  sale='s1' serial=1\n"
+    expect not again.stdout.contains("2222")
+  })
+}
