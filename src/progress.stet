@@ -33,10 +33,11 @@ fn recorded_effect(step: Step) -> Effect? { parser.parse_recorded(step.text).eff
 
 pub spec fn Progress.skipped(self) -> [Step] { @steps[..@inherited.size] }
 
-// The statement asks for the change that the step made, whatever either of them returns. Only
-// claims use it. It mustn't call `effect`, which they check against it.
+// The statement is the step's own, or asks for the same change and only returns something else.
+// Only claims use it. It mustn't call `effect`, which they check against it.
 pub fn repeats(statement: Statement, step: Step) -> Bool {
   :statement(made) = (parser.parse(step.text) catch _ { return false }) else return false
+  if made == statement { return true }
   made.action is :insert(_) | :update(_, _) | :delete(_)
     and made.action == statement.action
     and made.inputs.first_items(made.inputs_before_returning)

@@ -88,7 +88,7 @@ fn Session.serve(edit self, request: Request, edit database: Engine) -> Reply {
     }
   }
 
-  // No change that it skipped is made a second time.
+  // No statement that it skipped is run a second time.
   claim before Engine.execute(_, ticket, _, statement, _) {
     (old @progress).get(ticket.sale) is some(place)
       and every step in place.skipped() { not progress.repeats(statement, step) }

@@ -599,3 +599,40 @@ test "runs that each ask for a voucher once never take two between them" (
       == "1 row\n  count={if sale.status is :committed { 3 - sale.steps.size } else { 3 }}"
   }
 }
+
+table Part | text: Str {
+  look     | "select serial from stock limit 1"
+  count    | "select count(*) from stock"
+  draw     | "select next(receipts) as receipt"
+  remove   | "delete from stock limit 1"
+  mark     | "update stock set sold = 1 where sold is null limit 1"
+  add      | "insert into stock values (next(serials) + 9, null)"
+}
+
+type Reach = Int where 0 <= it <= 6
+
+// One script begins the sale, and a second resumes it and is killed again and again.
+test "however often a script is run again, its sale records each statement once" (
+  parts: Set<Part>,
+  split: Reach,
+  kills: List<Reach>,
+) {
+  var database = Engine.new()
+  texts = parts.keys().map(part => "{part.text}")
+  first = texts.first_items(split)
+  (begin, resume): (List<Text>, List<Text>) = (["begin a"], ["resume a"])
+  var runs: List<List<Text>> = [begin + first]
+  for reach in kills { runs.push(resume + texts[first.size..].first_items(reach)) }
+  runs.push(begin + texts + ["commit"])
+
+  var vendors = Sessions.new()
+  _ = vendors.say("create table stock (serial int primary key, sold int)", edit database)
+  _ = vendors.say("insert into stock (serial) values (1), (2), (3)", edit database)
+  for requests in runs {
+    vendors = Sessions.new()
+    for request in requests { _ = vendors.say("ann: {request}", edit database) }
+  }
+
+  expect database.sale("a").steps.map(step => step.text) == texts
+  expect database.sale("a").status is :committed
+}
