@@ -35,10 +35,10 @@
   sale or commit it until it has sent the statement again. If there are several, it sends each
   once, in their first order.
 - A script that's run again has to repeat the sale's recorded statements letter for letter.
-- A run that resumes a sale which it didn't begin can't repeat one of its recorded changes, since
-  that run may itself be a repeat. Running the sale from `begin` can. Two statements make the same
-  change if they differ only in case, spacing, comments or what they return. One with other
-  clauses is a new change, even if it would pick the same rows.
+- A run that resumes a sale which it didn't begin can't repeat one of its recorded statements, since
+  that run may itself be a repeat. Running the sale from `begin` can. Two statements are the same
+  if they differ only in case, spacing, comments or `returning`. One with other clauses is new, even
+  if it would pick the same rows.
 - A run can't resume a sale whose record no longer starts with the answers that it saw, as when
   another run has begun the sale again.
 - A number from a sequence is used up even if its statement or its sale fails.

@@ -66,7 +66,7 @@ can be shown the same voucher. A commit replays the sale too, so only the first 
 
 **If a run is killed, run its script again.** After `begin`, statements that are already in the
 sale's record are answered from it, and aren't run twice. A script that starts with `resume` is refused
-any change that the sale has already made. Statements outside a sale do run again.
+any statement that the sale has already run. Statements outside a sale do run again.
 
 The exit code is 0 if all went well, and 1 if a line was refused or a sale failed or differed. The
 script stops with 2 at a line that can't be read, and with 3 if the database or the output fails.
@@ -119,8 +119,8 @@ side and at the disk on the other, and are about calls that don't panic.
   statement outside a sale also takes effect whole or not at all.
 
 **Scripts**
-- A run that resumes a sale which it didn't begin never makes a change that it found in the record,
-  until it says `begin`. Changes are compared as they're parsed, and without their `returning`. That
+- A run that resumes a sale which it didn't begin never runs a statement that it found in the record,
+  until it says `begin`. Statements are compared as they're parsed, and without their `returning`. That
   different spellings parse alike is only tested.
 - A new statement is recorded with the answer that its text and its values gave, and that's the
   answer that's printed. A repeated one is answered from the run's copy of the record. That copy

@@ -3,22 +3,24 @@
 // up, so that no statement takes effect twice and none is left out.
 import ./parser
 import ./sales { Step }
-import ./statements { Effect, Statement }
+import ./statements { Intent, Statement }
 import ./values { Answer }
 
 // The script doesn't agree with the record. Each index is that of a step.
 pub type Mismatch = expected(index: Size, text: Text) | already_ran(index: Size) | begun_again
 
 // The script has reached `position`. If it resumed a sale that it hadn't begun, it skipped the
-// first steps, and `inherited` has the effect of each. `unanswered` has the statements that it
+// first steps, and `inherited` has the intent of each. `unanswered` has the statements that it
 // has sent but that haven't run, oldest first.
 pub type Progress {
   pub readonly steps: List<Step>,
   pub readonly position: Size,
-  inherited: List<Effect?>,
+  inherited: List<Intent>,
   pub readonly unanswered: List<Text> = [],
 } where inherited.size <= position <= steps.size
-  claim every at, effect in @inherited { effect == recorded_effect(@steps[at]) }
+  claim every at, intent in @inherited {
+    parser.parse(@steps[at].text) returns :statement(made) and intent == made.intent()
+  }
   claim every method { @skipped() == (old self).skipped() }
 
   // A statement stays owed until the script has got past a step with its text.
@@ -29,19 +31,19 @@ pub type Progress {
     }
   }
 
-fn recorded_effect(step: Step) -> Effect? { parser.parse_recorded(step.text).effect() }
-
 pub spec fn Progress.skipped(self) -> [Step] { @steps[..@inherited.size] }
 
 // The statement is the step's own, or asks for the same change and only returns something else.
-// Only claims use it. It mustn't call `effect`, which they check against it.
-pub fn repeats(statement: Statement, step: Step) -> Bool {
-  :statement(made) = (parser.parse(step.text) catch _ { return false }) else return false
-  if made == statement { return true }
-  made.action is :insert(_) | :update(_, _) | :delete(_)
+// It mustn't call `intent`, which the claims check against it.
+pub spec fn repeats(statement: Statement, step: Step) -> Bool {
+  parser.parse(step.text) returns :statement(made)
     and made.action == statement.action
-    and made.inputs.first_items(made.inputs_before_returning)
-      == statement.inputs.first_items(statement.inputs_before_returning)
+    and if made.action is :insert(_) | :update(_, _) | :delete(_) {
+      made.inputs.first_items(made.inputs_before_returning)
+        == statement.inputs.first_items(statement.inputs_before_returning)
+    } else {
+      made.inputs == statement.inputs and made.outputs == statement.outputs
+    }
 }
 
 pub fn Progress.at_start(steps: [Step]) -> Progress {
@@ -51,7 +53,7 @@ pub fn Progress.at_start(steps: [Step]) -> Progress {
 pub fn Progress.at_end(steps: [Step]) -> Progress {
   claim result.skipped() == steps
 
-  inherited = steps.map(recorded_effect)
+  inherited = steps.map(step => parser.parse_recorded(step.text).intent())
   Progress { steps: copy steps, position: steps.size, inherited }
 }
 
@@ -84,14 +86,16 @@ pub fn Progress.repeat(edit self, text: Str) -> Answer? fails Mismatch {
 }
 
 // A script that starts with `resume` may be on its second run, and there's no way to tell. So it
-// can't make a change that the sale has made already.
+// can't repeat a statement of the sale's. Even a read would now find the next voucher, and
+// `:COLUMN` would then name that one.
 pub fn Progress.check_new(self, statement: Statement) fails Mismatch {
-  claim fails == any step in @skipped() { repeats(statement, step) }
-
-  effect = statement.effect()
-  if effect is not none and @inherited.find(effect) is some(index) {
-    fail Mismatch.already_ran(index)
+  claim if fails Mismatch.already_ran(index) {
+    repeats(statement, @skipped()[index])
+  } else {
+    succeeds and every step in @skipped() { not repeats(statement, step) }
   }
+
+  if @inherited.find(statement.intent()) is some(index) { fail Mismatch.already_ran(index) }
 }
 
 pub fn Progress.add(edit self, take step: Step) {

@@ -12,6 +12,8 @@ test may_follow {
   "insert into t values (next(n))", "insert into t values (next(m))"         => true
   "insert into t values ('a')", "insert into t values ('A')"                 => true
   "delete from t where a = :a", "delete from t where a = :b"                 => true
-  "select a from t", "select a from t"                                       => true
-  "select count(*) from t", "select count(*) from t"                         => true
+  "select a from t", "SELECT A AS a FROM T"                                  => false
+  "select a from t", "select b from t"                                       => true
+  "select a from t", "delete from t returning a"                             => true
+  "select count(*) from t", "select count(*) from t"                         => false
 }

@@ -69,15 +69,19 @@ pub data Statement {
   inputs_before_returning: Size = 0,
 }
 
-// The change that a statement asks for, however it's spelled and whatever it returns.
-pub data Effect { action: Action, inputs: List<Input> }
+// What a statement asks for, however it's spelled. A change is the same whatever it returns, so
+// that's left out.
+pub data Intent { action: Action, inputs: List<Input>, outputs: List<Output> = [] }
 
-// Returns none for a statement that only reads.
-pub fn Statement.effect(self) -> Effect? {
+pub fn Statement.intent(self) -> Intent {
   match @action {
-    :compute | :select(_) | :count(_) => none
+    :compute | :select(_) | :count(_) => Intent {
+      action: @action,
+      inputs: @inputs,
+      outputs: @outputs,
+    }
     :insert(_) | :update(_, _) | :delete(_) => {
-      Effect { action: @action, inputs: copy @inputs.first_items(@inputs_before_returning) }
+      Intent { action: @action, inputs: copy @inputs.first_items(@inputs_before_returning) }
     }
   }
 }
