@@ -636,3 +636,21 @@ test "however often a script is run again, its sale records each statement once"
   expect database.sale("a").steps.map(step => step.text) == texts
   expect database.sale("a").status is :committed
 }
+
+test "a statement that's sent before a new run has resumed its sale is owed too" {
+  expect_transcript("""
+    > ann: begin a
+    ann: a attempt 1 began
+    > ann: delete from stock limit 1
+    ann: 1 row
+    > restart
+    > ann: insert into issued values ('a', 1)
+    ann: error: not in a sale
+    > ann: resume a
+    ann: a attempt 1 is blocked; 1 answer matched, so attempt 2 goes on
+      1. delete from stock limit 1
+         1 row
+    > ann: commit
+    ann: error: this sale's statement 2 is: insert into issued values ('a', 1)
+    """)
+}
