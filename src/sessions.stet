@@ -66,11 +66,16 @@ spec fn Session.agrees_with(self, database: Engine) -> Bool {
     and place.steps == sale.steps
 }
 
+// The statements that have to be sent again before that sale can go on.
+spec fn Session.owed(self, name: Text) -> [Text] {
+  if @progress.get(name) is some(place) { place.unanswered } else { [] }
+}
+
 // The script has been answered for each statement that it sent, and for each in its copy.
 spec fn Session.is_caught_up(self, ticket: Ticket) -> Bool {
   @progress.get(ticket.sale) is some(place)
     and place.position == place.steps.size
-    and place.unanswered.is_empty()
+    and @owed(ticket.sale).is_empty()
 }
 
 // The connection is taken away first, and only put back by a request that leaves the sale going.
@@ -106,6 +111,14 @@ fn Session.serve(edit self, request: Request, edit database: Engine) -> Reply {
 
   claim if request is :begin(_) | :resume(_) or (old self).agrees_with(old database) {
     @agrees_with(database)
+  }
+
+  // A statement that isn't answered is owed to the sale that the vendor last named. If it hasn't
+  // named one, that could be any.
+  claim if request is :execute(text, _) and @connection is none {
+    every name: Text {
+      if @sale is none or @sale == name { @owed(name).has(text) }
+    }
   }
 
   // A commit is only sent for all that the script has asked for, and no more.
