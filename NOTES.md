@@ -32,8 +32,9 @@
 - A statement that fails in a replay counts as an answer that differs.
 - Once an answer has differed, `resume` reports the same difference, even if the data changes back.
 - If a vendor's statement is refused or is sent with no connection, that run can't go on with the
-  sale or commit it until it has sent the statement again. If there are several, it sends each
-  once, in their first order.
+  sale or commit it until it has sent the statement again, or says `begin`. If there are several, it
+  sends each once, in their first order. They're owed to the sale that the vendor last named in that
+  run, or else to the first that it names.
 - A script that's run again has to repeat the sale's recorded statements letter for letter.
 - A run that resumes a sale which it didn't begin can't repeat one of its recorded statements, since
   that run may itself be a repeat. Running the sale from `begin` can. Two statements are the same

@@ -126,8 +126,8 @@ side and at the disk on the other, and are about calls that don't panic.
   answer that's printed. A repeated one is answered from the run's copy of the record. That copy
   equals the record when the vendor connects, and the vendor's own lines keep it so. What happens when
   another run takes the sale over meanwhile is only tested.
-- A commit is sent only once the script has got through that copy and owes no statement. That a lost
-  statement is noted as owed is only tested.
+- A commit is sent only once the script has got through that copy and owes no statement. Each statement
+  that isn't answered is owed, until that run has it answered or says `begin`.
 
 **Sequences**
 - Each `next()` is given a number of its own, above all that its sequence had reached before the

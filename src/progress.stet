@@ -10,26 +10,16 @@ import ./values { Answer }
 pub type Mismatch = expected(index: Size, text: Text) | already_ran(index: Size) | begun_again
 
 // The script has reached `position`. If it resumed a sale that it hadn't begun, it skipped the
-// first steps, and `inherited` has the intent of each. `unanswered` has the statements that it
-// has sent but that haven't run, oldest first.
+// first steps, and `inherited` has the intent of each.
 pub type Progress {
   pub readonly steps: List<Step>,
   pub readonly position: Size,
   inherited: List<Intent>,
-  pub readonly unanswered: List<Text> = [],
 } where inherited.size <= position <= steps.size
   claim every at, intent in @inherited {
     parser.parse(@steps[at].text) returns :statement(made) and intent == made.intent()
   }
   claim every method { @skipped() == (old self).skipped() }
-
-  // A statement stays owed until the script has got past a step with its text.
-  claim every method {
-    every owed in old @unanswered {
-      @unanswered.has(owed)
-        or (@position == old @position + 1 and @steps[old @position].text == owed)
-    }
-  }
 
 pub spec fn Progress.skipped(self) -> [Step] { @steps[..@inherited.size] }
 
@@ -61,27 +51,19 @@ pub fn Progress.at_end(steps: [Step]) -> Progress {
 // script has seen. It may not if another run has begun the sale again.
 pub fn Progress.follow(edit self, steps: [Step]) fails Mismatch {
   claim succeeds == (old @steps)[..old @position].is_prefix_of(steps)
-  claim @position == old @position and @unanswered == old @unanswered
+  claim @position == old @position
 
   if steps.first_items(@position) != @steps[..@position] { fail Mismatch.begun_again }
   @steps = copy steps
 }
 
-// A script doesn't wait to see whether a statement ran. So if one doesn't, the sale can't go on
-// or commit until it has been sent again.
-pub fn Progress.note_sent(edit self, text: Str) {
-  claim @unanswered.has(text)
-
-  _ = @unanswered.push_unique(text)
-}
-
-// Returns the recorded answer, or none if the statement is new and has to be run.
-pub fn Progress.repeat(edit self, text: Str) -> Answer? fails Mismatch {
-  if @unanswered.first() is some(owed) and owed != text { fail Mismatch.expected(@position, owed) }
+// Returns the recorded answer, or none if the statement is new and has to be run. `owed` is the
+// sale's backlog, which has to be sent in order.
+pub fn Progress.repeat(edit self, text: Str, owed: [Text]) -> Answer? fails Mismatch {
+  if owed.first() is some(oldest) and oldest != text { fail Mismatch.expected(@position, oldest) }
   step = try @steps.get(@position)
   if step.text != text { fail Mismatch.expected(@position, step.text) }
   @position += 1
-  @unanswered.retain(owed => owed != text)
   step.answer
 }
 
@@ -101,13 +83,12 @@ pub fn Progress.check_new(self, statement: Statement) fails Mismatch {
 pub fn Progress.add(edit self, take step: Step) {
   require @position == @steps.size
 
-  @unanswered.retain(owed => owed != step.text)
   @steps.push(step)
   @position += 1
 }
 
 // A commit covers the whole record, so that has to be just what the script has asked for.
-pub fn Progress.check_caught_up(self) fails Mismatch {
+pub fn Progress.check_caught_up(self, owed: [Text]) fails Mismatch {
   if @steps.get(@position) is some(step) { fail Mismatch.expected(@position, step.text) }
-  if @unanswered.first() is some(owed) { fail Mismatch.expected(@position, owed) }
+  if owed.first() is some(oldest) { fail Mismatch.expected(@position, oldest) }
 }

@@ -1,4 +1,5 @@
 // Carries out a script's commands, and keeps each vendor's connection.
+import ./backlog { Backlog }
 import ./engine { Engine, Opening, Refusal }
 import ./formulas { Problem }
 import ./progress { Mismatch, Progress }
@@ -13,9 +14,9 @@ type Connection { ticket: Ticket, draft: Draft }
 
 type Session {
   vendor: Text,
-  sale: Text? = none,  // the one that its latest `begin` or `resume` named
   connection: Connection? = none,
   progress: Map<Text, Progress> = Map(),  // by sale
+  backlog: Backlog = Backlog.new(),
 }
 
 pub type Sessions { by_vendor: Map<Text, Session> }
@@ -66,16 +67,11 @@ spec fn Session.agrees_with(self, database: Engine) -> Bool {
     and place.steps == sale.steps
 }
 
-// The statements that have to be sent again before that sale can go on.
-spec fn Session.owed(self, name: Text) -> [Text] {
-  if @progress.get(name) is some(place) { place.unanswered } else { [] }
-}
-
 // The script has been answered for each statement that it sent, and for each in its copy.
 spec fn Session.is_caught_up(self, ticket: Ticket) -> Bool {
   @progress.get(ticket.sale) is some(place)
     and place.position == place.steps.size
-    and @owed(ticket.sale).is_empty()
+    and @backlog.owed(ticket.sale).is_empty()
 }
 
 // The connection is taken away first, and only put back by a request that leaves the sale going.
@@ -115,9 +111,23 @@ fn Session.serve(edit self, request: Request, edit database: Engine) -> Reply {
 
   // A statement that isn't answered is owed to the sale that the vendor last named. If it hasn't
   // named one, that could be any.
-  claim if request is :execute(text, _) and @connection is none {
+  claim if request is :execute(text, _) and not (succeeds and result.is_ok) {
     every name: Text {
-      if @sale is none or @sale == name { @owed(name).has(text) }
+      if @backlog.sale is none or @backlog.sale == name { @backlog.owed(name).has(text) }
+    }
+  }
+
+  // It stays owed until it's answered in that sale, or the script says `begin`. If it could have
+  // been for any sale, it's owed to the first that's named.
+  claim every name: Text {
+    every owed in (old @backlog).owed(name) {
+      @backlog.owed(name).has(owed) or match request {
+        :execute(text, _) =>
+          text == owed and succeeds and result.is_ok and @connection?.ticket.sale == name
+        :begin(named) => named == name or (old @backlog).sale is none
+        :resume(named) => named != name and (old @backlog).sale is none
+        else => false
+      }
     }
   }
 
@@ -142,12 +152,12 @@ fn Session.serve(edit self, request: Request, edit database: Engine) -> Reply {
     :resume(name) => @resume(name, edit database)
     :disconnect => Reply { text: "disconnected" }
     :execute(text, statement) => {
-      if @sale is some(name) and edit @progress.get(name) is some(place) { place.note_sent(text) }
+      @backlog.note_sent(text)
       @execute(held else return replies.not_in_a_sale(), text, statement, edit database)
     }
     :commit(delivery) => {
       ticket = held?.ticket else return replies.not_in_a_sale()
-      @progress[ticket.sale].check_caught_up()
+      @progress[ticket.sale].check_caught_up(@backlog.owed(ticket.sale))
       reply = commit(ticket, delivery, edit database)
       if database.state.sales.standing(ticket) is :committed {
         _ = @progress.swap_remove(ticket.sale)
@@ -164,14 +174,15 @@ fn Session.serve(edit self, request: Request, edit database: Engine) -> Reply {
 }
 
 fn Session.begin(edit self, name: Str, edit database: Engine) -> Reply {
-  @sale = name
+  @backlog.turn_to(name)
   opening = database.begin(name, @vendor)
+  @backlog.forget(name)
   @progress[name] = Progress.at_start(database.sale(name).steps)
   @connect(opening, database)
 }
 
 fn Session.resume(edit self, name: Str, edit database: Engine) -> Reply {
-  @sale = name
+  @backlog.turn_to(name)
   if edit @progress.get(name) is some(place) { place.follow(database.sale(name).steps) }
   opening = database.resume(name, @vendor)
   if not @progress.has(name) { @progress[name] = Progress.at_end(database.sale(name).steps) }
@@ -206,7 +217,7 @@ fn Session.execute(
 ) -> Reply {
   ticket = copy connection.ticket
   edit place = @progress[ticket.sale]
-  answer = place.repeat(text) else {
+  answer = place.repeat(text, @backlog.owed(ticket.sale)) else {
     database.check_live(ticket)
     place.check_new(statement)
     step = database.execute(ticket, text, statement, edit connection.draft) catch Problem(e) {
@@ -217,6 +228,7 @@ fn Session.execute(
     step.answer
   }
 
+  @backlog.note_answered(ticket.sale, text)
   @connection = connection
   replies.answer(answer)
 }

@@ -654,3 +654,20 @@ test "a statement that's sent before a new run has resumed its sale is owed too"
     ann: error: this sale's statement 2 is: insert into issued values ('a', 1)
     """)
 }
+
+test "a lost statement is owed to a sale that couldn't be resumed yet, and to no other" {
+  var database = Engine.new(), early = Sessions.new(), late = Sessions.new()
+  lines: List<Text> = ["ann: resume a", "ann: select 1 as n"]
+  for line in each(lines, lines.reversed()) { _ = early.say(line, edit database) }
+  for line in ["ann: begin a", "ann: begin b"] { _ = late.say(line, edit database) }
+
+  _ = early.say("ann: resume b", edit database)
+  expect early.say("ann: commit", edit database) == "ann: b attempt 2 committed"
+  _ = early.say("ann: resume a", edit database)
+  expect early.say("ann: commit", edit database)
+    == "ann: error: this sale's statement 1 is: select 1 as n"
+
+  // After `begin`, the script states the whole sale afresh.
+  _ = early.say("ann: begin a", edit database)
+  expect early.say("ann: commit", edit database) == "ann: a attempt 3 committed"
+}
