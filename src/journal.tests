@@ -79,3 +79,19 @@ test "a process stops if an older journal is restored under it" {
   if each(false, true) { _ = other.add("a longer record") }
   expect journal.add("b") fails Unusable.replaced
 }
+
+test "a process stops if its journal is replaced during a turn that only reads" {
+  var journal = open("db"), other = open("other")
+  _ = journal.add("a")
+  _ = other.add("b")
+  turn = journal.start_turn(_ => {})
+  io.copy_file("other/journal", "db/journal")
+  journal.finish_turn(turn, none)
+  expect journal.add("c") fails Unusable.replaced
+}
+
+test "a foreign file that arrives before the first turn is refused" {
+  var journal = open("db")
+  io.save("db/journal", "Dear diary, today I sold a voucher.")
+  expect journal.add("a") fails Unusable.not_a_journal
+}
