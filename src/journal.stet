@@ -34,6 +34,9 @@ pub fn open(folder: Path) -> Journal {
 // Waits for a turn, and passes `load` each record that this process hasn't seen. They're all
 // durable when it returns, so they may be reported to a client.
 pub fn Journal.start_turn<E>(edit self, load: fn([u8]) fails E) -> Turn {
+  // Once it has taken in a record, it only goes on in a file that still has it.
+  claim if succeeds and old @end > signature.size { result.log.change is :same | :grown(_) }
+
   had_bookmark = @bookmark is not none
   var log = io.open_appender(@path, @bookmark.take())
   if (had_bookmark and log.change is :other) or log.size < @end { fail Unusable.replaced }

@@ -95,3 +95,48 @@ test "a foreign file that arrives before the first turn is refused" {
   io.save("db/journal", "Dear diary, today I sold a voucher.")
   expect journal.add("a") fails Unusable.not_a_journal
 }
+
+type Stage = before_any_turn | between_turns | while_reading | while_writing
+type Substitute = foreign | older | same_size | longer
+
+test "whenever a file takes the journal's place, it's either read in full or left as it is" {
+  (stage, substitute) = (each(Stage.all), each(Substitute.all))
+  var other = open("other"), journal = open("db")
+  records: List<Text> = match substitute {
+    :foreign | :older => []
+    :same_size => ["b"]
+    :longer => ["b", "c"]
+  }
+
+  for record in records { _ = other.add(record) }
+  if substitute is :foreign { io.save("other/journal", "Dear diary. ".repeat(9)) }
+
+  if stage is not :before_any_turn { _ = journal.add("a") }
+  turn: Turn? = if stage is :while_reading | :while_writing {
+    journal.start_turn(_ => {})
+  } else {
+    none
+  }
+
+  io.copy_file("other/journal", "db/journal")
+  match take turn {
+    none => {}
+    some(held) => if stage is :while_writing {
+      expect journal.finish_turn(held, "x".bytes) fails io.Error { reason: :changed, .. }
+    } else {
+      journal.finish_turn(held, none)
+    }
+  }
+
+  if stage is :before_any_turn and substitute is not :foreign {
+    expect journal.add("z") == records
+  } else {
+    if stage is :before_any_turn {
+      expect journal.add("z") fails Unusable.not_a_journal
+    } else {
+      expect journal.add("z") fails Unusable.replaced
+    }
+
+    expect io.read("db/journal") == io.read("other/journal")
+  }
+}
