@@ -8,8 +8,9 @@ const signature = "vend journal 1\n"
 // The journal's contents can't be trusted, so nothing is read from it or added to it.
 pub type Unusable = not_a_journal | damaged(offset: Int) | replaced
 
-// `end` is how far this process has read.
-pub type Journal { path: Path, end: Size, bookmark: io.Bookmark? }
+// `end` is how far this process has read. A turn leaves no bookmark if the file changed under it.
+pub type Journal { path: Path, end: Size, bookmark: io.Bookmark?, has_had_turn: Bool = false }
+  claim @has_had_turn or @end == signature.size
 
 // Other processes wait until it's finished.
 pub unique type Turn { log: io.Appender }
@@ -24,11 +25,14 @@ pub fn open(folder: Path) -> Journal {
 
   // Whoever created the journal may have been killed before its name was durable.
   io.sync(folder)
-  if io.open(path).read_exact(0, signature.size) is not some(found) or found != signature.bytes {
+  check_signature(io.open(path))
+  Journal { path, end: signature.size, bookmark: none }
+}
+
+fn check_signature(file: io.File) {
+  if file.read_exact(0, signature.size) is not some(found) or found != signature.bytes {
     fail Unusable.not_a_journal
   }
-
-  Journal { path, end: signature.size, bookmark: none }
 }
 
 // Waits for a turn, and passes `load` each record that this process hasn't seen. They're all
@@ -37,9 +41,9 @@ pub fn Journal.start_turn<E>(edit self, load: fn([u8]) fails E) -> Turn {
   // Once it has taken in a record, it only goes on in a file that still has it.
   claim if succeeds and old @end > signature.size { result.log.change is :same | :grown(_) }
 
-  had_bookmark = @bookmark is not none
   var log = io.open_appender(@path, @bookmark.take())
-  if (had_bookmark and log.change is :other) or log.size < @end { fail Unusable.replaced }
+  if (@has_had_turn and log.change is :other) or log.size < @end { fail Unusable.replaced }
+  if not @has_had_turn { check_signature(log.file) }
 
   unread = log.file.read_exact(@end, log.size - @end) else fail Unusable.replaced
   contents = framing.read(unread, @end) catch e { fail Unusable.damaged(e.offset) }
@@ -67,6 +71,7 @@ pub fn Journal.finish_turn(edit self, take turn: Turn, record: [u8]?) {
   }
 
   @end = log.size
+  @has_had_turn = true
   @bookmark = log.into_bookmark()
 }
 
