@@ -140,3 +140,15 @@ test "whenever a file takes the journal's place, it's either read in full or lef
     expect io.read("db/journal") == io.read("other/journal")
   }
 }
+
+test "a killed writer's record isn't reported and then lost, if the first sync of it fails" {
+  record = "a".repeat(5000)
+  var journal = open("db")
+  io.open_to_write("db/journal").add(framing.frame(record, signature.size))
+  Disk.failing_syncs = 1
+  expect journal.add(none) fails io.Error { .. }
+
+  expect stored().size == 1
+  Disk.restart(each(0..10))
+  expect stored().size == 1
+}
