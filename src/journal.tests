@@ -152,3 +152,36 @@ test "a killed writer's record isn't reported and then lost, if the first sync o
   Disk.restart(each(0..10))
   expect stored().size == 1
 }
+
+// How far a writer had got when it was killed.
+type Kill = in_frame | after_frame | in_seal | after_seal
+
+fn write_until(kill: Kill, record: Str) {
+  file = io.open_to_write("db/journal")
+  frame = framing.frame(record, file.size())
+  file.add(if kill is :in_frame { frame[..frame.size - 1] } else { frame[..] })
+  if kill is :in_frame | :after_frame { return }
+  file.sync()
+  file.add(framing.seal(file.size()).first_items(if kill is :in_seal { 12 } else { 16 }))
+}
+
+test "what's been reported survives a power cut, wherever a kill and a failed sync came" {
+  var survivor = open("db"), reported = survivor.add("a") + ["a"]
+
+  // The disk's first block ends after the seal, in it, or in the frame.
+  write_until(each(Kill.all), "b".repeat(each(1, 4032, 5000)))
+  var unlucky = open("db")
+  Disk.syncs_before_failure = each(0..4)
+  _ = unlucky.add("c") catch _ {}
+  Disk.syncs_before_failure = none
+
+  if each(true, false) {
+    reported += (survivor.add("d") + ["d"]) catch Unusable(_) { [] }
+  } else {
+    var newcomer = open("db")
+    reported = newcomer.add("d") + ["d"]
+  }
+
+  Disk.restart(each(0..4))
+  expect stored().first_items(reported.size) == reported
+}
