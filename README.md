@@ -98,6 +98,9 @@ All data is in DATABASE/journal, which only grows and is never compacted. Each l
 synced before its reply is printed. A run reads the whole journal into memory: with two million
 vouchers, that took about a second and 700 MB. A torn write is cut off, and damage is refused.
 
+A failed sync leaves the file DATABASE/sync-failed, which stops every run that's under way. The next
+run writes the journal out afresh and removes that file, so it needs room for a second copy.
+
 ## What's proved
 
 The proofs cover every state of the engine and every line of a script. They stop at the SQL on one

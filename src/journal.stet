@@ -1,15 +1,25 @@
 // The file that holds all of a database, as a list of records that only grows. Several processes
 // can share it, by taking turns.
+//
+// After a failed sync, what a killed process left unsynced still reads back, but no later sync
+// saves it. So a failed sync leaves a mark beside the journal, and nobody takes a turn until the
+// journal has been written out afresh.
 import io
 import ./framing
 
 const signature = "vend journal 1\n"
 
 // The journal's contents can't be trusted, so nothing is read from it or added to it.
-pub type Unusable = not_a_journal | damaged(offset: Int) | replaced
+pub type Unusable = not_a_journal | damaged(offset: Int) | replaced | unsynced
 
 // `end` is how far this process has read. A turn leaves no bookmark if the file changed under it.
-pub type Journal { path: Path, end: Size, bookmark: io.Bookmark?, has_had_turn: Bool = false }
+pub type Journal {
+  path: Path,
+  mark: Path,
+  end: Size,
+  bookmark: io.Bookmark?,
+  has_had_turn: Bool = false,
+}
   claim @has_had_turn or @end == signature.size
 
 // Other processes wait until it's finished.
@@ -18,6 +28,7 @@ pub unique type Turn { log: io.Appender }
 // Creates the folder and the journal if they're missing.
 pub fn open(folder: Path) -> Journal {
   path: Path = "{folder}/journal"
+  mark: Path = "{folder}/sync-failed"
   io.make_folders(folder)
   if not io.exists(path) {
     io.save_new(path, signature) catch io.Error { reason: :exists, .. } {}
@@ -26,7 +37,18 @@ pub fn open(folder: Path) -> Journal {
   // Whoever created the journal may have been killed before its name was durable.
   io.sync(folder)
   check_signature(io.open(path))
-  Journal { path, end: signature.size, bookmark: none }
+  if io.exists(mark) { rewrite(folder, path, mark) }
+  Journal { path, mark, end: signature.size, bookmark: none }
+}
+
+fn rewrite(folder: Path, path: Path, mark: Path) {
+  claim before io.remove(_, _) { io.save returned _ }
+
+  // Another process may be doing this too, and may add records once it has finished.
+  _lock = io.lock("{folder}/")
+  if not io.exists(mark) { return }
+  io.save(path, io.read(path))
+  io.remove(mark)
 }
 
 fn check_signature(file: io.File) {
@@ -44,12 +66,13 @@ pub fn Journal.start_turn<E>(edit self, load: fn([u8]) fails E) -> Turn {
   var log = io.open_appender(@path, @bookmark.take())
   if (@has_had_turn and log.change is :other) or log.size < @end { fail Unusable.replaced }
   if not @has_had_turn { check_signature(log.file) }
+  if io.exists(@mark) { fail Unusable.unsynced }
 
   unread = log.file.read_exact(@end, log.size - @end) else fail Unusable.replaced
   contents = framing.read(unread, @end) catch e { fail Unusable.damaged(e.offset) }
   for record in contents.records { load(record) }
   log.cut_to(contents.end)
-  if contents.needs_seal { seal(edit log) }
+  if contents.needs_seal { @seal(edit log) }
   Turn { log }
 }
 
@@ -67,7 +90,7 @@ pub fn Journal.finish_turn(edit self, take turn: Turn, record: [u8]?) {
   var log = take turn.log
   if record is some(bytes) {
     log.add(framing.frame(bytes, log.size))
-    seal(edit log)
+    @seal(edit log)
   }
 
   @end = log.size
@@ -75,12 +98,20 @@ pub fn Journal.finish_turn(edit self, take turn: Turn, record: [u8]?) {
   @bookmark = log.into_bookmark()
 }
 
-fn seal(edit log: io.Appender) {
+fn Journal.seal(self, edit log: io.Appender) {
   // A seal vouches for what's before it, so it mustn't reach the disk first.
   claim before io.Appender.add(_, _) { io.Appender.sync returned _ }
   claim if succeeds { log.synced_size == log.size }
 
-  log.sync()
+  @sync(edit log)
   log.add(framing.seal(log.size))
-  log.sync()
+  @sync(edit log)
+}
+
+fn Journal.sync(self, edit log: io.Appender) {
+  log.sync() catch failure {
+    // The mark needn't outlast a power cut, after which only what's on the disk reads back.
+    _ = io.open_to_write(@mark, durable: false)
+    fail failure
+  }
 }

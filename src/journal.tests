@@ -1,4 +1,5 @@
 import system { FakeDisk }
+import tasks
 
 with Fs, Disk, FileInfo, FileControl = FakeDisk.new()
 
@@ -184,4 +185,23 @@ test "what's been reported survives a power cut, wherever a kill and a failed sy
 
   Disk.restart(each(0..4))
   expect stored().first_items(reported.size) == reported
+}
+
+test "processes that all find a failed sync's mark lose none of each other's records" {
+  var journal = open("db")
+  _ = journal.add("a")
+  Disk.failing_syncs = 1
+  expect journal.add("b") fails io.Error { .. }
+
+  records: List<Text> = ["c", "d", "e"]
+  added = simulate(() => tasks.map(records, record => {
+    var racer = open("db") catch _ { return false }
+    _ = racer.add(record) catch _ { return false }
+    true
+  }))
+
+  Disk.restart(0)
+  survivors = stored()
+  expect survivors.first() == "a"
+  for at, record in records { expect survivors.has(record) or not added[at] }
 }

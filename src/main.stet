@@ -37,6 +37,7 @@ fn unusable(reason: journal.Unusable) -> Stop {
     :not_a_journal => "the file named journal isn't one of this program's"
     :damaged(offset) => "the journal is damaged at byte {offset}"
     :replaced => "the journal was replaced or cut short while it was in use"
+    :unsynced => "another run couldn't sync the journal; start this one again"
   })
 }
 
