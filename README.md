@@ -109,7 +109,9 @@ side and at the disk on the other, and are about calls that don't panic.
 **Attempts**
 - At most one attempt at a sale ever commits, and a sale changes the tables only at that moment.
 - A blocked attempt stays blocked, and a committed one stays committed, with the same record.
-- A commit that comes late or twice changes nothing.
+- A commit that comes after its attempt was blocked, or comes twice, changes nothing. Nor does any
+  line from a vendor whose attempt is over, except `begin` and `resume`.
+- A plain `commit`, a `deliver` or a `rollback` is reported as a success only if it has happened.
 - When the engine resumes your sale, it leaves the old attempt either committed or blocked, and its
   verdict says which.
 

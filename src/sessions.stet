@@ -4,7 +4,7 @@ import ./engine { Engine, Opening, Refusal }
 import ./formulas { Problem }
 import ./progress { Mismatch, Progress }
 import ./replies { Reply }
-import ./sales { Ticket }
+import ./sales { Standing, Ticket }
 import ./script { Command, Delivery, Request }
 import ./statements { Statement }
 import ./tables { Draft }
@@ -36,6 +36,14 @@ pub fn Sessions.perform(edit self, command: Command, edit database: Engine) -> R
     every Session.serve returned reply { result.text == "{vendor}: {reply.text}" }
   }
 
+  // A late commit can't act for a later attempt, and it's reported as good just if its own
+  // committed.
+  claim if command is :deliver(ticket) {
+    result.is_ok == (database.state.sales.standing(ticket) is :committed)
+      and ((old database).state.sales.standing(ticket) is :live
+        or identical(database, old database))
+  }
+
   match command {
     :sql(:create(schema)) => {
       database.create_table(schema) catch problem { return replies.error(problem.message) }
@@ -65,6 +73,10 @@ spec fn Session.agrees_with(self, database: Engine) -> Bool {
   @progress.get(name) is some(place)
     and database.state.sales.by_name.get(name) is some(sale)
     and place.steps == sale.steps
+}
+
+spec fn Session.is_live(self, database: Engine) -> Bool {
+  @connection is some(connection) and database.state.sales.standing(connection.ticket) is :live
 }
 
 // The script has been answered for each statement that it sent, and for each in its copy.
@@ -144,6 +156,18 @@ fn Session.serve(edit self, request: Request, edit database: Engine) -> Reply {
 
   claim if request is :resume(name) and not (old @progress).has(name) {
     Engine.resume(_, name, old @vendor) called
+  }
+
+  // A vendor whose attempt is over changes nothing until it connects again.
+  claim if request is not :begin(_) | :resume(_) and not (old self).is_live(old database) {
+    identical(database, old database)
+  }
+
+  // It gets a good reply to a commit or a rollback only if that has happened.
+  claim if succeeds and result.is_ok and request is :commit(:prompt) | :roll_back {
+    (old @connection) is some(connection)
+      and database.state.sales.standing(connection.ticket)
+        == if request is :roll_back { Standing.blocked } else { Standing.committed }
   }
 
   held = @connection.take()

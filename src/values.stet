@@ -28,6 +28,12 @@ pub fn Value.sort_key(self) -> SortKey {
   }
 }
 
+// The claims about tables name a row by its sort key, so no two keys may share one.
+pub proof fn sort_keys_differ(first: Value, second: Value) {
+  require first != second
+  claim first.sort_key() != second.sort_key()
+}
+
 // Writes the value as a script would.
 pub fn Value.literal(self) -> Text {
   match self {
