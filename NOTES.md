@@ -7,7 +7,15 @@
   name, since the name is what keeps it from committing twice. Its old attempts stay blocked.
 - **Does the engine know what a voucher is?** No. It stores tables, and sees to it that a sale's
   statements take effect at most once. A script that asks for two vouchers in one sale gets two,
-  unless the table of issued vouchers has the sale as its key.
+  unless the table of issued vouchers has the sale as its key. So does one that resumes and asks again
+  in other words, or that begins, disconnects, resumes and asks again, all in one run. The engine
+  could refuse those only if it were told which table holds the vouchers.
+- **May a run that starts with `resume` repeat one of the sale's selects?** No. It can't be told from
+  a script that's being run again, whose select would pick a second voucher. So a harmless second
+  look has to be worded differently.
+- **Is a last line with no newline complete?** It's taken to be. So if a pipe's writer dies in the
+  middle of `delete from stock where ...`, what arrived may run. Refusing such a line would refuse
+  some scripts that were written by hand.
 
 ## Rules that must always hold
 1. One sale never issues two vouchers, however often it is interrupted.
@@ -23,7 +31,7 @@
 ## Other rules
 - A sale belongs to the vendor who first began it. Nobody else can begin or resume it.
 - Names of vendors and sales are letters, digits, `_` and `-`, and their case matters. In SQL it
-  doesn't.
+  doesn't. A comment after a sale's name needs a space before it, since `s1--x` is a name.
 - `begin` and `resume` drop the vendor's current connection, and so does any line of that vendor's
   that's refused. An open sale never expires.
 - A statement in a sale sees the latest committed rows, under the sale's own changes.

@@ -70,7 +70,8 @@ any statement that the sale has already run. Statements outside a sale do run ag
 
 The exit code is 0 if all went well, and 1 if a line was refused or a sale failed or differed. The
 script stops with 2 at a line that can't be read, and with 3 if the database or the output fails.
-After a 3, the last line may or may not have taken effect, and `resume` tells which.
+After a 3, the last line may or may not have taken effect, and `resume` tells which. The outcome of a
+`commit unanswered` doesn't affect the exit code, since the vendor isn't told it.
 
 ### Statements
 
@@ -96,7 +97,8 @@ After a 3, the last line may or may not have taken effect, and `resume` tells wh
 
 All data is in DATABASE/journal, which only grows and is never compacted. Each line's effect is
 synced before its reply is printed. A run reads the whole journal into memory: with two million
-vouchers, that took about a second and 700 MB. A torn write is cut off, and damage is refused.
+vouchers, that took about a second and 700 MB. A torn write is cut off, and damage is refused. But
+damage that runs to the very end of the file looks like a torn write, so the sales in it are forgotten.
 
 A failed sync leaves the file DATABASE/sync-failed, which stops every run that's under way. The next
 run writes the journal out afresh and removes that file, so it needs room for a second copy.
@@ -132,7 +134,8 @@ side and at the disk on the other, and are about calls that don't panic.
   equals the record when the vendor connects, and the vendor's own lines keep it so. What happens when
   another run takes the sale over meanwhile is only tested.
 - A commit is sent only once the script has got through that copy and owes no statement. Each statement
-  that isn't answered is owed, until that run has it answered or says `begin`.
+  that isn't answered is owed, until that run has it answered or says `begin`. Two with the same text
+  count as one.
 
 **Sequences**
 - Each `next()` is given a number of its own, above all that its sequence had reached before the
@@ -151,12 +154,13 @@ side and at the disk on the other, and are about calls that don't panic.
 - That the journal gives back each synced record, once and in order, and that runs take turns. It's
   tested under simulated kills, power cuts, failing disks and racing runs, and with real processes
   that are killed at random.
-- That all of this adds up to one voucher for each sale, and that a script which is run again repeats
-  no statement, leaves none out and gets to its commit.
+- That all of this adds up to one voucher for each sale, and that a script which is run again from
+  `begin` repeats no statement, leaves none out and gets to its commit.
 - The words of the replies, and the exit codes.
 
 ## What's checked at run time
 
 The journal's checksums are checked as it's read. A run panics if an index or a sum that isn't proved
 safe is out of range, if a recorded statement no longer parses, or if an attempt that has sent its
-commit is asked to record a statement or send another.
+commit is asked to record a statement or send another. A forged record with a good checksum can make
+it panic too, as by creating a table twice.
