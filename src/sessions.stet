@@ -121,6 +121,12 @@ fn Session.serve(edit self, request: Request, edit database: Engine) -> Reply {
     @agrees_with(database)
   }
 
+  claim if request is :begin(name) | :resume(name) {
+    @backlog.sale == name
+  } else {
+    @backlog.sale == (old @backlog).sale
+  }
+
   // A statement that isn't answered is owed to the sale that the vendor last named. If it hasn't
   // named one, that could be any.
   claim if request is :execute(text, _) and not (succeeds and result.is_ok) {
