@@ -6,10 +6,11 @@
 - **May a sale be tried again after an answer differed?** Yes, from the start and under the same
   name, since the name is what keeps it from committing twice. Its old attempts stay blocked.
 - **Does the engine know what a voucher is?** No. It stores tables, and sees to it that a sale's
-  statements take effect at most once. A script that asks for two vouchers in one sale gets two,
-  unless the table of issued vouchers has the sale as its key. So does one that resumes and asks again
-  in other words, or that begins, disconnects, resumes and asks again, all in one run. The engine
-  could refuse those only if it were told which table holds the vouchers.
+  statements take effect at most once. A script that asks for two vouchers in one sale gets two.
+  So does one that resumes and asks again in other words, or that begins, disconnects, resumes and
+  asks again, all in one run. Giving the table of issued vouchers the sale as its key stops a second
+  row there, but not a second delete from the stock. The engine could refuse those only if it were
+  told which table holds the vouchers.
 - **May a run that starts with `resume` repeat one of the sale's selects?** No. It can't be told from
   a script that's being run again, whose select would pick a second voucher. So a harmless second
   look has to be worded differently.

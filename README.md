@@ -101,7 +101,8 @@ vouchers, that took about a second and 700 MB. A torn write is cut off, and dama
 damage that runs to the very end of the file looks like a torn write, so the sales in it are forgotten.
 
 A failed sync leaves the file DATABASE/sync-failed, which stops every run that's under way. The next
-run writes the journal out afresh and removes that file, so it needs room for a second copy.
+run writes the journal out afresh and removes that file, so it needs room for a second copy. If that
+file couldn't be left, as when the run was killed just then, a power cut can still lose later sales.
 
 ## What's proved
 
