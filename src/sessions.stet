@@ -245,6 +245,12 @@ fn Session.execute(
   statement: Statement,
   edit database: Engine,
 ) -> Reply {
+  // Each answer moves the script on by one step.
+  claim if succeeds and result.is_ok {
+    name = (old connection).ticket.sale
+    @progress[name].position == (old @progress)[name].position + 1
+  }
+
   ticket = copy connection.ticket
   edit place = @progress[ticket.sale]
   answer = place.repeat(text, @backlog.owed(ticket.sale)) else {
