@@ -60,6 +60,7 @@ Each line is one of these, and `--` starts a comment. `ann` stands for any vendo
 | `deliver SALE ATTEMPT` | That attempt's delayed commit arrives, in this run or a later one |
 | `ann: resume SALE` | Reconnects, and finds the commit or replays the sale |
 | `STATEMENT` | Runs a statement outside any sale, and commits it at once |
+| `vouchers TABLE` | Marks a table as holding vouchers, for good. No vendor's name goes before it |
 
 **Hand a voucher over only once its sale has committed.** An open sale holds no locks, so two vendors
 can be shown the same voucher. A commit replays the sale too, so only the first of them commits.

@@ -61,11 +61,18 @@ pub type Engine {
     }
   }
 
+  // A table that has been marked holds vouchers for good.
+  claim every method {
+    every name: Text {
+      if (old @state.tables).holds_vouchers(name) { @state.tables.holds_vouchers(name) }
+    }
+  }
+
   // Beginning, resuming or ending a sale never gets to the panic in `record`.
   claim every pub method except [load, execute, delay_commit] { State.apply never failed }
 
   // Nothing that a sale does before it commits changes the tables.
-  claim every pub method except [load, create_table, run_alone, commit, deliver] {
+  claim every pub method except [load, create_table, mark_table, run_alone, commit, deliver] {
     identical(@state.tables, old @state.tables)
   }
 
@@ -132,6 +139,14 @@ pub fn Engine.create_table(edit self, schema: Schema) {
   }
 
   @record(:created(schema))
+}
+
+// Marks a table as holding vouchers.
+pub fn Engine.mark_table(edit self, name: Str) {
+  claim succeeds == ((old @state.tables).schema(name) is not none)
+
+  if @state.tables.schema(name) is none { fail Problem { message: "there is no table {name}" } }
+  if not @state.tables.holds_vouchers(name) { @record(:marked(name)) }
 }
 
 // Each `next` is given a number of its own, which its sequence hadn't reached before and now has.

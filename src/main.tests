@@ -1,4 +1,5 @@
 // These tests run the real main on a simulated machine.
+import codec
 import server/scenarios {
   CommandResult, check_all_or_nothing, check_concurrent, read_file_bytes, power_loss, run_command,
   start_command, wait, write_file,
@@ -228,5 +229,29 @@ test "a resumed script that's run again doesn't pick a second voucher" with scen
     expect run_command("db report").stdout
       == "2 rows\n  serial=2 pin='2222'\n  serial=3 pin='3333'\n1 row\n  sale='s1' serial=1\n"
     expect not again.stdout.contains("2222")
+  })
+}
+
+// Written before tables could be marked. The stock had four vouchers. Sale a took two and
+// committed, and sale b is open with the other two.
+const old_journal = """
+  76656e64206a6f75726e616c20310a28000000000000006198cf4c815cf161c1564583df308f9079a04573746f636ba1
+  03df30503b2a3f4673657269616cc0b7eb0100ff7365616c6564ff43000000000000004b000000000000006c3c949981
+  5cf161c1ff09a403755979a043d161c1b7eb01c1b7eb014573746f636b61c1b7eb02c1b7eb024573746f636b61c1b7eb
+  03c1b7eb034573746f636b61c1b7eb04c1b7eb044573746f636bff7365616c6564ffaa000000000000000d0000000000
+  0000dd8758fa815cf161c210a1416143616e6eff7365616c6564ffd3000000000000003f000000000000007166e3a181
+  5cf161c2b2ae828d64b0ed014161c1fc01835f9d2e9ed8f3838f90af9945e460600260581964656c6574652066726f6d
+  2073746f636b206c696d69742032ff7365616c6564ff2e010000000000003000000000000000c735208e815cf161c2b2
+  ae828d64b0ed014161c1b7e3a203755979a043d1e0c1b7eb014573746f636be0c1b7eb024573746f636bff7365616c65
+  64ff7a010000000000000d0000000000000015d52cf1815cf161c210a1416243616e6eff7365616c6564ffa301000000
+  0000003f00000000000000fb18ecc1815cf161c2b2ae828d64b0ed014162c1fc01835f9d2e9ed8f3838f90af9945e460
+  600260581964656c6574652066726f6d2073746f636b206c696d69742032ff7365616c6564fffe01000000000000
+  """
+
+test "a database from before there were marks still opens, and can be marked" with scenarios {
+  scenarios.run(main, autostart: false, () => {
+    write_file("db/journal", codec.from_hex(old_journal.replace("\n", "")) else panic("it's hex"))
+    expect vend("vouchers stock\nselect * from stock\n")
+      == CommandResult { stdout: "stock holds vouchers\n2 rows\n  serial=3\n  serial=4\n" }
   })
 }

@@ -17,6 +17,8 @@ pub fn parse(text: Str) -> Sql {
   var parser = Parser { scanner: scan.new(text, scan.Comments { line: "--" }) }
   sql: Sql = if parser.eat("create") {
     :create(parser.schema())
+  } else if parser.eat("vouchers") {
+    :mark(parser.name())
   } else {
     statement = parser.statement()
     :statement(Statement { ..statement, inputs: take parser.inputs })
@@ -30,7 +32,7 @@ pub fn parse(text: Str) -> Sql {
 // Reads a statement from a sale's record.
 pub fn parse_recorded(text: Str) -> Statement {
   sql = parse(text) catch _ { panic("it was parsed before it was recorded") }
-  :statement(statement) = sql else panic("no sale creates a table")
+  :statement(statement) = sql else panic("no sale creates or marks a table")
   statement
 }
 

@@ -57,6 +57,7 @@ fn request(edit scanner: scan.Scanner) -> Request {
     else => return match parser.parse(text) {
       :statement(statement) => :execute(text, statement)
       :create(_) => fail scanner.error("a table is created outside any sale")
+      :mark(_) => fail scanner.error("a table is marked outside any sale")
     }
   }
 
@@ -95,3 +96,7 @@ expect parse(
 ) fails scan.ParseError { .. }
 
 expect parse("ann: create table t (k int primary key)") fails scan.ParseError { .. }
+
+expect parse("VOUCHERS Stock; -- a comment") == Command.sql(:mark("stock"))
+expect parse("vouchers: commit") == Command.request("vouchers", :commit(:prompt))
+expect parse(each("ann: vouchers t", "vouchers", "vouchers t u")) fails scan.ParseError { .. }

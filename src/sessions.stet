@@ -44,10 +44,19 @@ pub fn Sessions.perform(edit self, command: Command, edit database: Engine) -> R
         or identical(database, old database))
   }
 
+  // A mark is reported as good just if it has been made.
+  claim if command is :sql(:mark(table)) {
+    result.is_ok == database.state.tables.holds_vouchers(table)
+  }
+
   match command {
     :sql(:create(schema)) => {
       database.create_table(schema) catch problem { return replies.error(problem.message) }
       Reply { text: "created {schema.name}" }
+    }
+    :sql(:mark(table)) => {
+      database.mark_table(table) catch problem { return replies.error(problem.message) }
+      Reply { text: "{table} holds vouchers" }
     }
     :sql(:statement(statement)) => {
       replies.answer(database.run_alone(statement)) catch problem { replies.error(problem.message) }

@@ -671,3 +671,20 @@ test "a lost statement is owed to a sale that couldn't be resumed yet, and to no
   _ = early.say("ann: begin a", edit database)
   expect early.say("ann: commit", edit database) == "ann: a attempt 3 committed"
 }
+
+test "a table that exists can be marked, as often as you like" {
+  expect_transcript("""
+    > VOUCHERS Stock
+    stock holds vouchers
+    > vouchers stock
+    stock holds vouchers
+    > restart
+    > vouchers stock
+    stock holds vouchers
+    > vouchers nope
+    error: there is no table nope
+    > select count(*) from stock
+    1 row
+      count=3
+    """)
+}

@@ -9,6 +9,7 @@ pub type Event =
   | drew(sequence: Text)
   | opened(sale: Text, vendor: Text)
   | changed(Ticket, Change)
+  | marked(table: Text)  // as holding vouchers
 
 pub type State {
   pub readonly tables: Tables,
@@ -54,8 +55,14 @@ pub fn State.apply(edit self, event: Event) {
     tables.are_made(writes, old @tables, @tables)
   }
 
+  // A table holds vouchers from the moment that it's marked, and only then.
+  claim every name: Text {
+    @tables.holds_vouchers(name) == ((old @tables).holds_vouchers(name) or event == :marked(name))
+  }
+
   match event {
     :created(schema) => @tables.create(schema)
+    :marked(table) => @tables.mark(table)
     :written(writes) => @tables.apply(writes)
     :drew(sequence) => @sequences.advance(sequence)
     :opened(name, vendor) => @sales.open(name, vendor)

@@ -86,5 +86,5 @@ pub fn Statement.intent(self) -> Intent {
   }
 }
 
-// A table is created outside any sale, so that isn't a Statement.
-pub type Sql = create(Schema) | statement(Statement)
+// A table is created or marked outside any sale, so neither is a Statement.
+pub type Sql = create(Schema) | mark(table: Text) | statement(Statement)

@@ -17,7 +17,7 @@ spec fn Write.is_at(self, name: Text, key: SortKey) -> Bool {
 // Both ends are included, and none leaves that end open.
 pub data KeyRange { low: SortKey? = none, high: SortKey? = none }
 
-type Table { schema: Schema, rows: SortedMap<SortKey, Row> }
+type Table { schema: Schema, rows: SortedMap<SortKey, Row>, holds_vouchers: Bool = false }
   claim @rows.is_valid()
 
 pub type Tables { by_name: Map<Text, Table> }
@@ -25,6 +25,10 @@ pub type Tables { by_name: Map<Text, Table> }
 pub fn Tables.new() -> Tables { Tables { by_name: Map() } }
 
 pub fn Tables.schema(self, name: Str) -> read Schema? { (try @by_name.get(name)).schema }
+
+pub fn Tables.holds_vouchers(self, name: Str) -> Bool {
+  @by_name.get(name) is some(table) and table.holds_vouchers
+}
 
 // The committed row that has this key, if there is one.
 pub spec fn Tables.row(self, name: Text, key: SortKey) -> Row? {
@@ -54,6 +58,15 @@ pub fn Tables.create(edit self, take schema: Schema) {
   @by_name[name] = Table { schema, rows: SortedMap.new() }
 }
 
+pub fn Tables.mark(edit self, name: Str) {
+  claim every other: Text {
+    every key: SortKey { @row(other, key) == (old self).row(other, key) }
+  }
+
+  edit table = @by_name.get(name) else panic("tables are never dropped")
+  table.holds_vouchers = true
+}
+
 // Every write has been made, and no other row has changed.
 pub spec fn are_made(writes: [Write], before: Tables, after: Tables) -> Bool {
   every name: Text {
@@ -65,9 +78,11 @@ pub spec fn are_made(writes: [Write], before: Tables, after: Tables) -> Bool {
 
 pub fn Tables.apply(edit self, writes: [Write]) {
   claim are_made(writes, old self, self)
+  claim every name: Text { @holds_vouchers(name) == (old self).holds_vouchers(name) }
 
   for done, write in writes {
     invariant are_made(writes[..done], old self, self)
+    invariant every name: Text { @holds_vouchers(name) == (old self).holds_vouchers(name) }
 
     edit table = @by_name.get(write.table) else panic("tables are never dropped")
     _ = if write.row is some(row) {
