@@ -255,3 +255,86 @@ test "a database from before there were marks still opens, and can be marked" wi
       == CommandResult { stdout: "stock holds vouchers\n2 rows\n  serial=3\n  serial=4\n" }
   })
 }
+
+fn with_priced_stock(scene: fn()) {
+  scenarios.run(main, autostart: false, () => {
+    expect_run(0, """
+      > create table stock (serial int primary key, pin text not null, amount int)
+      created stock
+      > insert into stock values (1, '1111', 20), (2, '2222', 20), (3, '3333', 50)
+      3 rows
+      """)
+    scene()
+  })
+}
+
+// A line that starts with `> ` is the script's, and the rest are what it should print.
+fn expect_run(exit_code: u8, transcript: Str) {
+  var script = "", stdout = ""
+  for line in transcript.lines() {
+    if line.strip_prefix("> ") is some(sent) {
+      script.add("{sent}\n")
+    } else {
+      stdout.add("{line}\n")
+    }
+  }
+
+  expect vend(script) == CommandResult { exit_code, stdout }
+}
+
+test "an interrupted sale can't take a second voucher, in the same run or a new one"
+    with scenarios {
+  with_priced_stock(() => {
+    expect_run(1, """
+      > vouchers stock
+      stock holds vouchers
+      > ann: begin s1
+      ann: s1 attempt 1 began
+      > ann: delete from stock limit 1 returning pin
+      ann: 1 row
+        pin='1111'
+      > ann: disconnect
+      ann: disconnected
+      > ann: resume s1
+      ann: s1 attempt 1 is blocked; 1 answer matched, so attempt 2 goes on
+        1. delete from stock limit 1 returning pin
+           1 row
+             pin='1111'
+      > ann: delete from stock limit 1 returning pin
+      ann: s1 attempt 2 did not commit: a sale can take only one voucher
+      > ann: commit
+      ann: error: not in a sale
+      > select count(*) from stock
+      1 row
+        count=3
+      > ann: begin s1
+      ann: s1 attempt 3 began
+      > ann: delete from stock limit 1 returning pin
+      ann: 1 row
+        pin='1111'
+      > ann: commit
+      ann: s1 attempt 3 committed
+      > ann: begin s2
+      ann: s2 attempt 1 began
+      > ann: delete from stock limit 1 returning pin
+      ann: 1 row
+        pin='2222'
+      """)
+
+    expect_run(1, """
+      > ann: resume s2
+      ann: s2 attempt 1 is blocked; 1 answer matched, so attempt 2 goes on
+        1. delete from stock limit 1 returning pin
+           1 row
+             pin='2222'
+      > ann: delete from stock order by serial limit 1 returning pin
+      ann: s2 attempt 2 did not commit: a sale can take only one voucher
+      > ann: commit
+      ann: error: not in a sale
+      > select serial from stock
+      2 rows
+        serial=2
+        serial=3
+      """)
+  })
+}
