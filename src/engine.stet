@@ -423,6 +423,9 @@ pub fn Engine.commit(edit self, ticket: Ticket) -> Verdict {
     succeeds and is_commit(result, ticket.sale, old @state, @state)
   }
 
+  // Whatever the sale's statements are, the marked tables lose one row at most.
+  claim tables.lose_at_most_one_voucher(old @state.tables, @state.tables)
+
   if @state.sales.standing(ticket) is :committed { return :committed }
   @check_live(ticket)
   match replay.replay(@sale(ticket.sale).steps, @state.tables) {
@@ -456,6 +459,8 @@ pub fn Engine.deliver(edit self, ticket: Ticket) -> Verdict {
     @state.sales.standing(ticket)
       == if result is :committed { Standing.committed } else { Standing.blocked }
   }
+
+  claim tables.lose_at_most_one_voucher(old @state.tables, @state.tables)
 
   is_unsent = match @state.sales.standing(ticket) {
     :unknown => true

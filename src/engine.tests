@@ -3,6 +3,7 @@
 import ./parser
 
 const take_one = "delete from stock limit 1 returning serial"
+const only_one = "a sale can take only one voucher"
 
 type Name = a | b
 type Serial = Int where 1 <= it <= 4
@@ -15,15 +16,17 @@ type Move =
   | commit(Name, Age)
   | roll_back(Name)
   | toggle(Serial)  // Someone else adds the voucher to the stock, or sells it.
+  | mark            // The stock is marked as holding vouchers.
   | restart
 
 // `fate` is none while the latest attempt is open. `seen` has none for "out of stock".
 data ModelSale { attempt: Int, seen: List<Int?> = [], fate: Text? = none }
-data Model { stock: List<Int>, sales: Map<Name, ModelSale> = Map() }
+data Model { stock: List<Int>, sales: Map<Name, ModelSale> = Map(), is_marked: Bool = false }
 
 fn Model.first_difference(self, name: Name) -> Text? {
   for index, serial in @sales[name].seen {
     if serial != @stock.sorted().get(index) { return "differs at {index}" }
+    if @is_marked and index > 0 and serial is not none { return "differs at {index}" }
   }
 
   none
@@ -34,6 +37,7 @@ fn Model.play(edit self, move: Move) -> Text {
     :toggle(serial) => {
       if @stock.has(serial) { @stock.retain(each => each != serial) } else { @stock.push(serial) }
     }
+    :mark => @is_marked = true
     :restart => {}
     :begin(name) => {
       sale = @sales.get(name) else ModelSale { attempt: 0, fate: "new" }
@@ -51,6 +55,11 @@ fn Model.play(edit self, move: Move) -> Text {
     :pick(name) => {
       if @sales[name].fate is not none { return "refused" }
       serial = @stock.filter(each => not @sales[name].seen.has(each)).min()
+      if @is_marked and serial is not none and @sales[name].seen.any(seen => seen is not none) {
+        @sales[name].fate = only_one
+        return only_one
+      }
+
       @sales[name].seen.push(serial)
       return "voucher {serial else 0}"
     }
@@ -111,6 +120,7 @@ fn Real.play(edit self, move: Move) -> Text {
     :toggle(serial) => if @ask("delete from stock where serial = {serial}").count == 0 {
       _ = @ask("insert into stock values ({serial})")
     }
+    :mark => @engine.mark_table("stock")
     :restart => {
       @engine = Engine.new()
       for record in @records { @engine.load(record) }
@@ -118,7 +128,15 @@ fn Real.play(edit self, move: Move) -> Text {
     :begin(name) => return @connect(name, @engine.begin(name.name, "ann"))
     :resume(name) => return @connect(name, @engine.resume(name.name, "ann"))
     :pick(name) => {
-      step = @engine.execute(@ticket(name), take_one, statement(take_one), edit @drafts[name])
+      step = @engine.execute(
+        @ticket(name),
+        take_one,
+        statement(take_one),
+        edit @drafts[name],
+      ) catch Problem(problem) {
+        return problem.message
+      }
+
       return "voucher {step.answer.rows.first().map(row => row[0].literal()) else "0"}"
     }
     :roll_back(name) => @engine.roll_back(@ticket(name))
@@ -156,7 +174,9 @@ test "it agrees on every five moves of two vendors who want the same voucher" {
     :commit(:b, 0),
   ]
   for number in 0..choices.size.pow(5) {
-    expect_agreement(List.filled_by(5, at => choices[number / choices.size.pow(at) % choices.size]))
+    moves = List.filled_by(5, at => choices[number / choices.size.pow(at) % choices.size])
+    expect_agreement(moves)
+    expect_agreement(moves[..2] + [:mark] + moves[2..])
   }
 }
 

@@ -688,3 +688,127 @@ test "a table that exists can be marked, as often as you like" {
       count=3
     """)
 }
+
+type Shelf = stock | promo
+type Verb = select | update | delete | count | insert
+type Serial = Int where 1 <= it <= 4
+type Limit = Int where 0 <= it <= 2
+data Ask { verb: Verb, shelf: Shelf, from: Serial, limit: Limit }
+
+// Lists the rows that the statement's `where` and `limit` leave.
+fn Ask.preview(self) -> Text { "select serial from {@shelf.name} {@clauses()}" }
+
+fn Ask.clauses(self) -> Text { "where serial >= {@from} limit {@limit}" }
+
+fn Ask.text(self) -> Text {
+  match @verb {
+    :select => "select sold from {@shelf.name} {@clauses()}"
+    :update => "update {@shelf.name} set sold = sold + 1 {@clauses()}"
+    :delete => "delete from {@shelf.name} {@clauses()}"
+    :count => "select count(*) from {@shelf.name}"
+    :insert => "insert into {@shelf.name} values ({@from}, 0), ({@from + 4}, 0) returning serial"
+  }
+}
+
+fn with_shelves(edit records: List<List<u8>>) -> Process {
+  var run = Process.new()
+  for shelf in Shelf.all {
+    _ = run.say("create table {shelf.name} (serial int primary key, sold int)", edit records)
+    _ = run.say("insert into {shelf.name} values (2, 0), (3, 0), (4, 0)", edit records)
+  }
+
+  run
+}
+
+type Turn = ask(Ask) | mark(Shelf) | reconnect
+
+// The twin is the same sale in a database that's never marked. The marks come from another run.
+test "a marked table refuses just a second row, and all else is answered as if unmarked" (
+  marked_first: Set<Shelf>,
+  turns: List<Turn>,
+) {
+  var records = List<List<u8>>(), twin_records = List<List<u8>>()
+  var till = with_shelves(edit records), twin = with_shelves(edit twin_records)
+  var operator = Process.new(), marked = Set<Shelf>(), picked = Set<(Shelf, Text)>()
+  _ = till.say("ann: begin a", edit records)
+  _ = twin.say("ann: begin a", edit twin_records)
+
+  refusal = "a sale can take only one voucher"
+  for turn in marked_first.map(shelf => Turn.mark(shelf)) + turns {
+    match turn {
+      :mark(shelf) => {
+        _ = operator.say("vouchers {shelf.name}", edit records)
+        marked.add(shelf)
+      }
+      :reconnect => {
+        reply = till.say("ann: resume a", edit records)
+        has_two = picked.count(((shelf, _)) => marked.has(shelf)) > 1
+        expect reply.ends_with("now: error: {refusal}") == has_two
+        if has_two { return }
+      }
+      :ask(ask) => {
+        preview = twin.say("ann: {ask.preview()}", edit twin_records)
+        rows: List<Str> = if ask.verb is :count | :insert { [] } else { copy preview.lines()[1..] }
+        for row in rows { picked.add((ask.shelf, "{row}")) }
+        has_two = picked.count(((shelf, _)) => marked.has(shelf)) > 1
+
+        reply = till.say("ann: {ask.text()}", edit records)
+        if has_two and marked.has(ask.shelf) and not rows.is_empty() {
+          expect reply.ends_with("did not commit: {refusal}") and reply.lines().size == 1
+          return
+        }
+
+        unmarked = twin.say("ann: {ask.text()}", edit twin_records)
+        if unmarked.cut_text("did not commit").1 is some(reason) {
+          expect reply.ends_with(reason)
+          return
+        }
+
+        expect reply == unmarked
+      }
+    }
+  }
+
+  expect till.say("ann: commit", edit records).ends_with(" committed")
+    == (picked.count(((shelf, _)) => marked.has(shelf)) <= 1)
+}
+
+type Act = ask(RunNumber, Ask) | send(RunNumber, Message) | kill(RunNumber) | outside(Ask)
+
+fn Process.shelved(edit self, edit records: List<List<u8>>) -> List<Text> {
+  Shelf.all.flat_map(shelf => {
+    reply = @say("select * from {shelf.name}", edit records)
+    reply.lines()[1..].map(row => "{shelf.name}{row}")
+  })
+}
+
+test "whatever its runs send, a sale removes or changes at most one row of the marked tables" (
+  acts: List<Act>,
+) {
+  var records = List<List<u8>>(), runs = List.filled(4, Process.new())
+  var operator = with_shelves(edit records), taken = 0
+  for line in ["vouchers stock", "vouchers promo", "ann: begin a"] {
+    _ = operator.say(line, edit records)
+  }
+
+  for act in acts + [:kill(0), :send(0, :resume), :send(0, :commit)] {
+    before = operator.shelved(edit records)
+    match act {
+      :ask(run, ask) => for line in ["ann: resume a", "ann: {ask.text()}"] {
+        _ = runs[run].say(line, edit records)
+      }
+      :send(run, message) => for line in message.lines.lines() {
+        _ = runs[run].say(line, edit records)
+      }
+      :kill(run) => runs[run] = Process.new()
+      :outside(ask) => {
+        expect not operator.say(ask.text(), edit records).contains("only one voucher")
+        continue
+      }
+    }
+
+    after = operator.shelved(edit records)
+    taken += before.count(row => not after.has(row))
+    expect taken <= 1
+  }
+}

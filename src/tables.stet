@@ -93,6 +93,25 @@ pub fn Tables.apply(edit self, writes: [Write]) {
   }
 }
 
+spec fn loses_voucher(before: Tables, after: Tables, name: Text, key: SortKey) -> Bool {
+  before.holds_vouchers(name) and before.row(name, key) is not none and after.row(name, key) is none
+}
+
+pub spec fn lose_at_most_one_voucher(before: Tables, after: Tables) -> Bool {
+  every name: Text {
+    every key: SortKey {
+      every other_name: Text {
+        every other_key: SortKey {
+          if loses_voucher(before, after, name, key)
+              and loses_voucher(before, after, other_name, other_key) {
+            name == other_name and key == other_key
+          }
+        }
+      }
+    }
+  }
+}
+
 // Changes that lie over the committed rows. Whoever reads through a draft sees the latest
 // committed version of each row that the draft hasn't touched.
 pub type Draft { by_table: Map<Text, SortedMap<SortKey, Write>> }
