@@ -1,25 +1,13 @@
 # Notes
 
 ## Open questions about the spec
-- **Does a replay keep generated values, or make new ones?** It keeps them, and still compares
-  every answer. With new ones, no sale that read the clock or took a receipt number could resume.
-- **May a sale be tried again after an answer differed?** Yes, from the start and under the same
-  name, since the name is what keeps it from committing twice. Its old attempts stay blocked.
-- **Does the engine know what a voucher is?** No. It stores tables, and sees to it that a sale's
-  statements take effect at most once. A script that asks for two vouchers in one sale gets two.
-  So does one that resumes and asks again in other words, or that begins, disconnects, resumes and
-  asks again, all in one run. Giving the table of issued vouchers the sale as its key stops a second
-  row there, but not a second delete from the stock. The engine could refuse those only if it were
-  told which table holds the vouchers.
-- **May a run that starts with `resume` repeat one of the sale's selects?** No. It can't be told from
-  a script that's being run again, whose select would pick a second voucher. So a harmless second
-  look has to be worded differently.
 - **Is a last line with no newline complete?** It's taken to be. So if a pipe's writer dies in the
   middle of `delete from stock where ...`, what arrived may run. Refusing such a line would refuse
   some scripts that were written by hand.
 
 ## Rules that must always hold
-1. One sale never issues two vouchers, however often it is interrupted.
+1. One sale never issues two vouchers, however often it is interrupted. A sale that commits after a
+   table was marked has picked at most one voucher, whatever its scripts send.
 2. Once an attempt is declared uncommitted, nothing revives it: not a delayed commit message, and
    not a restart.
 3. A replay continues only if every earlier answer is identical, including row order and generated
@@ -28,6 +16,8 @@
 5. A sale takes effect whole or not at all, and nobody sees its changes before it commits.
 6. Two vendors never sell the same voucher: a sale commits only if what it saw is still true.
 7. A sequence never gives the same number twice.
+8. A mark that was answered survives a restart or a power cut, and binds runs that are already under
+   way.
 
 ## Other rules
 - A sale belongs to the vendor who first began it. Nobody else can begin or resume it.
@@ -40,15 +30,25 @@
   its replay may change other rows, or start from other values, and still match.
 - A statement that fails in a replay counts as an answer that differs.
 - Once an answer has differed, `resume` reports the same difference, even if the data changes back.
+  The sale may be begun again under the same name, and its old attempts stay blocked.
+- A replay or a commit counts the rows that it picks itself. They may not be those that were picked
+  before, so long as every answer is the same.
+- Rows that an open sale picked before their table was marked count too. If it has several, it can't
+  resume or commit, and any statement that picks a marked row fails, even one that it already had.
+  Its other statements are still answered.
+- A statement that would fail in an unmarked table gives that same error in a marked one, however
+  many rows it picks.
+- Marking a table again changes nothing. An older version of the program stops with 3 at a mark.
 - If a vendor's statement is refused or is sent with no connection, that run can't go on with the
   sale or commit it until it has sent the statement again, or says `begin`. If there are several, it
   sends each once, in their first order. They're owed to the sale that the vendor last named in that
   run, or else to the first that it names.
 - A script that's run again has to repeat the sale's recorded statements letter for letter.
 - A run that resumes a sale which it didn't begin can't repeat one of its recorded statements, since
-  that run may itself be a repeat. Running the sale from `begin` can. Two statements are the same
-  if they differ only in case, spacing, comments or `returning`. One with other clauses is new, even
-  if it would pick the same rows.
+  that run may itself be a repeat. That goes for a harmless select too, and this refusal comes before
+  that of a second voucher. Running the sale from `begin` can repeat them. Two statements are the
+  same if they differ only in case, spacing, comments or `returning`. One with other clauses is new,
+  even if it would pick the same rows.
 - A run can't resume a sale whose record no longer starts with the answers that it saw, as when
   another run has begun the sale again.
 - A number from a sequence is used up even if its statement or its sale fails.

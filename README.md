@@ -20,6 +20,7 @@ This run ends in the middle of a sale:
     create table stock (serial int primary key, pin text not null)
     create table issued (sale text primary key, receipt int, pin text)
     insert into stock values (1, '1111'), (2, '2222')
+    vouchers stock
     ann: begin s1
     ann: delete from stock limit 1 returning pin
     END
@@ -61,6 +62,13 @@ Each line is one of these, and `--` starts a comment. `ann` stands for any vendo
 | `ann: resume SALE` | Reconnects, and finds the commit or replays the sale |
 | `STATEMENT` | Runs a statement outside any sale, and commits it at once |
 | `vouchers TABLE` | Marks a table as holding vouchers, for good. No vendor's name goes before it |
+
+**Mark each table that holds vouchers.** A sale may pick one row at most from all the marked tables
+together. A select, update or delete picks the rows that its `where` and `limit` leave, whatever it
+returns. `count(*)` and inserts pick nothing, and the same row may be picked again. A statement that
+would pick a second row fails with `a sale can take only one voucher`, in a replay or a commit too.
+Statements outside a sale aren't limited. **An unmarked table has no such protection:** a till that
+resumes its sale and asks again can be shown a second PIN, and both leave the stock.
 
 **Hand a voucher over only once its sale has committed.** An open sale holds no locks, so two vendors
 can be shown the same voucher. A commit replays the sale too, so only the first of them commits.
@@ -127,6 +135,13 @@ side and at the disk on the other, and are about calls that don't panic.
 - After a commit, the tables have every change of its replay, and all other rows are as they were. A
   statement outside a sale also takes effect whole or not at all.
 
+**Vouchers**
+- A mark is reported as made just if it has been, and is never undone.
+- A commit removes one row at most from all the marked tables together, whatever the sale's statements
+  are and however it was interrupted.
+- Each row that a select, an update or a delete finds counts as picked. A sale commits only if its
+  replay has picked one row at most of the marked tables.
+
 **Scripts**
 - A run that resumes a sale which it didn't begin never runs a statement that it found in the record,
   until it says `begin`. Statements are compared as they're parsed, and without their `returning`. That
@@ -156,6 +171,8 @@ side and at the disk on the other, and are about calls that don't panic.
 - That the journal gives back each synced record, once and in order, and that runs take turns. It's
   tested under simulated kills, power cuts, failing disks and racing runs, and with real processes
   that are killed at random.
+- That a statement which picks a second voucher fails at once and shows no row, that no other is
+  refused for it, and that a sale updates no marked row but the one that it picked.
 - That all of this adds up to one voucher for each sale, and that a script which is run again from
   `begin` repeats no statement, leaves none out and gets to its commit.
 - The words of the replies, and the exit codes.

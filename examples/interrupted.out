@@ -1,6 +1,7 @@
 created stock
 created issued
 4 rows
+stock holds vouchers
 ann: s1 attempt 1 began
 ann: 1 row
   pin='1111-0417'

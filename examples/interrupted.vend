@@ -2,6 +2,7 @@
 create table stock (serial int primary key, pin text not null)
 create table issued (sale text primary key, receipt int not null, pin text not null)
 insert into stock values (1, '1111-0417'), (2, '2222-9035'), (3, '3333-5862'), (4, '4444-7120')
+vouchers stock
 
 -- Ann's commit arrives, but its reply is lost. She finds the commit, and the voucher that she sold.
 ann: begin s1

@@ -281,11 +281,14 @@ spec fn is_resumption(opening: Opening, name: Str, before: State, after: State) 
   }
 }
 
-// If every answer still holds, the sale commits, with all of its replay's changes and no others.
-// Otherwise the tables are as they were, and its vendor is told the first difference.
+// If every answer still holds, the sale commits, with all of its replay's changes and no others,
+// and with one voucher at most. Otherwise the tables are as they were, and its vendor is told the
+// first difference.
 spec fn is_commit(verdict: Verdict, name: Str, before: State, after: State) -> Bool {
   if replayed(before, name) is some(draft) {
-    verdict is :committed and draft.is_applied(before.tables, after.tables)
+    verdict is :committed
+      and draft.has_one_voucher_at_most(before.tables)
+      and draft.is_applied(before.tables, after.tables)
   } else {
     names_first_difference(verdict, before, name) and identical(after.tables, before.tables)
   }
@@ -381,7 +384,7 @@ pub fn Engine.execute(
 
   // A live attempt's statement is never refused. If it fails, the rest of the sale can't commit.
   claim if fails and (old @state.sales).standing(ticket) is :live {
-    (executor.run failed _ or Engine.inputs failed _)
+    (executor.run_in_sale failed _ or Engine.inputs failed _)
       and fails Problem
       and @state.sales.standing(ticket) is :blocked
   }
@@ -389,7 +392,11 @@ pub fn Engine.execute(
   @check_live(ticket)
   step = {
     inputs = @inputs(statement.inputs, ticket.sale)
-    Step { text, inputs, answer: executor.run(statement, inputs, @state.tables, edit draft) }
+    Step {
+      text,
+      inputs,
+      answer: executor.run_in_sale(statement, inputs, @state.tables, edit draft),
+    }
   } catch problem {
     _ = @end(ticket, :failed(problem.message))
     fail problem

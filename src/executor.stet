@@ -10,13 +10,26 @@ pub fn run(statement: Statement, inputs: [Value], tables: Tables, edit draft: Dr
     fails Problem {
   require inputs.size == statement.inputs.size
 
+  // It deletes only rows that it picks, and picks only from the one table.
+  claim if (old draft).deletes_only_picked() { draft.deletes_only_picked() }
+  claim every name: Text {
+    if succeeds and (statement.action.picks_from() != name or result.count == 0) {
+      draft.picked.get(name) == (old draft).picked.get(name)
+    }
+  }
+
+  // Each row that it finds is picked, unless it only counts them.
+  claim if statement.action is not :count(_) {
+    every Target.select(target, _, _) returned rows { draft.covers(target.schema, rows) }
+  }
+
   name = statement.action.table()
     else return answer(Scope { columns: [], inputs }, statement.outputs, [[]])
   schema = tables.schema(name) else fail Problem { message: "there is no table {name}" }
   target = Target { tables, schema, scope: Scope { columns: schema.columns, inputs } }
   rows = match statement.action {
     :compute => panic("it has no table")
-    :select(selection) => target.select(selection, draft)
+    :select(selection) => target.pick(selection, edit draft)
     :count(selection) => {
       count = target.select(selection, draft).size
       return Answer { count: 1, columns: ["count"], rows: [[:int(count)]] }
@@ -27,6 +40,27 @@ pub fn run(statement: Statement, inputs: [Value], tables: Tables, edit draft: Dr
   }
 
   answer(target.scope, statement.outputs, rows)
+}
+
+// Runs a statement as `run` does, but fails if it picks a voucher and the sale then has several.
+pub fn run_in_sale(
+  statement: Statement,
+  inputs: [Value],
+  tables: Tables,
+  edit draft: Draft,
+) -> Answer fails Problem {
+  claim if succeeds and (old draft).has_one_voucher_at_most(tables) {
+    draft.has_one_voucher_at_most(tables)
+  }
+
+  given = run(statement, inputs, tables, edit draft)
+  picks_voucher =
+    given.count > 0 and statement.action.picks_from() is some(name) and tables.holds_vouchers(name)
+  if picks_voucher and draft.has_several_vouchers(tables) {
+    fail Problem { message: "a sale can take only one voucher" }
+  }
+
+  given
 }
 
 fn answer(scope: Scope, outputs: [Output], rows: [Row]) -> Answer {
@@ -69,6 +103,12 @@ fn Target.select(self, selection: Selection, draft: Draft) -> List<Row> {
   rows
 }
 
+fn Target.pick(self, selection: Selection, edit draft: Draft) -> List<Row> {
+  rows = @select(selection, draft)
+  draft.pick(@schema, rows)
+  rows
+}
+
 fn comes_before(a: Row, b: Row, order: [(Size, Bool)]) -> Bool {
   for (position, is_descending) in order {
     if a[position] != b[position] {
@@ -80,11 +120,15 @@ fn comes_before(a: Row, b: Row, order: [(Size, Bool)]) -> Bool {
 }
 
 fn Target.insert(self, insertion: Insertion, edit draft: Draft) -> List<Row> {
+  claim if (old draft).deletes_only_picked() { draft.deletes_only_picked() }
+
   names = insertion.columns else @schema.columns.map(column => column.name)
   positions = names.map(name => @scope.position(name))
   no_columns = Scope { ..@scope, columns: [] }
   var rows = List<Row>()
   for given in insertion.rows {
+    invariant if (old draft).deletes_only_picked() { draft.deletes_only_picked() }
+
     if given.size != positions.size {
       fail Problem { message: "expected {positions.size.with_noun("value", "values")} in each row" }
     }
@@ -112,14 +156,18 @@ fn Target.update(
   assignments: [Assignment],
   edit draft: Draft,
 ) -> List<Row> {
+  claim if (old draft).deletes_only_picked() { draft.deletes_only_picked() }
+
   changes = assignments.map(assignment => {
     position = @scope.position(assignment.column)
     if position == @schema.key { fail Problem { message: "a primary key can't be updated" } }
     (position, formula_for(@schema.columns[position], assignment.value, @scope))
   })
 
-  var rows = @select(selection, draft)
+  var rows = @pick(selection, edit draft)
   for edit row in rows {
+    invariant if (old draft).deletes_only_picked() { draft.deletes_only_picked() }
+
     before = copy row
     for (position, formula) in changes { row[position] = formula.value(before) }
     @put(row, edit draft)
@@ -129,8 +177,12 @@ fn Target.update(
 }
 
 fn Target.delete(self, selection: Selection, edit draft: Draft) -> List<Row> {
-  rows = @select(selection, draft)
+  claim if (old draft).deletes_only_picked() { draft.deletes_only_picked() }
+
+  rows = @pick(selection, edit draft)
   for row in rows {
+    invariant if (old draft).deletes_only_picked() { draft.deletes_only_picked() }
+
     draft.write(Write { table: @schema.name, key: row[@schema.key], row: none })
   }
 

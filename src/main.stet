@@ -6,6 +6,7 @@ import cli
 import io
 import system
 import ./engine { Engine }
+import ./executor
 import ./journal { Journal }
 import ./replies { Reply }
 import ./script { Command }
@@ -26,6 +27,9 @@ claim never uses tables.Tables.mark except [Engine.load, Engine.record]
 
 // Nor is there a way to add to a sale without the checks in `serve`.
 claim never uses Engine.execute except [sessions.Session.serve]
+
+// Only a statement outside any sale is free to pick several vouchers.
+claim never uses executor.run except [executor.run_in_sale, Engine.run_alone]
 
 // Why a script was stopped.
 data Stop { exit_code: u8, message: Text }

@@ -253,6 +253,22 @@ test "a database from before there were marks still opens, and can be marked" wi
     write_file("db/journal", codec.from_hex(old_journal.replace("\n", "")) else panic("it's hex"))
     expect vend("vouchers stock\nselect * from stock\n")
       == CommandResult { stdout: "stock holds vouchers\n2 rows\n  serial=3\n  serial=4\n" }
+
+    expect_run(1, """
+      > ann: begin a
+      ann: a attempt 1 had committed
+        1. delete from stock limit 2
+           2 rows
+      > ann: delete from stock limit 2
+      ann: 2 rows
+      > ann: commit
+      ann: a attempt 1 committed
+      > ann: resume b
+      ann: b attempt 1 did not commit: answer 1 differs
+        statement: delete from stock limit 2
+        saw: 2 rows
+        now: error: a sale can take only one voucher
+      """)
   })
 }
 
@@ -336,5 +352,157 @@ test "an interrupted sale can't take a second voucher, in the same run or a new 
         serial=2
         serial=3
       """)
+  })
+}
+
+test "a sale may pick its voucher again, and counts and inserts pick nothing" with scenarios {
+  with_priced_stock(() => {
+    expect_run(0, """
+      > VOUCHERS Stock
+      stock holds vouchers
+      > vouchers stock
+      stock holds vouchers
+      > ann: begin s1
+      ann: s1 attempt 1 began
+      > ann: select count(*) from stock
+      ann: 1 row
+        count=3
+      > ann: select pin from stock where amount = 100
+      ann: 0 rows
+      > ann: select serial, pin from stock where amount = 20 limit 1
+      ann: 1 row
+        serial=1 pin='1111'
+      > ann: update stock set amount = 0 where serial = :serial
+      ann: 1 row
+      > ann: delete from stock where serial = :serial
+      ann: 1 row
+      > ann: insert into stock values (4, '4444', 20), (5, '5555', 20)
+      ann: 2 rows
+      > ann: commit
+      ann: s1 attempt 1 committed
+      > delete from stock where amount = 20 returning serial
+      3 rows
+        serial=2
+        serial=4
+        serial=5
+      """)
+  })
+}
+
+test "a sale can't pick two vouchers at once, or one from each of two tables" with scenarios {
+  with_priced_stock(() => {
+    expect_run(1, """
+      > create table promo (serial int primary key, pin text)
+      created promo
+      > insert into promo values (1, '9999')
+      1 row
+      > vouchers stock
+      stock holds vouchers
+      > vouchers promo
+      promo holds vouchers
+      > vouchers nope
+      error: there is no table nope
+      > ann: begin s1
+      ann: s1 attempt 1 began
+      > ann: select pin from stock where amount = 20
+      ann: s1 attempt 1 did not commit: a sale can take only one voucher
+      > ann: begin s1
+      ann: s1 attempt 2 began
+      > ann: select pin from stock limit 1
+      ann: 1 row
+        pin='1111'
+      > ann: delete from promo limit 1
+      ann: s1 attempt 2 did not commit: a sale can take only one voucher
+      > select count(*) from promo
+      1 row
+        count=1
+      """)
+  })
+}
+
+test "a sale that took two before the mark can't commit" with scenarios {
+  with_priced_stock(() => {
+    expect_run(1, """
+      > ann: begin s1
+      ann: s1 attempt 1 began
+      > ann: delete from stock limit 2
+      ann: 2 rows
+      > ann: commit delayed
+      ann: s1 attempt 1 sent its commit and lost the connection
+      > vouchers stock
+      stock holds vouchers
+      > deliver s1 1
+      s1 attempt 1 did not commit: answer 1 differs
+        statement: delete from stock limit 2
+        saw: 2 rows
+        now: error: a sale can take only one voucher
+      > select count(*) from stock
+      1 row
+        count=3
+      """)
+  })
+}
+
+test "a replay that picks a second voucher differs, though the sale had picked one" with scenarios {
+  with_priced_stock(() => {
+    expect_run(1, """
+      > vouchers stock
+      stock holds vouchers
+      > ann: begin s1
+      ann: s1 attempt 1 began
+      > ann: select amount from stock limit 1
+      ann: 1 row
+        amount=20
+      > ann: delete from stock where serial = 1 returning pin
+      ann: 1 row
+        pin='1111'
+      > insert into stock values (0, '0000', 20)
+      1 row
+      > ann: commit
+      ann: s1 attempt 1 did not commit: answer 2 differs
+        statement: delete from stock where serial = 1 returning pin
+        saw: 1 row
+          pin='1111'
+        now: error: a sale can take only one voucher
+      > select count(*) from stock
+      1 row
+        count=4
+      """)
+  })
+}
+
+test "a mark binds a run that's in the middle of a sale" with scenarios {
+  with_stock(() => {
+    till = start_command("db")
+    till.type_text("ann: begin a\nann: select pin from stock limit 1\n")
+    wait(1s)
+    expect vend("vouchers stock\n").exit_code == 0
+
+    till.type_text("ann: delete from stock where serial = 2 returning pin\n")
+    till.close_input()
+    expect till.wait_for_exit(1m) == 1
+    expect till.stdout()
+      .ends_with("pin='1111'\nann: a attempt 1 did not commit: a sale can take only one voucher\n")
+  })
+}
+
+test "whatever fails, a mark that was answered still binds after a power cut" with scenarios {
+  set_time_limit(120s)
+  with_stock(() => {
+    told = simulate(() => vend("vouchers stock\n").stdout + vend("vouchers stock\n").stdout)
+    power_loss()
+
+    later = vend("ann: begin a\nann: delete from stock\n").stdout
+    if told.contains("stock holds vouchers") { expect later.ends_with("only one voucher\n") }
+  })
+}
+
+test "the refusal of a repeat comes before that of a second voucher" with scenarios {
+  with_stock(() => {
+    take_one = "ann: delete from stock limit 1\n"
+    _ = vend("vouchers stock\nann: begin a\n{take_one}")
+    expect vend("ann: resume a\n{take_one}").stdout
+      .ends_with("ann: error: that already ran as statement 1; run the sale from `begin`\n")
+    expect vend("ann: begin a\n{take_one}ann: commit\n").exit_code == 0
   })
 }

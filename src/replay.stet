@@ -15,7 +15,7 @@ pub data Outcome { response: Response, draft: Draft }
 pub fn outcome(step: Step, tables: Tables, draft: Draft) -> Outcome? {
   :statement(statement) = (parser.parse(step.text) catch _ { return none }) else return none
   var after = copy draft
-  answer = executor.run(statement, step.inputs, tables, edit after) catch problem {
+  answer = executor.run_in_sale(statement, step.inputs, tables, edit after) catch problem {
     return Outcome { response: :failed(problem.message), draft: after }
   }
 
@@ -52,6 +52,8 @@ pub fn replay(steps: [Step], tables: Tables) -> Replay {
       replayed(steps, tables) is none and is_first_difference(difference, steps, tables)
   }
 
+  claim if result is :matched(draft) { draft.has_one_voucher_at_most(tables) }
+
   // It goes on to a statement only if each one before it gave the answer that the client saw.
   claim before rerun(_, _, _) {
     every rerun(step, _, _) returned now { now == :answered(step.answer) }
@@ -74,6 +76,7 @@ pub fn replay(steps: [Step], tables: Tables) -> Replay {
   var draft = Draft.new()
   for index, step in steps {
     invariant identical(replayed(steps[..index], tables), some(draft))
+    invariant draft.has_one_voucher_at_most(tables)
 
     now = rerun(step, tables, edit draft)
     if now != :answered(step.answer) {
@@ -91,5 +94,7 @@ fn rerun(step: Step, tables: Tables, edit draft: Draft) -> Response {
     and identical(now.draft, draft)
 
   statement = parser.parse_recorded(step.text)
-  :answered(executor.run(statement, step.inputs, tables, edit draft)) catch e { :failed(e.message) }
+  :answered(executor.run_in_sale(statement, step.inputs, tables, edit draft)) catch e {
+    :failed(e.message)
+  }
 }

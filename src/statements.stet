@@ -61,6 +61,14 @@ pub fn Action.table(self) -> Str? {
   }
 }
 
+// The table whose rows it picks. A count or an insert picks none.
+pub fn Action.picks_from(self) -> Str? {
+  match self {
+    :select(chosen) | :update(chosen, _) | :delete(chosen) => chosen.table
+    :compute | :count(_) | :insert(_) => none
+  }
+}
+
 // `outputs` is a select's list, or what follows `returning`.
 pub data Statement {
   action: Action,

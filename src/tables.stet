@@ -21,6 +21,7 @@ type Table { schema: Schema, rows: SortedMap<SortKey, Row>, holds_vouchers: Bool
   claim @rows.is_valid()
 
 pub type Tables { by_name: Map<Text, Table> }
+  claim every name, table in @by_name { table.schema.name == name }
 
 pub fn Tables.new() -> Tables { Tables { by_name: Map() } }
 
@@ -112,9 +113,16 @@ pub spec fn lose_at_most_one_voucher(before: Tables, after: Tables) -> Bool {
   }
 }
 
+// Which of a table's rows have been picked.
+pub type Picked = one(SortKey) | several
+
 // Changes that lie over the committed rows. Whoever reads through a draft sees the latest
-// committed version of each row that the draft hasn't touched.
-pub type Draft { by_table: Map<Text, SortedMap<SortKey, Write>> }
+// committed version of each row that the draft hasn't touched. `picked` covers unmarked tables too,
+// since one may be marked while the sale is open.
+pub type Draft {
+  by_table: Map<Text, SortedMap<SortKey, Write>>,
+  pub readonly picked: Map<Text, Picked>,
+}
   // Each write is filed under its own table and key.
   claim every name, changes in @by_table {
     changes.is_valid() and every entry in changes.entries() { entry.value.is_at(name, entry.key) }
@@ -138,7 +146,61 @@ pub spec fn Draft.is_applied(self, before: Tables, after: Tables) -> Bool {
   }
 }
 
-pub fn Draft.new() -> Draft { Draft { by_table: Map() } }
+pub spec fn Draft.may_have_picked(self, name: Text, key: SortKey) -> Bool {
+  @picked.get(name) is some(picked) and (picked is :several or picked == :one(key))
+}
+
+// Each of these rows counts as picked.
+pub spec fn Draft.covers(self, schema: Schema, rows: [Row]) -> Bool {
+  every row in rows {
+    if row.get(schema.key) is some(key) { @may_have_picked(schema.name, key.sort_key()) }
+  }
+}
+
+pub spec fn Draft.deletes_only_picked(self) -> Bool {
+  every name: Text {
+    every key: SortKey {
+      if @write_at(name, key) is some(write) and write.row is none { @may_have_picked(name, key) }
+    }
+  }
+}
+
+// It has picked no more than one row of the marked tables, and deletes no row that it hasn't
+// picked.
+pub spec fn Draft.has_one_voucher_at_most(self, tables: Tables) -> Bool {
+  @deletes_only_picked() and every name, picked in @picked {
+    if tables.holds_vouchers(name) {
+      picked is :one(_)
+        and every other, _ in @picked { other == name or not tables.holds_vouchers(other) }
+    }
+  }
+}
+
+pub fn Draft.new() -> Draft { Draft { by_table: Map(), picked: Map() } }
+
+// Notes the rows that a statement has picked, which all have different keys.
+pub fn Draft.pick(edit self, schema: Schema, rows: [Row]) {
+  claim @covers(schema, rows)
+  claim if (old self).deletes_only_picked() { @deletes_only_picked() }
+  claim every name: Text {
+    every key: SortKey {
+      if (old self).may_have_picked(name, key) { @may_have_picked(name, key) }
+    }
+  }
+
+  first = Picked.one((rows.first() else return)[schema.key].sort_key())
+  edit picked = @picked.get_or_insert(schema.name, first)
+  if rows.size > 1 or picked != first { picked = :several }
+}
+
+// Whether more than one row has been picked, from all the marked tables together.
+pub fn Draft.has_several_vouchers(self, tables: Tables) -> Bool {
+  @picked.any(
+    (name, picked) => tables.holds_vouchers(name)
+      and (picked is :several
+        or @picked.any((other, _) => other != name and tables.holds_vouchers(other)))
+  )
+}
 
 pub fn Draft.write(edit self, take write: Write) {
   // It keeps this write, and all that it had for other rows.
@@ -149,6 +211,12 @@ pub fn Draft.write(edit self, take write: Write) {
           == row_after([old write], name, key, (old self).row(name, key, committed))
       }
     }
+  }
+
+  claim if (old self).deletes_only_picked()
+      and (old write.row is not none
+        or @may_have_picked(old write.table, (old write.key).sort_key())) {
+    @deletes_only_picked()
   }
 
   edit changes = @by_table.get_or_insert_by(write.table, () => SortedMap.new())
