@@ -9,11 +9,13 @@ const setup = """
   create table stock (serial int primary key, pin text not null)
   create table issued (sale text primary key, serial int not null)
   insert into stock values (1, '1111'), (2, '2222'), (3, '3333')
+
   """
 
-const report = "select * from stock\nselect * from issued"
+const report = "select * from stock\nselect * from issued\n"
 
-fn vend(script: Str) -> CommandResult { run_command("db", input: script) }
+// Ends the script's last line, and runs it.
+fn vend(script: Str) -> CommandResult { run_command("db", input: "{script}\n") }
 
 // Runs the scene on a machine whose database has three vouchers in stock.
 fn with_stock(scene: fn()) {
@@ -49,7 +51,7 @@ test "a line that can't be read stops the script" with scenarios {
   with_stock(() => {
     expect vend("\nselct 1\ndelete from stock")
       == CommandResult { exit_code: 2, stderr: "vend: line 2: expected a statement\n" }
-    expect run_command("db", input: [0xff])
+    expect run_command("db", input: [0xff, '\n'])
       == CommandResult { exit_code: 2, stderr: "vend: line 1: it isn't UTF-8\n" }
     expect run_command("db x")
       == CommandResult { exit_code: 2, stderr: "vend: \"x\": no such file or folder\n" }
@@ -68,12 +70,12 @@ test "a damaged journal stops the script" with scenarios {
 
 test "whatever fails, a statement happens whole or not at all" with scenarios {
   with_stock(() => {
-    check_all_or_nothing("db", input: "delete from stock where serial < 3", reads: ["db report"])
+    check_all_or_nothing("db", input: "delete from stock where serial < 3\n", reads: ["db report"])
   })
 }
 
 test "two runs that create a database at once take turns" with scenarios {
-  create = "create table t (k int primary key)"
+  create = "create table t (k int primary key)\n"
   scenarios.run(main, autostart: false, files: [("create", create)], () => {
     check_concurrent("db create", "db create", reads: ["db create"])
   })
@@ -105,7 +107,7 @@ fn sale(vendor: Str) -> Text {
 test "whatever fails, a sale happens whole or not at all, and a second run finishes it"
     with scenarios {
   set_time_limit(120s)
-  with_stock(() => check_all_or_nothing("db", input: sale("ann"), reads: ["db report"]))
+  with_stock(() => check_all_or_nothing("db", input: "{sale("ann")}\n", reads: ["db report"]))
 }
 
 test "whatever fails, what a client has been told stays true" with scenarios {
@@ -136,8 +138,8 @@ test "a delayed commit that races a resume is either found or blocked" with scen
       "db",
       "db",
       reads: ["db report"],
-      first_input: "ann: resume ann-1",
-      second_input: "deliver ann-1 1",
+      first_input: "ann: resume ann-1\n",
+      second_input: "deliver ann-1 1\n",
     )
   })
 }
@@ -251,7 +253,7 @@ const old_journal = """
 test "a database from before there were marks still opens, and can be marked" with scenarios {
   scenarios.run(main, autostart: false, () => {
     write_file("db/journal", codec.from_hex(old_journal.replace("\n", "")) else panic("it's hex"))
-    expect vend("vouchers stock\nselect * from stock\n")
+    expect vend("vouchers stock\nselect * from stock")
       == CommandResult { stdout: "stock holds vouchers\n2 rows\n  serial=3\n  serial=4\n" }
 
     expect_run(1, """
@@ -295,7 +297,7 @@ fn expect_run(exit_code: u8, transcript: Str) {
     }
   }
 
-  expect vend(script) == CommandResult { exit_code, stdout }
+  expect run_command("db", input: script) == CommandResult { exit_code, stdout }
 }
 
 test "an interrupted sale can't take a second voucher, in the same run or a new one"
@@ -476,7 +478,7 @@ test "a mark binds a run that's in the middle of a sale" with scenarios {
     till = start_command("db")
     till.type_text("ann: begin a\nann: select pin from stock limit 1\n")
     wait(1s)
-    expect vend("vouchers stock\n").exit_code == 0
+    expect vend("vouchers stock").exit_code == 0
 
     till.type_text("ann: delete from stock where serial = 2 returning pin\n")
     till.close_input()
@@ -489,20 +491,20 @@ test "a mark binds a run that's in the middle of a sale" with scenarios {
 test "whatever fails, a mark that was answered still binds after a power cut" with scenarios {
   set_time_limit(120s)
   with_stock(() => {
-    told = simulate(() => vend("vouchers stock\n").stdout + vend("vouchers stock\n").stdout)
+    told = simulate(() => vend("vouchers stock").stdout + vend("vouchers stock").stdout)
     power_loss()
 
-    later = vend("ann: begin a\nann: delete from stock\n").stdout
+    later = vend("ann: begin a\nann: delete from stock").stdout
     if told.contains("stock holds vouchers") { expect later.ends_with("only one voucher\n") }
   })
 }
 
 test "the refusal of a repeat comes before that of a second voucher" with scenarios {
   with_stock(() => {
-    take_one = "ann: delete from stock limit 1\n"
+    take_one = "ann: delete from stock limit 1"
     _ = vend("vouchers stock\nann: begin a\n{take_one}")
     expect vend("ann: resume a\n{take_one}").stdout
       .ends_with("ann: error: that already ran as statement 1; run the sale from `begin`\n")
-    expect vend("ann: begin a\n{take_one}ann: commit\n").exit_code == 0
+    expect vend("ann: begin a\n{take_one}\nann: commit").exit_code == 0
   })
 }

@@ -62,13 +62,13 @@ def sell(vendor):
 vend(
     "create table stock (serial int primary key)\n"
     "create table issued (receipt int primary key, sale text, serial int)\n"
-    "insert into stock values " + ", ".join(f"({serial})" for serial in range(STOCK))
+    "insert into stock values " + ", ".join(f"({serial})" for serial in range(STOCK)) + "\n"
 )
 with ThreadPoolExecutor(len(VENDORS)) as pool:
     told = set().union(*pool.map(sell, VENDORS))
 
-issued = re.findall(r"sale='(.*)' serial=(\d+)", vend("select * from issued").stdout)
-left = re.findall(r"serial=(\d+)", vend("select * from stock").stdout)
+issued = re.findall(r"sale='(.*)' serial=(\d+)", vend("select * from issued\n").stdout)
+left = re.findall(r"serial=(\d+)", vend("select * from stock\n").stdout)
 assert sorted(name for name, _ in issued) == sorted(f"{v}-{n}" for v in VENDORS for n in range(SALES))
 assert sorted(map(int, left + [serial for _, serial in issued])) == list(range(STOCK))
 assert told == set(issued)

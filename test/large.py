@@ -22,7 +22,7 @@ vend(
     "load",
     "create table stock (serial int primary key, pin text not null)\n"
     "create table issued (sale text primary key, serial int, pin text)\n"
-    "insert into stock values " + ", ".join(f"({n}, '{n:020}')" for n in range(STOCK)),
+    "insert into stock values " + ", ".join(f"({n}, '{n:020}')" for n in range(STOCK)) + "\n",
 )
 vend(
     "sales",
@@ -36,5 +36,5 @@ resumed = vend("resume", "ann: resume long\nann: commit\n")
 assert f"{STATEMENTS} answers matched" in resumed and resumed.endswith("attempt 2 committed\n")
 
 left = STOCK - SALES - STATEMENTS
-assert vend("count", "select count(*) from stock") == f"1 row\n  count={left}\n"
-assert vend("sort", "select * from stock order by pin desc").count("\n") == left + 1
+assert vend("count", "select count(*) from stock\n") == f"1 row\n  count={left}\n"
+assert vend("sort", "select * from stock order by pin desc\n").count("\n") == left + 1
