@@ -508,3 +508,20 @@ test "the refusal of a repeat comes before that of a second voucher" with scenar
     expect vend("ann: begin a\n{take_one}\nann: commit").exit_code == 0
   })
 }
+
+test "a delete that's cut off before its `where` doesn't empty the stock" with scenarios {
+  scenarios.run(main, autostart: false, () => {
+    script = """
+      create table stock (serial int primary key, pin text not null, amount int)
+      insert into stock values (1, '1111', 20), (2, '2222', 20), (3, '3333', 50)
+      delete from stock
+      """
+    expect run_command("db", input: script) == CommandResult {
+      exit_code: 2,
+      stdout: "created stock\n3 rows\n",
+      stderr: "vend: line 3: it has no newline\n",
+    }
+
+    expect vend("select count(*) from stock").stdout == "1 row\n  count=3\n"
+  })
+}
