@@ -525,3 +525,44 @@ test "a delete that's cut off before its `where` doesn't empty the stock" with s
     expect vend("select count(*) from stock").stdout == "1 row\n  count=3\n"
   })
 }
+
+test "wherever a script is cut off, just its finished lines are carried out" with scenarios {
+  set_time_limit(120s)
+  lines: List<Text> = [
+    "\u{feff}create table t (k text primary key)\n",
+    "insert into t values ('é') -- é\r\n",
+    " \t\r\n",
+    "  -- é\n",
+    "ann: begin s10\n",
+    "ann: commit delayed\n",
+    "vouchers t\n",
+    "delete from t where k = ''\n",
+  ]
+  (done, is_file) = (each(0..lines.size), each(false, true))
+  finished = lines[..done].join("")
+  scenarios.run(main, autostart: false, () => {
+    whole = run_command("whole", input: finished)
+    expect whole.exit_code == 0 and whole.stdout.is_empty() == (done == 0)
+
+    for size in 0..lines[done].size {
+      rest = lines[done].bytes[..size]
+      script = concat([finished.bytes, rest])
+      write_file("script", script)
+      cut = if is_file {
+        run_command("db{size} script")
+      } else {
+        run_command("db{size}", input: script)
+      }
+
+      words = (rest.strip_prefix("\u{feff}") else rest).trim()
+      if words.is_empty() or words.starts_with("--") {
+        expect cut == whole
+      } else {
+        stderr = "vend: line {done + 1}: it has no newline\n"
+        expect cut == CommandResult { exit_code: 2, stdout: whole.stdout, stderr }
+      }
+
+      expect read_file_bytes("db{size}/journal") == read_file_bytes("whole/journal")
+    }
+  })
+}
