@@ -1,9 +1,7 @@
 # Notes
 
 ## Open questions about the spec
-- **Is a last line with no newline complete?** It's taken to be. So if a pipe's writer dies in the
-  middle of `delete from stock where ...`, what arrived may run. Refusing such a line would refuse
-  some scripts that were written by hand.
+None.
 
 ## Rules that must always hold
 1. One sale never issues two vouchers, however often it is interrupted. A sale that commits after a
@@ -18,6 +16,7 @@
 7. A sequence never gives the same number twice.
 8. A mark that was answered survives a restart or a power cut, and binds runs that are already under
    way.
+9. No part of an unfinished line is ever carried out.
 
 ## Other rules
 - A sale belongs to the vendor who first began it. Nobody else can begin or resume it.

@@ -49,6 +49,8 @@ that's sold meanwhile.
 ## Scripts
 
 Each line is one of these, and `--` starts a comment. `ann` stands for any vendor.
+**Every line needs its newline,** since one without may have been cut off. Such a last line isn't run,
+and stops the script with `line N: it has no newline`, unless it's blank or only a comment.
 
 | Line | What it does |
 |-|-|
@@ -78,9 +80,10 @@ sale's record are answered from it, and aren't run twice. A script that starts w
 any statement that the sale has already run. Statements outside a sale do run again.
 
 The exit code is 0 if all went well, and 1 if a line was refused or a sale failed or differed. The
-script stops with 2 at a line that can't be read, and with 3 if the database or the output fails.
-After a 3, the last line may or may not have taken effect, and `resume` tells which. The outcome of a
-`commit unanswered` doesn't affect the exit code, since the vendor isn't told it.
+script stops with 2 at a line that can't be read or has no newline, and earlier lines stand. It stops
+with 3 if the database or the output fails. After a 3, the last line may or may not have taken effect,
+and `resume` tells which. The outcome of a `commit unanswered` doesn't affect the exit code, since
+the vendor isn't told it.
 
 ### Statements
 
@@ -175,6 +178,7 @@ side and at the disk on the other, and are about calls that don't panic.
   refused for it, and that a sale updates no marked row but the one that it picked.
 - That all of this adds up to one voucher for each sale, and that a script which is run again from
   `begin` repeats no statement, leaves none out and gets to its commit.
+- That a line with no newline isn't run, with a script that's cut off at every byte.
 - The words of the replies, and the exit codes.
 
 ## What's checked at run time

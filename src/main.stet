@@ -31,6 +31,8 @@ claim never uses Engine.execute except [sessions.Session.serve]
 // Only a statement outside any sale is free to pick several vouchers.
 claim never uses executor.run except [executor.run_in_sale, Engine.run_alone]
 
+const byte_order_mark = "\u{feff}"
+
 // Why a script was stopped.
 data Stop { exit_code: u8, message: Text }
 
@@ -97,6 +99,15 @@ fn Run.perform(edit self, command: Command) -> Bool {
   reply.is_ok
 }
 
+// The next line, and whether it had its newline, which `Reader.read_line` wouldn't tell. A CR is
+// left in, since a script takes it for a space.
+fn read_line(edit input: io.Reader) -> (List<u8>, Bool)? {
+  start = input.position()
+  bytes = try input.read_until('\n')
+  has_newline = input.position() - start > bytes.size
+  (bytes, has_newline)
+}
+
 // Returns whether every reply was a good one. A line that can't be read stops the script, since
 // going on without it could commit part of a sale.
 fn run_script(options: Options) -> Bool {
@@ -109,8 +120,20 @@ fn run_script(options: Options) -> Bool {
   }
 
   var run = Run { log, database: Engine.new(), vendors: Sessions.new() }, number = 0, is_ok = true
-  while (input.read_line() catch e { fail bad_script("{e}") }) is some(bytes) {
+  while (read_line(edit input) catch e { fail bad_script("{e}") }) is some((raw, has_newline)) {
     number += 1
+    bytes = if number == 1 and raw.strip_prefix(byte_order_mark) is some(rest) {
+      rest
+    } else {
+      raw[..]
+    }
+
+    // Its writer may have died, and the start of a statement can do more than the whole.
+    if not has_newline {
+      if script.is_blank(bytes.utf8_lossy()) { break }
+      fail bad_script("line {number}: it has no newline")
+    }
+
     line = bytes.utf8() else fail bad_script("line {number}: it isn't UTF-8")
     parsed = script.parse(line) catch e { fail bad_script("line {number}: {e.message}") }
     if parsed is some(command) and not run.perform(command) { is_ok = false }

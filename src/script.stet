@@ -5,6 +5,7 @@ import ./sales { Ticket }
 import ./statements { Sql, Statement }
 
 const name_characters = ascii_set_where(c => c is 'a'..='z' | 'A'..='Z' | '0'..='9' | '_' | '-')
+const comments = scan.Comments { line: "--" }
 
 // What the network does with a commit. With `unanswered`, it arrives and its reply is lost. With
 // `delayed`, it's held up until a `deliver`. Both break the connection.
@@ -21,6 +22,12 @@ pub type Request =
 
 pub type Command = sql(Sql) | request(vendor: Text, Request) | deliver(Ticket)
 
+// Whether the line is blank or only a comment.
+pub fn is_blank(line: Str) -> Bool {
+  var scanner = scan.new(line, comments)
+  scanner.skip_to_token() is none
+}
+
 // Returns none for a blank line or a comment.
 pub fn parse(line: Str) -> Command? fails scan.ParseError {
   // The text that will be recorded and replayed is that of the statement that will be run.
@@ -28,7 +35,7 @@ pub fn parse(line: Str) -> Command? fails scan.ParseError {
     parser.parse(text) == :statement(statement)
   }
 
-  var scanner = scan.new(line, scan.Comments { line: "--" })
+  var scanner = scan.new(line, comments)
   _ = try scanner.skip_to_token()
   first = scanner.eat_word(name_characters)
   if not first.is_empty() and scanner.eat(":") { return :request(first, request(edit scanner)) }

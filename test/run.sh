@@ -24,6 +24,12 @@ expect_exit 1 "$PROGRAM" db in
 echo 'select * from t' | expect_exit 0 "$PROGRAM" db
 expect_text out k=7
 
+printf 'delete from t' | expect_exit 2 "$PROGRAM" db
+expect_text err 'line 1: it has no newline'
+printf 'select * from t\r\n-- the end' > in
+expect_exit 0 "$PROGRAM" db in
+expect_text out k=7
+
 expect_exit 2 "$PROGRAM" db missing
 expect_text err 'no such file or folder'
 expect_exit 3 "$PROGRAM" in in
