@@ -17,6 +17,8 @@ const report = "select * from stock\nselect * from issued\n"
 // Ends the script's last line, and runs it.
 fn vend(script: Str) -> CommandResult { run_command("db", input: "{script}\n") }
 
+fn journal_bytes() -> List<u8> { read_file_bytes("db/journal") else panic("it was set up") }
+
 // Runs the scene on a machine whose database has three vouchers in stock.
 fn with_stock(scene: fn()) {
   scenarios.run(main, autostart: false, files: [("setup", setup), ("report", report)], () => {
@@ -60,7 +62,7 @@ test "a line that can't be read stops the script" with scenarios {
 
 test "a damaged journal stops the script" with scenarios {
   with_stock(() => {
-    var bytes = read_file_bytes("db/journal") else panic("it was set up")
+    var bytes = journal_bytes()
     bytes[30] ^= 1
     write_file("db/journal", bytes)
     expect run_command("db report")
@@ -563,6 +565,37 @@ test "wherever a script is cut off, just its finished lines are carried out" wit
       }
 
       expect read_file_bytes("db{size}/journal") == read_file_bytes("whole/journal")
+    }
+  })
+}
+
+test "a run that forgets a commit at the journal's end says what it cut off" with scenarios {
+  with_stock(() => {
+    _ = vend("ann: begin a\nann: delete from stock limit 1")
+    _ = vend("ann: resume a\nann: commit delayed")
+    before = journal_bytes()
+    _ = vend("deliver a 2")
+    var bytes = journal_bytes()
+    for edit byte in bytes[bytes.size - 30..] { byte = 0 }
+    write_file("db/journal", bytes)
+
+    stdout = "1 row\n  count=3\n"
+    stderr = "vend: cut {bytes.size - before.size} bytes off the end of the journal\n"
+    expect vend("select count(*) from stock") == CommandResult { stdout, stderr }
+    expect vend("select count(*) from stock") == CommandResult { stdout }
+  })
+}
+
+test "a run goes on after it has cut the journal, and ignores an unfinished comment"
+    with scenarios {
+  files: List<(Str, [u8])> = [
+    ("db/journal", "vend journal 1\nxxxxxxxx"),
+    ("script", "select 1 as x\n-- the end"),
+  ]
+  scenarios.run(main, autostart: false, files: files, () => {
+    expect run_command("db script") == CommandResult {
+      stdout: "1 row\n  x=1\n",
+      stderr: "vend: cut 8 bytes off the end of the journal\n",
     }
   })
 }
