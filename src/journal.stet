@@ -63,6 +63,13 @@ pub fn Journal.start_turn<E>(edit self, load: fn([u8]) fails E) -> Turn {
   // Once it has taken in a record, it only goes on in a file that still has it.
   claim if succeeds and old @end > signature.size { result.log.change is :same | :grown(_) }
 
+  // It says how much it's cutting off before it does so, since it could be killed in between.
+  claim before io.Appender.cut_to(log, size) {
+    size >= log.size
+      or (last io.print_error(said) returned _
+        and said == "vend: cut {log.size - size} bytes off the end of the journal")
+  }
+
   var log = io.open_appender(@path, @bookmark.take())
   if (@has_had_turn and log.change is :other) or log.size < @end { fail Unusable.replaced }
   if not @has_had_turn { check_signature(log.file) }

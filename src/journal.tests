@@ -205,3 +205,16 @@ test "processes that all find a failed sync's mark lose none of each other's rec
   expect survivors.first() == "a"
   for at, record in records { expect survivors.has(record) or not added[at] }
 }
+
+test "a failed sync says how much of its own writing it took back" {
+  var journal = open("db")
+  _ = journal.add("a")
+  frame_end = io.read("db/journal").size + framing.frame("b", 0).size
+  synced = each(0, 1)  // The sync fails after the frame, or after its seal.
+  Disk.syncs_before_failure = synced
+  expect journal.add("b") fails io.Error { .. }
+
+  cut = frame_end + synced * framing.seal(0).size - io.read("db/journal").size
+  expect Stderr.write.calls.map(call => call.args.bytes.utf8_lossy())
+    == ["vend: cut {cut} bytes off the end of the journal\n"]
+}

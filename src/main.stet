@@ -31,6 +31,9 @@ claim never uses Engine.execute except [sessions.Session.serve]
 // Only a statement outside any sale is free to pick several vouchers.
 claim never uses executor.run except [executor.run_in_sale, Engine.run_alone]
 
+// The journal is only cut where that's reported.
+claim never uses io.Appender.cut_to except [Journal.start_turn]
+
 const byte_order_mark = "\u{feff}"
 
 // Why a script was stopped.

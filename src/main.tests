@@ -599,3 +599,55 @@ test "a run goes on after it has cut the journal, and ignores an unfinished comm
     }
   })
 }
+
+fn cut_warning(count: Int) -> Text { "vend: cut {count} bytes off the end of the journal\n" }
+
+test "however much of the last record is lost, a run says just what it cut" with scenarios {
+  set_time_limit(120s)
+  with_stock(() => {
+    start = journal_bytes().size
+    _ = vend("delete from stock where serial = 1")
+    whole = journal_bytes()
+    (frame_end, is_overwritten) = (whole.size - 16, each(false, true))
+    for intact in start..=whole.size {
+      var bytes = copy whole[..intact]
+      if is_overwritten { bytes.grow_to(whole.size, '?') }
+      write_file("db/journal", bytes)
+
+      kept = if intact == whole.size {
+        intact
+      } else if intact >= frame_end {
+        frame_end
+      } else {
+        start
+      }
+
+      expect vend("select count(*) from stock") == CommandResult {
+        stdout: "1 row\n  count={if kept == start { 3 } else { 2 }}\n",
+        stderr: if kept < bytes.size { cut_warning(bytes.size - kept) } else { "" },
+      }
+    }
+  })
+}
+
+test "whatever fails, a torn end doesn't vanish in silence" with scenarios {
+  set_time_limit(120s)
+  with_stock(() => {
+    write_file("db/journal", concat([journal_bytes()[..], "torn"]))
+    first = simulate(() => vend("delete from stock where serial = 1"))
+    expect (first.stderr + vend("select 1 as x").stderr).contains(cut_warning(4))
+  })
+}
+
+test "a run that's under way says when it cuts off another's torn write" with scenarios {
+  with_stock(() => {
+    running = start_command("db")
+    running.type_text("ann: begin a\n")
+    wait(1s)
+    scenarios.main_host().edit_disk(disk => disk.files["db/journal"].extend("torn"))
+    running.type_text("ann: commit\n")
+    running.close_input()
+    expect running.wait_for_exit(1m) == 0
+    expect running.stderr() == cut_warning(4)
+  })
+}
