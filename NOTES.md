@@ -1,7 +1,9 @@
 # Notes
 
 ## Open questions about the spec
-None.
+- **What if the warning of a cut can't be written,** as when standard error is a full disk? The run
+  then leaves the journal uncut and stops with 3, so no sale goes on until some run has given the
+  warning. Going on would keep the till selling, but could forget a commit in silence.
 
 ## Rules that must always hold
 1. One sale never issues two vouchers, however often it is interrupted. A sale that commits after a
@@ -55,5 +57,11 @@ None.
 - A table has exactly one primary key, which can't be updated. Tables can't be dropped or altered.
 - Integers have 64 bits, and a sum that doesn't fit fails. Text is ordered by its bytes, and null
   sorts first.
+- A forged record with a good checksum may make a run panic, and that's accepted.
 - A run stops if its journal is replaced or cut short. But if that's done between runs, as by
   restoring a backup, later sales are forgotten and could be issued again.
+- A run reports a cut of the journal just before it makes it, so if it's killed in between, the next
+  run reports the same bytes. A torn seal is cut and reported too, though its record is kept.
+- A run whose sync fails takes back what it had just added, reports that cut too, and stops with 3.
+  If a write fails partway, the part that was written is taken back with only the write's own error,
+  since its size isn't known. Nobody had been told of those bytes.

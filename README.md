@@ -112,6 +112,11 @@ synced before its reply is printed. A run reads the whole journal into memory: w
 vouchers, that took about a second and 700 MB. A torn write is cut off, and damage is refused. But
 damage that runs to the very end of the file looks like a torn write, so the sales in it are forgotten.
 
+A run that cuts the journal prints `vend: cut N bytes off the end of the journal` on standard error,
+and goes on as usual. **If you see that, check the latest sales,** since a PIN that was sold may be
+back in stock. A run that can't print it cuts nothing, and stops with 3. A file that has lost whole
+records and nothing more gives no such sign.
+
 A failed sync leaves the file DATABASE/sync-failed, which stops every run that's under way. The next
 run writes the journal out afresh and removes that file, so it needs room for a second copy. If that
 file couldn't be left, as when the run was killed just then, a power cut can still lose later sales.
@@ -166,6 +171,8 @@ side and at the disk on the other, and are about calls that don't panic.
   synced before the reply is printed.
 - An engine that was in the same state as the writer, and loads that record, ends up in exactly the
   writer's state. Getting the records back from the file is only tested.
+- Before a run cuts off a torn end, it has printed how many bytes that is. Finding where the torn end
+  starts is only tested.
 
 ## What's only tested
 

@@ -5,12 +5,13 @@
 // saves it. So a failed sync leaves a mark beside the journal, and nobody takes a turn until the
 // journal has been written out afresh.
 import io
+import unix { Stderr }
 import ./framing
 
 const signature = "vend journal 1\n"
 
 // The journal's contents can't be trusted, so nothing is read from it or added to it.
-pub type Unusable = not_a_journal | damaged(offset: Int) | replaced | unsynced
+pub type Unusable = not_a_journal | damaged(offset: Int) | replaced | unsynced | unreported
 
 // `end` is how far this process has read. A turn leaves no bookmark if the file changed under it.
 pub type Journal {
@@ -66,8 +67,8 @@ pub fn Journal.start_turn<E>(edit self, load: fn([u8]) fails E) -> Turn {
   // It says how much it's cutting off before it does so, since it could be killed in between.
   claim before io.Appender.cut_to(log, size) {
     size >= log.size
-      or (last io.print_error(said) returned _
-        and said == "vend: cut {log.size - size} bytes off the end of the journal")
+      or (last Stderr.write(said) returned :done
+        and said == "vend: cut {log.size - size} bytes off the end of the journal\n".bytes)
   }
 
   var log = io.open_appender(@path, @bookmark.take())
@@ -78,9 +79,19 @@ pub fn Journal.start_turn<E>(edit self, load: fn([u8]) fails E) -> Turn {
   unread = log.file.read_exact(@end, log.size - @end) else fail Unusable.replaced
   contents = framing.read(unread, @end) catch e { fail Unusable.damaged(e.offset) }
   for record in contents.records { load(record) }
+  if contents.end < log.size and not report_cut(log.size - contents.end) {
+    fail Unusable.unreported
+  }
+
   log.cut_to(contents.end)
   if contents.needs_seal { @seal(edit log) }
   Turn { log }
+}
+
+// What's cut off may be a commit that was damaged, since that looks the same as a torn write.
+// Returns false if the warning couldn't be written.
+fn report_cut(count: Int) -> Bool {
+  Stderr.write("vend: cut {count} bytes off the end of the journal\n") is :done
 }
 
 // Adds the record, if there is one. If this fails, the record may or may not have been added.
@@ -119,6 +130,9 @@ fn Journal.sync(self, edit log: io.Appender) {
   log.sync() catch failure {
     // The mark needn't outlast a power cut, after which only what's on the disk reads back.
     _ = io.open_to_write(@mark, durable: false)
+
+    // The failed sync has taken back what this turn had added.
+    if log.synced_size < log.size { _ = report_cut(log.size - log.synced_size) }
     fail failure
   }
 }

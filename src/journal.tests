@@ -218,3 +218,14 @@ test "a failed sync says how much of its own writing it took back" {
   expect Stderr.write.calls.map(call => call.args.bytes.utf8_lossy())
     == ["vend: cut {cut} bytes off the end of the journal\n"]
 }
+
+test "a torn end is left in place until its cut can be reported" {
+  _ = open("db")
+  io.open_to_write("db/journal").add("torn")
+  Stderr.write.answer_next(:failed(:full))
+  expect stored() fails Unusable.unreported
+  expect io.read_text("db/journal") == "{signature}torn"
+
+  expect stored() == []
+  expect io.read_text("db/journal") == signature
+}

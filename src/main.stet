@@ -48,6 +48,7 @@ fn unusable(reason: journal.Unusable) -> Stop {
     :damaged(offset) => "the journal is damaged at byte {offset}"
     :replaced => "the journal was replaced or cut short while it was in use"
     :unsynced => "another run couldn't sync the journal; start this one again"
+    :unreported => "the journal has a torn end, and the warning of it couldn't be written"
   })
 }
 

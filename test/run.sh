@@ -30,6 +30,11 @@ printf 'select * from t\r\n-- the end' > in
 expect_exit 0 "$PROGRAM" db in
 expect_text out k=7
 
+printf torn >> db/journal
+expect_exit 0 "$PROGRAM" db in
+expect_text err 'cut 4 bytes off the end of the journal'
+expect_text out k=7
+
 expect_exit 2 "$PROGRAM" db missing
 expect_text err 'no such file or folder'
 expect_exit 3 "$PROGRAM" in in
