@@ -127,8 +127,6 @@ fn Target.insert(self, insertion: Insertion, edit draft: Draft) -> List<Row> {
   no_columns = Scope { ..@scope, columns: [] }
   var rows = List<Row>()
   for given in insertion.rows {
-    invariant if (old draft).deletes_only_picked() { draft.deletes_only_picked() }
-
     if given.size != positions.size {
       fail Problem { message: "expected {positions.size.with_noun("value", "values")} in each row" }
     }
@@ -181,8 +179,6 @@ fn Target.delete(self, selection: Selection, edit draft: Draft) -> List<Row> {
 
   rows = @pick(selection, edit draft)
   for row in rows {
-    invariant if (old draft).deletes_only_picked() { draft.deletes_only_picked() }
-
     draft.write(Write { table: @schema.name, key: row[@schema.key], row: none })
   }
 
