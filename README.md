@@ -147,8 +147,9 @@ side and at the disk on the other, and are about calls that don't panic.
 - A mark is reported as made just if it has been, and is never undone.
 - A commit removes one row at most from all the marked tables together, whatever the sale's statements
   are and however it was interrupted.
-- Each row that a select, an update or a delete finds counts as picked. A sale commits only if its
-  replay has picked one row at most of the marked tables.
+- Each row that a select, an update or a delete finds counts as picked, and stays so. A sale commits
+  only if its replay has picked one row at most of the marked tables. Which rows a statement finds is
+  only tested.
 
 **Scripts**
 - A run that resumes a sale which it didn't begin never runs a statement that it found in the record,

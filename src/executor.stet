@@ -18,7 +18,8 @@ pub fn run(statement: Statement, inputs: [Value], tables: Tables, edit draft: Dr
     }
   }
 
-  // Each row that it finds is picked, unless it only counts them.
+  // Each row that it finds is picked, unless it only counts them. No earlier pick is forgotten.
+  claim draft.keeps_picks_of(old draft)
   claim if statement.action is not :count(_) {
     every Target.select(target, _, _) returned rows { draft.covers(target.schema, rows) }
   }
@@ -49,6 +50,11 @@ pub fn run_in_sale(
   tables: Tables,
   edit draft: Draft,
 ) -> Answer fails Problem {
+  claim draft.keeps_picks_of(old draft)
+  claim if statement.action is not :count(_) {
+    every Target.select(target, _, _) returned rows { draft.covers(target.schema, rows) }
+  }
+
   claim if succeeds and (old draft).has_one_voucher_at_most(tables) {
     draft.has_one_voucher_at_most(tables)
   }

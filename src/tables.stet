@@ -150,6 +150,14 @@ pub spec fn Draft.may_have_picked(self, name: Text, key: SortKey) -> Bool {
   @picked.get(name) is some(picked) and (picked is :several or picked == :one(key))
 }
 
+pub spec fn Draft.keeps_picks_of(self, earlier: Draft) -> Bool {
+  every name: Text {
+    every key: SortKey {
+      if earlier.may_have_picked(name, key) { @may_have_picked(name, key) }
+    }
+  }
+}
+
 // Each of these rows counts as picked.
 pub spec fn Draft.covers(self, schema: Schema, rows: [Row]) -> Bool {
   every row in rows {
@@ -182,11 +190,7 @@ pub fn Draft.new() -> Draft { Draft { by_table: Map(), picked: Map() } }
 pub fn Draft.pick(edit self, schema: Schema, rows: [Row]) {
   claim @covers(schema, rows)
   claim if (old self).deletes_only_picked() { @deletes_only_picked() }
-  claim every name: Text {
-    every key: SortKey {
-      if (old self).may_have_picked(name, key) { @may_have_picked(name, key) }
-    }
-  }
+  claim @keeps_picks_of(old self)
 
   first = Picked.one((rows.first() else return)[schema.key].sort_key())
   edit picked = @picked.get_or_insert(schema.name, first)
