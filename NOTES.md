@@ -29,6 +29,7 @@
 - A statement in a sale sees the latest committed rows, under the sale's own changes.
 - Only what the client was shown is compared. A change with no `returning` answers with a count, so
   its replay may change other rows, or start from other values, and still match.
+- A replay keeps the values that `next()`, `uuid()` and `now()` first gave, and makes no new ones.
 - A statement that fails in a replay counts as an answer that differs.
 - Once an answer has differed, `resume` reports the same difference, even if the data changes back.
   The sale may be begun again under the same name, and its old attempts stay blocked.
