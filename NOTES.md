@@ -1,9 +1,10 @@
 # Notes
 
 ## Open questions about the spec
-- **What if the warning of a cut can't be written,** as when standard error is a full disk? The run
-  then leaves the journal uncut and stops with 3, so no sale goes on until some run has given the
-  warning. Going on would keep the till selling, but could forget a commit in silence.
+- **Should a sale hold a voucher that it inserted itself, and hasn't committed?** It does once it
+  picks that row. `sales` then shows the key, and anyone else's insert of it fails with `TABLE already
+  has the key KEY`, though no select or count finds the row. Letting that insert through would put
+  another row under a held key, and the holder could no longer commit.
 
 ## Rules that must always hold
 1. One sale never issues two vouchers, however often it is interrupted. A sale that commits after a
@@ -19,11 +20,16 @@
 8. A mark that was answered survives a restart or a power cut, and binds runs that are already under
    way.
 9. No part of an unfinished line is ever carried out.
+10. While a sale holds a voucher, no other sale picks it and nothing else changes or removes it,
+    across runs, kills and power cuts.
+11. A voucher is held only by an open sale, and `sales` shows every hold.
+12. A sale that got its hold by one statement, and otherwise only inserts keys that nobody else uses,
+    can always resume and commit until it's rolled back or abandoned.
 
 ## Other rules
 - A sale belongs to the vendor who first began it. Nobody else can begin or resume it.
 - Names of vendors and sales are letters, digits, `_` and `-`, and their case matters. In SQL it
-  doesn't. A comment after a sale's name needs a space before it, since `s1--x` is a name.
+  doesn't. A comment after such a name needs a space before it, since `s1--x` is a name.
 - `begin` and `resume` drop the vendor's current connection, and so does any line of that vendor's
   that's refused. An open sale never expires.
 - A statement in a sale sees the latest committed rows, under the sale's own changes.
@@ -33,14 +39,20 @@
 - A statement that fails in a replay counts as an answer that differs.
 - Once an answer has differed, `resume` reports the same difference, even if the data changes back.
   The sale may be begun again under the same name, and its old attempts stay blocked.
-- A replay or a commit counts the rows that it picks itself. They may not be those that were picked
-  before, so long as every answer is the same.
+- A replay or a commit counts the rows that it picks itself. Unless the sale holds a voucher, they may
+  not be those that were picked before, so long as every answer is the same. A resume then holds the
+  voucher that its replay picked.
+- A hold is on a table and a key. If the holder deletes its voucher and inserts that key again, the
+  new row is the one that it holds.
+- An abandoned attempt's statements are refused as blocked, even those that a script which is run
+  again would have had answered from the record.
 - Rows that an open sale picked before their table was marked count too. If it has several, it can't
   resume or commit, and any statement that picks a marked row fails, even one that it already had.
   Its other statements are still answered.
-- A statement that would fail in an unmarked table gives that same error in a marked one, however
-  many rows it picks.
-- Marking a table again changes nothing. An older version of the program stops with 3 at a mark.
+- A statement's own error, such as a null where none is allowed, comes before the refusal of a second
+  voucher or of a held one. A row that it passes over can't make it fail.
+- Marking a table again changes nothing. An older version of the program stops with 3 at the first
+  mark, hold or abandoned attempt that it doesn't know.
 - If a vendor's statement is refused or is sent with no connection, that run can't go on with the
   sale or commit it until it has sent the statement again, or says `begin`. If there are several, it
   sends each once, in their first order. They're owed to the sale that the vendor last named in that
