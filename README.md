@@ -62,6 +62,7 @@ and stops the script with `line N: it has no newline`, unless it's blank or only
 | `ann: commit delayed` | The connection is lost, and the commit is held up in the network |
 | `deliver SALE ATTEMPT` | That attempt's delayed commit arrives, in this run or a later one |
 | `ann: resume SALE` | Reconnects, and finds the commit or replays the sale |
+| `sales`, `sales VENDOR` | Lists the open sales, or that vendor's, in the order in which they last answered `began` |
 | `STATEMENT` | Runs a statement outside any sale, and commits it at once |
 | `vouchers TABLE` | Marks a table as holding vouchers, for good. No vendor's name goes before it |
 

@@ -2,8 +2,8 @@
 // indented.
 import ./engine { Refusal, Verdict }
 import ./progress { Mismatch }
-import ./sales { Ending, Sale, Ticket }
-import ./values { Answer }
+import ./sales { Ending, Listing, Sale, Ticket }
+import ./values { Answer, Row }
 
 // `is_ok` is false if the line was refused, or its sale ended against the vendor's will.
 pub data Reply { text: Text, is_ok: Bool = true }
@@ -85,6 +85,18 @@ pub fn ended(ticket: Ticket, sale: Sale, ending: Ending) -> Reply {
 }
 
 pub fn answer(given: Answer) -> Reply { Reply { text: answer_text(given, "  ") } }
+
+pub fn open_sales(listings: [Listing]) -> Reply {
+  answer(Answer {
+    count: listings.size,
+    columns: ["sale", "vendor", "attempt", "table", "key"],
+    rows: listings.map(listing_row),
+  })
+}
+
+fn listing_row(listing: Listing) -> Row {
+  [:text(listing.ticket.sale), :text(listing.vendor), :int(listing.ticket.attempt), :null, :null]
+}
 
 fn answer_text(given: Answer, indent: Str) -> Text {
   var text = counted(given.count, "row")

@@ -20,7 +20,19 @@ pub type Status = open | commit_sent | committed | ended(Ending)
 
 pub type Attempt = Int where it >= 1
 
-pub data Sale { vendor: Text, attempt: Attempt = 1, status: Status = :open, steps: List<Step> = [] }
+// `place` is how many times any sale had been begun before this one last was.
+pub data Sale {
+  vendor: Text,
+  place: Int,
+  attempt: Attempt = 1,
+  status: Status = :open,
+  steps: List<Step> = [],
+}
+
+pub fn Sale.is_open(self) -> Bool { @status is :open | :commit_sent }
+
+// What the owner is shown of an open sale.
+pub data Listing { ticket: Ticket, vendor: Text }
 
 // `live` is the only standing from which an attempt can commit. `unknown` hasn't begun.
 pub type Standing = unknown | live | committed | blocked
@@ -31,7 +43,7 @@ pub type Change = record(Step) | send_commit | commit(List<Write>) | end(Ending)
 // The sale's state doesn't allow the change.
 pub data IllegalChange {}
 
-pub type Sales { pub readonly by_name: Map<Text, Sale> }
+pub type Sales { pub readonly by_name: Map<Text, Sale>, begun: Int = 0 }
   // An attempt that has been declared uncommitted stays so, and one that has committed stays so.
   claim every method {
     every ticket: Ticket {
@@ -58,6 +70,22 @@ pub fn Sales.standing(self, ticket: Ticket) -> Standing {
   }
 }
 
+// The open sales, or just one vendor's, in the order in which they were last begun.
+pub fn Sales.listings(self, vendor: Str?) -> List<Listing> {
+  var listings = List<Listing>()
+  for name, sale in @by_name {
+    if sale.is_open() and (vendor is none or vendor == sale.vendor) {
+      listings.push(Listing {
+        ticket: Ticket { sale: name, attempt: sale.attempt },
+        vendor: sale.vendor,
+      })
+    }
+  }
+
+  listings.sort_by(listing => @by_name[listing.ticket.sale].place)
+  listings
+}
+
 // Once one attempt at a sale has committed, no other has committed or ever can.
 pub proof fn one_commit_for_each_sale(sales: Sales, first: Ticket, second: Ticket) {
   require first.sale == second.sale and first.attempt != second.attempt
@@ -69,7 +97,8 @@ pub fn Sales.open(edit self, name: Str, vendor: Str) fails IllegalChange {
   claim fails == (old @by_name).has(name)
 
   if @by_name.has(name) { fail IllegalChange {} }
-  @by_name[name] = Sale { vendor }
+  @by_name[name] = Sale { vendor, place: @begun }
+  @begun += 1
 }
 
 table allows(status: Status, change: Change) -> Bool {
@@ -100,6 +129,9 @@ pub fn Sales.change(edit self, ticket: Ticket, change: Change) fails IllegalChan
     :commit(_) => sale.status = :committed
     :end(ending) => sale.status = :ended(ending)
     :resume => (sale.attempt, sale.status) = (sale.attempt + 1, :open)
-    :restart => sale = Sale { vendor: sale.vendor, attempt: sale.attempt + 1 }
+    :restart => {
+      sale = Sale { vendor: sale.vendor, place: @begun, attempt: sale.attempt + 1 }
+      @begun += 1
+    }
   }
 }

@@ -24,7 +24,7 @@ test "a sale that has ended starts again with no steps" {
   sales.change(attempt(1), :end(:rolled_back))
   expect sales.change(attempt(1), :resume) fails IllegalChange {}
   sales.change(attempt(1), :restart)
-  expect sales.by_name["s"] == Sale { vendor: "ann", attempt: 2 }
+  expect sales.by_name["s"] == Sale { vendor: "ann", place: 1, attempt: 2 }
 }
 
 test "nothing changes a committed sale" (change: Change) {

@@ -20,7 +20,11 @@ pub type Request =
   | roll_back
   | disconnect
 
-pub type Command = sql(Sql) | request(vendor: Text, Request) | deliver(Ticket)
+pub type Command =
+  | sql(Sql)
+  | request(vendor: Text, Request)
+  | deliver(Ticket)
+  | list_sales(vendor: Text?)
 
 // Whether the line is blank or only a comment.
 pub fn is_blank(line: Str) -> Bool {
@@ -41,6 +45,9 @@ pub fn parse(line: Str) -> Command? fails scan.ParseError {
   if not first.is_empty() and scanner.eat(":") { return :request(first, request(edit scanner)) }
   command: Command = match first.lower_ascii() {
     "deliver" => :deliver(ticket(edit scanner))
+    "sales" => :list_sales(vendor_name(edit scanner))
+    // A name may have dashes, so `first` took in the start of this comment.
+    word if word.starts_with("sales--") => return :list_sales(none)
     else => return :sql(parser.parse(line))
   }
 
@@ -82,6 +89,11 @@ fn sale_name(edit scanner: scan.Scanner) -> Text {
   name
 }
 
+fn vendor_name(edit scanner: scan.Scanner) -> Text? {
+  name = scanner.eat_word(name_characters)
+  if name.is_empty() { none } else { name }
+}
+
 fn ticket(edit scanner: scan.Scanner) -> Ticket {
   sale = sale_name(edit scanner)
   attempt = keyword(edit scanner).to_int() else fail scanner.error("expected an attempt's number")
@@ -107,3 +119,10 @@ expect parse("ann: create table t (k int primary key)") fails scan.ParseError { 
 expect parse("VOUCHERS Stock; -- a comment") == Command.sql(:mark("stock"))
 expect parse("vouchers: commit") == Command.request("vouchers", :commit(:prompt))
 expect parse(each("ann: vouchers t", "vouchers", "vouchers t u")) fails scan.ParseError { .. }
+
+expect parse(each("sales", " SALES; -- all", "sales -- all", "sales--all"))
+  == Command.list_sales(none)
+
+expect parse("sales Till-1;") == Command.list_sales("Till-1")
+expect parse("sales: begin sales") == Command.request("sales", :begin("sales"))
+expect parse(each("ann: sales", "sales ann bob", "sales-1")) fails scan.ParseError { .. }

@@ -62,6 +62,7 @@ pub fn Sessions.perform(edit self, command: Command, edit database: Engine) -> R
       replies.answer(database.run_alone(statement)) catch problem { replies.error(problem.message) }
     }
     :deliver(ticket) => deliver(ticket, edit database) catch reason { replies.refusal(reason) }
+    :list_sales(vendor) => replies.open_sales(database.state.sales.listings(vendor))
     :request(vendor, request) => {
       edit session = @by_vendor.get_or_insert(vendor, Session { vendor })
       reply = session.serve(request, edit database) catch failure {

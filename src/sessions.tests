@@ -812,3 +812,39 @@ test "whatever its runs send, a sale removes or changes at most one row of the m
     expect taken <= 1
   }
 }
+
+test "`sales` lists the open sales in the order in which they last began" {
+  expect_transcript("""
+    > sales
+    0 rows
+    > ann: begin c
+    ann: c attempt 1 began
+    > ann: rollback
+    ann: c attempt 1 rolled back
+    > ann: begin b
+    ann: b attempt 1 began
+    > bob: begin a
+    bob: a attempt 1 began
+    > bob: commit delayed
+    bob: a attempt 1 sent its commit and lost the connection
+    > ann: begin c
+    ann: c attempt 2 began
+    > ann: begin b
+    ann: b attempt 1 is blocked; 0 answers matched, so attempt 2 goes on
+    > restart
+    > sales
+    3 rows
+      sale='b' vendor='ann' attempt=2 table=null key=null
+      sale='a' vendor='bob' attempt=1 table=null key=null
+      sale='c' vendor='ann' attempt=2 table=null key=null
+    > sales bob
+    1 row
+      sale='a' vendor='bob' attempt=1 table=null key=null
+    > sales Bob
+    0 rows
+    > deliver a 1
+    a attempt 1 committed
+    > sales bob
+    0 rows
+    """)
+}
