@@ -63,6 +63,7 @@ and stops the script with `line N: it has no newline`, unless it's blank or only
 | `deliver SALE ATTEMPT` | That attempt's delayed commit arrives, in this run or a later one |
 | `ann: resume SALE` | Reconnects, and finds the commit or replays the sale |
 | `sales`, `sales VENDOR` | Lists the open sales, or that vendor's, in the order in which they last answered `began` |
+| `abandon SALE ATTEMPT` | Ends that open attempt, even if its vendor is connected or its commit is delayed |
 | `STATEMENT` | Runs a statement outside any sale, and commits it at once |
 | `vouchers TABLE` | Marks a table as holding vouchers, for good. No vendor's name goes before it |
 

@@ -23,6 +23,7 @@ pub data BadRecord {}
 pub type Refusal =
   | no_such_sale(Text)
   | other_vendor(sale: Text, vendor: Text)
+  | not_begun(Ticket)
   | no_commit_sent(Ticket)
   | blocked(Ticket)
   | already_committed(Ticket)
@@ -482,4 +483,21 @@ pub fn Engine.deliver(edit self, ticket: Ticket) -> Verdict {
 pub fn Engine.roll_back(edit self, ticket: Ticket) {
   @check_live(ticket)
   _ = @end(ticket, :rolled_back)
+}
+
+// The owner gives up an attempt, whatever its vendor is doing.
+pub fn Engine.abandon(edit self, ticket: Ticket) {
+  claim succeeds == ((old @state.sales).standing(ticket) is :live)
+  claim if succeeds { @state.sales.standing(ticket) is :blocked } else { identical(self, old self) }
+
+  if @state.sales.standing(ticket) is :unknown { fail Refusal.not_begun(ticket) }
+  @check_live(ticket)
+  _ = @end(ticket, :abandoned)
+}
+
+pub fn Engine.check_not_abandoned(self, ticket: Ticket) {
+  sale = @sale(ticket.sale)
+  if sale.attempt == ticket.attempt and sale.status is :ended(:abandoned) {
+    fail Refusal.blocked(ticket)
+  }
 }

@@ -15,6 +15,7 @@ type Move =
   | resume(Name)
   | commit(Name, Age)
   | roll_back(Name)
+  | abandon(Name, Age)
   | toggle(Serial)  // Someone else adds the voucher to the stock, or sells it.
   | mark            // The stock is marked as holding vouchers.
   | restart
@@ -67,6 +68,10 @@ fn Model.play(edit self, move: Move) -> Text {
       if @sales[name].fate is not none { return "refused" }
       @sales[name].fate = "rolled back"
     }
+    :abandon(name, age) => {
+      if age > 0 or @sales[name].fate is not none { return "refused" }
+      @sales[name].fate = "abandoned"
+    }
     :commit(name, age) => {
       sale = copy @sales[name]
       if age == 0 and sale.fate == "committed" { return "committed" }
@@ -100,6 +105,7 @@ fn described(verdict: Verdict) -> Text {
   match verdict {
     :committed => "committed"
     :ended(:rolled_back) => "rolled back"
+    :ended(:abandoned) => "abandoned"
     :ended(:differed(difference)) => "differs at {difference.index}"
     :ended(:failed(message)) => message
   }
@@ -140,6 +146,7 @@ fn Real.play(edit self, move: Move) -> Text {
       return "voucher {step.answer.rows.first().map(row => row[0].literal()) else "0"}"
     }
     :roll_back(name) => @engine.roll_back(@ticket(name))
+    :abandon(name, age) => @engine.abandon(@ticket(name, age))
     :commit(name, age) => {
       @engine.delay_commit(@ticket(name, age))
       return described(@engine.deliver(@ticket(name, age)))

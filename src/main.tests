@@ -288,6 +288,13 @@ fn with_priced_stock(scene: fn()) {
   })
 }
 
+fn with_marked_stock(scene: fn()) {
+  with_priced_stock(() => {
+    expect vend("vouchers stock") == CommandResult { stdout: "stock holds vouchers\n" }
+    scene()
+  })
+}
+
 // A line that starts with `> ` is the script's, and the rest are what it should print.
 fn expect_run(exit_code: u8, transcript: Str) {
   var script = "", stdout = ""
@@ -649,5 +656,73 @@ test "a run that's under way says when it cuts off another's torn write" with sc
     running.close_input()
     expect running.wait_for_exit(1m) == 0
     expect running.stderr() == cut_warning(4)
+  })
+}
+
+test "just an open attempt can be abandoned, and its sale may be begun again" with scenarios {
+  with_marked_stock(() => {
+    expect_run(1, """
+      > ann: begin s1
+      ann: s1 attempt 1 began
+      > ann: delete from stock limit 1 returning pin
+      ann: 1 row
+        pin='1111'
+      > ann: resume s1
+      ann: s1 attempt 1 is blocked; 1 answer matched, so attempt 2 goes on
+        1. delete from stock limit 1 returning pin
+           1 row
+             pin='1111'
+      > ann: commit delayed
+      ann: s1 attempt 2 sent its commit and lost the connection
+      > abandon s1 1
+      error: s1 attempt 1 is blocked
+      > abandon s1 3
+      error: s1 attempt 3 hasn't begun
+      > abandon s9 1
+      error: s9 attempt 1 hasn't begun
+      > abandon s1 2
+      s1 attempt 2 abandoned
+      > abandon s1 2
+      error: s1 attempt 2 is blocked
+      > deliver s1 2
+      error: s1 attempt 2 is blocked
+      > ann: resume s1
+      ann: s1 attempt 2 did not commit: it was abandoned
+      > bob: begin s2
+      bob: s2 attempt 1 began
+      > bob: delete from stock limit 1 returning pin
+      bob: 1 row
+        pin='1111'
+      > abandon s2 1
+      s2 attempt 1 abandoned
+      > bob: commit
+      bob: error: s2 attempt 1 is blocked
+      > ann: begin s1
+      ann: s1 attempt 3 began
+      > ann: delete from stock limit 1 returning pin
+      ann: 1 row
+        pin='1111'
+      > ann: commit
+      ann: s1 attempt 3 committed
+      > abandon s1 3
+      error: s1 attempt 3 has already committed
+      > select count(*) from stock
+      1 row
+        count=2
+      """)
+  })
+}
+
+test "an abandonment that races a delayed commit either blocks it or is refused" with scenarios {
+  set_time_limit(120s)
+  with_stock(() => {
+    _ = vend("vouchers stock\n{sale("ann")} delayed")
+    check_concurrent(
+      "db",
+      "db",
+      reads: ["db report"],
+      first_input: "abandon ann-1 1\n",
+      second_input: "deliver ann-1 1\n",
+    )
   })
 }

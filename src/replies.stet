@@ -16,6 +16,7 @@ pub fn refusal(reason: Refusal) -> Reply {
   error(match reason {
     :no_such_sale(name) => "there is no sale {name}"
     :other_vendor(name, vendor) => "{name} is {vendor}'s sale"
+    :not_begun(ticket) => "{attempt(ticket)} hasn't begun"
     :no_commit_sent(ticket) => "{attempt(ticket)} hasn't sent a commit"
     :blocked(ticket) => "{attempt(ticket)} is blocked"
     :already_committed(ticket) => "{attempt(ticket)} has already committed"
@@ -68,6 +69,7 @@ fn record_text(sale: Sale) -> Text {
 pub fn ended(ticket: Ticket, sale: Sale, ending: Ending) -> Reply {
   reason = match ending {
     :rolled_back => "it was rolled back"
+    :abandoned => "it was abandoned"
     :failed(message) => message
     :differed(difference) => {
       step = sale.steps[difference.index]

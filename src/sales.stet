@@ -13,7 +13,7 @@ pub type Response = answered(Answer) | failed(message: Text)
 // The step at `index` gave `now` when it was replayed.
 pub data Difference { index: Size, now: Response }
 
-pub type Ending = rolled_back | failed(message: Text) | differed(Difference)
+pub type Ending = rolled_back | failed(message: Text) | differed(Difference) | abandoned
 
 // `commit_sent` means that the client has asked to commit, and the message hasn't arrived.
 pub type Status = open | commit_sent | committed | ended(Ending)

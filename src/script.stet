@@ -24,6 +24,7 @@ pub type Command =
   | sql(Sql)
   | request(vendor: Text, Request)
   | deliver(Ticket)
+  | abandon(Ticket)
   | list_sales(vendor: Text?)
 
 // Whether the line is blank or only a comment.
@@ -45,6 +46,7 @@ pub fn parse(line: Str) -> Command? fails scan.ParseError {
   if not first.is_empty() and scanner.eat(":") { return :request(first, request(edit scanner)) }
   command: Command = match first.lower_ascii() {
     "deliver" => :deliver(ticket(edit scanner))
+    "abandon" => :abandon(ticket(edit scanner))
     "sales" => :list_sales(vendor_name(edit scanner))
     // A name may have dashes, so `first` took in the start of this comment.
     word if word.starts_with("sales--") => return :list_sales(none)
@@ -126,3 +128,7 @@ expect parse(each("sales", " SALES; -- all", "sales -- all", "sales--all"))
 expect parse("sales Till-1;") == Command.list_sales("Till-1")
 expect parse("sales: begin sales") == Command.request("sales", :begin("sales"))
 expect parse(each("ann: sales", "sales ann bob", "sales-1")) fails scan.ParseError { .. }
+
+expect parse("ABANDON s-1 2;") == Command.abandon(Ticket { sale: "s-1", attempt: 2 })
+expect parse("abandon: begin abandon") == Command.request("abandon", :begin("abandon"))
+expect parse(each("ann: abandon s 1", "abandon s", "abandon s 1 2")) fails scan.ParseError { .. }

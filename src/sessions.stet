@@ -44,6 +44,16 @@ pub fn Sessions.perform(edit self, command: Command, edit database: Engine) -> R
         or identical(database, old database))
   }
 
+  // An attempt is reported as abandoned just if it was live, and then it's blocked.
+  claim if command is :abandon(ticket) {
+    result.is_ok == ((old database).state.sales.standing(ticket) is :live)
+      and if result.is_ok {
+        database.state.sales.standing(ticket) is :blocked
+      } else {
+        identical(database, old database)
+      }
+  }
+
   // A mark is reported as good just if it has been made.
   claim if command is :sql(:mark(table)) {
     result.is_ok == database.state.tables.holds_vouchers(table)
@@ -62,6 +72,10 @@ pub fn Sessions.perform(edit self, command: Command, edit database: Engine) -> R
       replies.answer(database.run_alone(statement)) catch problem { replies.error(problem.message) }
     }
     :deliver(ticket) => deliver(ticket, edit database) catch reason { replies.refusal(reason) }
+    :abandon(ticket) => {
+      database.abandon(ticket) catch reason { return replies.refusal(reason) }
+      replies.news(ticket, "abandoned")
+    }
     :list_sales(vendor) => replies.open_sales(database.state.sales.listings(vendor))
     :request(vendor, request) => {
       edit session = @by_vendor.get_or_insert(vendor, Session { vendor })
@@ -262,6 +276,9 @@ fn Session.execute(
   }
 
   ticket = copy connection.ticket
+
+  // The record may show a voucher that the sale has lost, so it mustn't answer from there either.
+  database.check_not_abandoned(ticket)
   edit place = @progress[ticket.sale]
   answer = place.repeat(text, @backlog.owed(ticket.sale)) else {
     database.check_live(ticket)

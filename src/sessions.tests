@@ -848,3 +848,27 @@ test "`sales` lists the open sales in the order in which they last began" {
     0 rows
     """)
 }
+
+test "an abandoned attempt is blocked, even while its script is answered from the record" {
+  expect_transcript("""
+    > ann: begin a
+    ann: a attempt 1 began
+    > ann: delete from stock limit 1
+    ann: 1 row
+    > ann: begin a
+    ann: a attempt 1 is blocked; 1 answer matched, so attempt 2 goes on
+      1. delete from stock limit 1
+         1 row
+    > abandon a 0
+    error: a attempt 0 hasn't begun
+    > abandon a 2
+    a attempt 2 abandoned
+    > ann: delete from stock limit 1
+    ann: error: a attempt 2 is blocked
+    > restart
+    > sales
+    0 rows
+    > ann: resume a
+    ann: a attempt 2 did not commit: it was abandoned
+    """)
+}
