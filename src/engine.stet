@@ -199,7 +199,7 @@ fn Engine.earlier_answer(self, sale: Str?, column: Str) -> Value? {
 pub fn Engine.run_alone(edit self, statement: Statement) -> Answer {
   // It runs with fresh numbers, and takes effect whole or not at all.
   claim if succeeds {
-    any executor.run(ran, inputs, _, draft) returned answer {
+    any executor.run(ran, inputs, _, _, _, draft) returned answer {
       ran == statement
         and answer == result
         and are_fresh(statement.inputs, inputs, old @state, @state)
@@ -211,7 +211,7 @@ pub fn Engine.run_alone(edit self, statement: Statement) -> Answer {
 
   var draft = Draft.new()
   inputs = @inputs(statement.inputs, none)
-  answer = executor.run(statement, inputs, @state.tables, edit draft)
+  answer = executor.run(statement, inputs, @state.tables, @state.sales.holds, none, edit draft)
   writes = draft.writes()
   if not writes.is_empty() { @record(:written(writes)) }
   answer
@@ -239,23 +239,25 @@ pub fn Engine.check_live(self, ticket: Ticket) {
 
 // The sale's whole record was replayed on this engine's tables, and matched.
 spec fn replay_matched(engine: Engine, name: Str) -> Bool {
-  any replay.replay(steps, tables) returned :matched(_) {
+  any replay.replay(steps, tables, holds, replayed_sale) returned :matched(_) {
     engine.state.sales.by_name.get(name) is some(sale)
       and steps == sale.steps
       and identical(tables, engine.state.tables)
+      and identical(holds, engine.state.sales.holds)
+      and replayed_sale == name
   }
 }
 
 // The changes that the sale's record makes on the current tables, or none if an answer differs.
 spec fn replayed(now: State, name: Str) -> Draft? {
-  replay.replayed((try now.sales.by_name.get(name)).steps, now.tables)
+  replay.replayed((try now.sales.by_name.get(name)).steps, now.tables, now.sales.holds, name)
 }
 
 // The verdict names the first answer in the sale's record that no longer holds.
 spec fn names_first_difference(verdict: Verdict, now: State, name: Str) -> Bool {
   verdict is :ended(:differed(difference))
     and now.sales.by_name.get(name) is some(sale)
-    and replay.is_first_difference(difference, sale.steps, now.tables)
+    and replay.is_first_difference(difference, sale.steps, now.tables, now.sales.holds, name)
 }
 
 // An open sale goes on if every answer still holds, as its next attempt and with its replay's
@@ -340,13 +342,28 @@ pub fn Engine.resume(edit self, name: Str, vendor: Str) -> Opening {
   match @sale(name).status {
     :committed => :settled(previous, :committed)
     :ended(ending) => :settled(previous, :ended(ending))
-    :open | :commit_sent => match replay.replay(@sale(name).steps, @state.tables) {
+    :open | :commit_sent => match @replay(name) {
       :matched(draft) => {
         @record(:changed(previous, :resume))
-        :resumed(@latest(name, vendor), draft)
+        ticket = @latest(name, vendor)
+        @hold(ticket, draft)
+        :resumed(ticket, draft)
       }
       :differed(difference) => :settled(previous, @end(previous, :differed(difference)))
     }
+  }
+}
+
+fn Engine.replay(self, name: Str) -> replay.Replay {
+  replay.replay(@sale(name).steps, @state.tables, @state.sales.holds, name)
+}
+
+// Gives the sale the voucher that it has picked, unless it holds one already. That's an event, and
+// isn't worked out from the record, since it depends on the rows and the marks of the moment.
+fn Engine.hold(edit self, ticket: Ticket, draft: Draft) {
+  if @state.sales.holds.held_by(ticket.sale) is none
+      and draft.voucher(@state.tables) is some(voucher) {
+    @record(:changed(ticket, :hold(voucher)))
   }
 }
 
@@ -378,7 +395,8 @@ pub fn Engine.execute(
 
   // Its answer is the one that the recorded text gives with the recorded values.
   claim if succeeds and parser.parse(text) returns :statement(parsed) and parsed == statement {
-    replay.outcome(result, @state.tables, old draft) is some(now)
+    replay.outcome(result, @state.tables, old @state.sales.holds, ticket.sale, old draft)
+        is some(now)
       and now.response == :answered(result.answer)
       and identical(now.draft, draft)
   }
@@ -396,7 +414,14 @@ pub fn Engine.execute(
     Step {
       text,
       inputs,
-      answer: executor.run_in_sale(statement, inputs, @state.tables, edit draft),
+      answer: executor.run_in_sale(
+        statement,
+        inputs,
+        @state.tables,
+        @state.sales.holds,
+        ticket.sale,
+        edit draft,
+      ),
     }
   } catch problem {
     _ = @end(ticket, :failed(problem.message))
@@ -404,10 +429,11 @@ pub fn Engine.execute(
   }
 
   @record(:changed(ticket, :record(step)))
+  if executor.picked_voucher(statement, step.answer, @state.tables) { @hold(ticket, draft) }
   step
 }
 
-// No locks are held while a sale is open, so others may have changed what it saw. It's replayed
+// A sale holds only its voucher, so others may have changed the rest of what it saw. It's replayed
 // here, and commits the changes of that replay. That makes it as if the whole sale had run alone,
 // at this moment.
 pub fn Engine.commit(edit self, ticket: Ticket) -> Verdict {
@@ -436,7 +462,7 @@ pub fn Engine.commit(edit self, ticket: Ticket) -> Verdict {
 
   if @state.sales.standing(ticket) is :committed { return :committed }
   @check_live(ticket)
-  match replay.replay(@sale(ticket.sale).steps, @state.tables) {
+  match @replay(ticket.sale) {
     :matched(draft) => {
       @record(:changed(ticket, :commit(draft.writes())))
       :committed

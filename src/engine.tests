@@ -21,12 +21,21 @@ type Move =
   | restart
 
 // `fate` is none while the latest attempt is open. `seen` has none for "out of stock".
-data ModelSale { attempt: Int, seen: List<Int?> = [], fate: Text? = none }
+data ModelSale { attempt: Int, seen: List<Int?> = [], fate: Text? = none, held: Int? = none }
 data Model { stock: List<Int>, sales: Map<Name, ModelSale> = Map(), is_marked: Bool = false }
+
+fn Model.is_held(self, serial: Int) -> Bool {
+  @sales.any((_, sale) => sale.fate is none and sale.held == serial)
+}
+
+// The vouchers that the sale would be given, in order.
+fn Model.offered(self, name: Name) -> List<Int> {
+  @stock.filter(serial => @sales[name].held == serial or not @is_held(serial)).sorted()
+}
 
 fn Model.first_difference(self, name: Name) -> Text? {
   for index, serial in @sales[name].seen {
-    if serial != @stock.sorted().get(index) { return "differs at {index}" }
+    if serial != @offered(name).get(index) { return "differs at {index}" }
     if @is_marked and index > 0 and serial is not none { return "differs at {index}" }
   }
 
@@ -51,17 +60,19 @@ fn Model.play(edit self, move: Move) -> Text {
       if @sales[name].fate is none { @sales[name].fate = @first_difference(name) }
       if @sales[name].fate is some(fate) { return fate }
       @sales[name].attempt += 1
+      if @is_marked and @sales[name].seen.first() is some(serial) { @sales[name].held = serial }
       return "attempt {@sales[name].attempt}"
     }
     :pick(name) => {
       if @sales[name].fate is not none { return "refused" }
-      serial = @stock.filter(each => not @sales[name].seen.has(each)).min()
+      serial = @offered(name).filter(each => not @sales[name].seen.has(each)).first()
       if @is_marked and serial is not none and @sales[name].seen.any(seen => seen is not none) {
         @sales[name].fate = only_one
         return only_one
       }
 
       @sales[name].seen.push(serial)
+      if @is_marked and serial is not none { @sales[name].held = serial }
       return "voucher {serial else 0}"
     }
     :roll_back(name) => {

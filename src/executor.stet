@@ -1,13 +1,20 @@
 // Runs statements. It uses no ports, so the same data always gives the same answer.
 import ./formulas { Formula, Problem, Scope }
+import ./holds { Holds }
 import ./statements { Assignment, Expression, Insertion, Output, Selection, Statement }
 import ./tables { Column, Draft, Schema, Tables, Write }
 import ./values { Answer, Row, Value }
 
 // Puts the statement's changes in the draft. If it fails, some of them may be there, so the caller
-// has to drop the draft.
-pub fn run(statement: Statement, inputs: [Value], tables: Tables, edit draft: Draft) -> Answer
-    fails Problem {
+// has to drop the draft. `sale` is none for a statement outside any sale.
+pub fn run(
+  statement: Statement,
+  inputs: [Value],
+  tables: Tables,
+  holds: Holds,
+  sale: Str?,
+  edit draft: Draft,
+) -> Answer fails Problem {
   require inputs.size == statement.inputs.size
 
   // It deletes only rows that it picks, and picks only from the one table.
@@ -21,18 +28,18 @@ pub fn run(statement: Statement, inputs: [Value], tables: Tables, edit draft: Dr
   // Each row that it finds is picked, unless it only counts them. No earlier pick is forgotten.
   claim draft.keeps_picks_of(old draft)
   claim if statement.action is not :count(_) {
-    every Target.select(target, _, _) returned rows { draft.covers(target.schema, rows) }
+    every Target.select(target, _, _, _) returned rows { draft.covers(target.schema, rows) }
   }
 
   name = statement.action.table()
     else return answer(Scope { columns: [], inputs }, statement.outputs, [[]])
   schema = tables.schema(name) else fail Problem { message: "there is no table {name}" }
-  target = Target { tables, schema, scope: Scope { columns: schema.columns, inputs } }
+  target = Target { tables, holds, sale, schema, scope: Scope { columns: schema.columns, inputs } }
   rows = match statement.action {
     :compute => panic("it has no table")
     :select(selection) => target.pick(selection, edit draft)
     :count(selection) => {
-      count = target.select(selection, draft).size
+      count = target.select(selection, draft, none).size
       return Answer { count: 1, columns: ["count"], rows: [[:int(count)]] }
     }
     :insert(insertion) => target.insert(insertion, edit draft)
@@ -48,25 +55,29 @@ pub fn run_in_sale(
   statement: Statement,
   inputs: [Value],
   tables: Tables,
+  holds: Holds,
+  sale: Str,
   edit draft: Draft,
 ) -> Answer fails Problem {
   claim draft.keeps_picks_of(old draft)
   claim if statement.action is not :count(_) {
-    every Target.select(target, _, _) returned rows { draft.covers(target.schema, rows) }
+    every Target.select(target, _, _, _) returned rows { draft.covers(target.schema, rows) }
   }
 
   claim if succeeds and (old draft).has_one_voucher_at_most(tables) {
     draft.has_one_voucher_at_most(tables)
   }
 
-  given = run(statement, inputs, tables, edit draft)
-  picks_voucher =
-    given.count > 0 and statement.action.picks_from() is some(name) and tables.holds_vouchers(name)
-  if picks_voucher and draft.has_several_vouchers(tables) {
+  given = run(statement, inputs, tables, holds, sale, edit draft)
+  if picked_voucher(statement, given, tables) and draft.has_several_vouchers(tables) {
     fail Problem { message: "a sale can take only one voucher" }
   }
 
   given
+}
+
+pub fn picked_voucher(statement: Statement, given: Answer, tables: Tables) -> Bool {
+  given.count > 0 and statement.action.picks_from() is some(name) and tables.holds_vouchers(name)
 }
 
 fn answer(scope: Scope, outputs: [Output], rows: [Row]) -> Answer {
@@ -89,10 +100,17 @@ fn answer(scope: Scope, outputs: [Output], rows: [Row]) -> Answer {
   Answer { count: rows.size, columns, rows: rows.map(row => formulas.map(each => each.value(row))) }
 }
 
-// The table that a statement is about.
-type Target { tables: read Tables, schema: read Schema, scope: Scope }
+// The table that a statement is about, and the sale that it's part of.
+type Target {
+  tables: read Tables,
+  holds: read Holds,
+  sale: Str?,
+  schema: read Schema,
+  scope: Scope,
+}
 
-fn Target.select(self, selection: Selection, draft: Draft) -> List<Row> {
+// If it's choosing for a sale, it passes over the vouchers that other sales hold.
+fn Target.select(self, selection: Selection, draft: Draft, for_sale: Str?) -> List<Row> {
   tests = selection.conditions.map(condition => @scope.test(condition))
   order = selection.order.map(by => (@scope.position(by.column), by.is_descending))
 
@@ -100,6 +118,10 @@ fn Target.select(self, selection: Selection, draft: Draft) -> List<Row> {
   needs_sorting = order.first() is some(first) and first != (@schema.key, false)
   var rows = List<Row>()
   draft.scan(@tables, @schema.name, formulas.key_range(tests, @schema.key), row => {
+    if for_sale is not none and @holds.keeps_from(for_sale, @schema.name, row[@schema.key]) {
+      return true
+    }
+
     if tests.all(test => test.holds(row)) { rows.push(row) }
     needs_sorting or not (selection.limit is some(limit) and rows.size >= limit)
   })
@@ -110,7 +132,7 @@ fn Target.select(self, selection: Selection, draft: Draft) -> List<Row> {
 }
 
 fn Target.pick(self, selection: Selection, edit draft: Draft) -> List<Row> {
-  rows = @select(selection, draft)
+  rows = @select(selection, draft, @sale)
   draft.pick(@schema, rows)
   rows
 }

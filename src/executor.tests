@@ -18,7 +18,7 @@ fn bench() -> Bench {
 
 fn Bench.ask(edit self, text: Str) -> Answer {
   :statement(statement) = parser.parse(text) else panic("it's a statement")
-  run(statement, [], @tables, edit @draft)
+  run(statement, [], @tables, Holds.new(), none, edit @draft)
 }
 
 fn problem_with(text: Str) -> Text {

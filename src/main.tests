@@ -726,3 +726,151 @@ test "an abandonment that races a delayed commit either blocks it or is refused"
     )
   })
 }
+
+test "other sales pass over a held voucher, in this run and the next" with scenarios {
+  with_marked_stock(() => {
+    expect_run(0, """
+      > ann: begin s1
+      ann: s1 attempt 1 began
+      > ann: delete from stock limit 1 returning pin
+      ann: 1 row
+        pin='1111'
+      > ann: disconnect
+      ann: disconnected
+      > bob: begin s2
+      bob: s2 attempt 1 began
+      > bob: delete from stock limit 1 returning pin
+      bob: 1 row
+        pin='2222'
+      > sales
+      2 rows
+        sale='s1' vendor='ann' attempt=1 table='stock' key=1
+        sale='s2' vendor='bob' attempt=1 table='stock' key=2
+      > bob: commit
+      bob: s2 attempt 1 committed
+      > ann: resume s1
+      ann: s1 attempt 1 is blocked; 1 answer matched, so attempt 2 goes on
+        1. delete from stock limit 1 returning pin
+           1 row
+             pin='1111'
+      > sales
+      1 row
+        sale='s1' vendor='ann' attempt=2 table='stock' key=1
+      """)
+
+    expect_run(1, """
+      > cat: begin s3
+      cat: s3 attempt 1 began
+      > cat: delete from stock limit 1 returning pin
+      cat: 1 row
+        pin='3333'
+      > dan: begin s4
+      dan: s4 attempt 1 began
+      > dan: delete from stock limit 1 returning pin
+      dan: 0 rows
+      > dan: select pin from stock where serial = 1
+      dan: 0 rows
+      > dan: select count(*) from stock
+      dan: 1 row
+        count=2
+      > dan: insert into stock values (1, '9999', 20)
+      dan: s4 attempt 1 did not commit: stock already has the key 1
+      > cat: commit
+      cat: s3 attempt 1 committed
+      > ann: resume s1
+      ann: s1 attempt 2 is blocked; 1 answer matched, so attempt 3 goes on
+        1. delete from stock limit 1 returning pin
+           1 row
+             pin='1111'
+      > ann: commit
+      ann: s1 attempt 3 committed
+      > sales
+      0 rows
+      > select count(*) from stock
+      1 row
+        count=0
+      """)
+  })
+}
+
+test "a sale that picked before the mark holds nothing until it's resumed" with scenarios {
+  with_priced_stock(() => {
+    expect_run(1, """
+      > ann: begin s1
+      ann: s1 attempt 1 began
+      > ann: delete from stock limit 1 returning pin
+      ann: 1 row
+        pin='1111'
+      > bob: begin s2
+      bob: s2 attempt 1 began
+      > bob: delete from stock limit 1 returning pin
+      bob: 1 row
+        pin='1111'
+      > vouchers stock
+      stock holds vouchers
+      > sales
+      2 rows
+        sale='s1' vendor='ann' attempt=1 table=null key=null
+        sale='s2' vendor='bob' attempt=1 table=null key=null
+      > bob: resume s2
+      bob: s2 attempt 1 is blocked; 1 answer matched, so attempt 2 goes on
+        1. delete from stock limit 1 returning pin
+           1 row
+             pin='1111'
+      > sales
+      2 rows
+        sale='s1' vendor='ann' attempt=1 table=null key=null
+        sale='s2' vendor='bob' attempt=2 table='stock' key=1
+      > ann: commit
+      ann: s1 attempt 1 did not commit: answer 1 differs
+        statement: delete from stock limit 1 returning pin
+        saw: 1 row
+          pin='1111'
+        now: 1 row
+          pin='2222'
+      > bob: commit
+      bob: s2 attempt 2 committed
+      """)
+  })
+}
+
+test "`sales` and `abandon` are good names, but no vendor can send them" with scenarios {
+  with_marked_stock(() => {
+    expect_run(0, """
+      > create table sales (k int primary key)
+      created sales
+      > ann: begin b
+      ann: b attempt 1 began
+      > sales: begin abandon
+      sales: abandon attempt 1 began
+      > ann: begin c
+      ann: c attempt 1 began
+      > ann: delete from stock limit 1 returning pin
+      ann: 1 row
+        pin='1111'
+      > bob: begin a
+      bob: a attempt 1 began
+      > ann: resume b
+      ann: b attempt 1 is blocked; 0 answers matched, so attempt 2 goes on
+      > abandon abandon 1
+      abandon attempt 1 abandoned
+      > sales: begin abandon
+      sales: abandon attempt 2 began
+      > sales
+      4 rows
+        sale='b' vendor='ann' attempt=2 table=null key=null
+        sale='c' vendor='ann' attempt=1 table='stock' key=1
+        sale='a' vendor='bob' attempt=1 table=null key=null
+        sale='abandon' vendor='sales' attempt=2 table=null key=null
+      > sales ann
+      2 rows
+        sale='b' vendor='ann' attempt=2 table=null key=null
+        sale='c' vendor='ann' attempt=1 table='stock' key=1
+      > sales Ann
+      0 rows
+      """)
+
+    expect vend("ann: {each("sales", "abandon b 2")}")
+      == CommandResult { exit_code: 2, stderr: "vend: line 1: expected a statement\n" }
+  })
+}

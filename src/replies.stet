@@ -97,7 +97,14 @@ pub fn open_sales(listings: [Listing]) -> Reply {
 }
 
 fn listing_row(listing: Listing) -> Row {
-  [:text(listing.ticket.sale), :text(listing.vendor), :int(listing.ticket.attempt), :null, :null]
+  held: Row = if listing.held is some(voucher) {
+    [:text(voucher.table), voucher.key]
+  } else {
+    [:null, :null]
+  }
+
+  sale: Row = [:text(listing.ticket.sale), :text(listing.vendor), :int(listing.ticket.attempt)]
+  sale + held
 }
 
 fn answer_text(given: Answer, indent: Str) -> Text {

@@ -1,4 +1,5 @@
 // What is known of each sale: its latest attempt, how that stands, and what its client has seen.
+import ./holds { Holds, Voucher }
 import ./tables { Write }
 import ./values { Answer, Value }
 
@@ -32,18 +33,26 @@ pub data Sale {
 pub fn Sale.is_open(self) -> Bool { @status is :open | :commit_sent }
 
 // What the owner is shown of an open sale.
-pub data Listing { ticket: Ticket, vendor: Text }
+pub data Listing { ticket: Ticket, vendor: Text, held: Voucher? }
 
 // `live` is the only standing from which an attempt can commit. `unknown` hasn't begun.
 pub type Standing = unknown | live | committed | blocked
 
-// `resume` and `restart` both begin the next attempt. Only `resume` keeps the steps.
-pub type Change = record(Step) | send_commit | commit(List<Write>) | end(Ending) | resume | restart
+// `resume` and `restart` both begin the next attempt. Only `resume` keeps the steps. A `hold` lasts
+// until the sale's `commit` or `end`.
+pub type Change =
+  | record(Step)
+  | send_commit
+  | commit(List<Write>)
+  | end(Ending)
+  | resume
+  | restart
+  | hold(Voucher)
 
 // The sale's state doesn't allow the change.
 pub data IllegalChange {}
 
-pub type Sales { pub readonly by_name: Map<Text, Sale>, begun: Int = 0 }
+pub type Sales { pub readonly by_name: Map<Text, Sale>, pub readonly holds: Holds, begun: Int = 0 }
   // An attempt that has been declared uncommitted stays so, and one that has committed stays so.
   claim every method {
     every ticket: Ticket {
@@ -57,7 +66,7 @@ pub type Sales { pub readonly by_name: Map<Text, Sale>, begun: Int = 0 }
     every name, sale in old @by_name { sale.status is not :committed or @by_name.get(name) == sale }
   }
 
-pub fn Sales.new() -> Sales { Sales { by_name: Map() } }
+pub fn Sales.new() -> Sales { Sales { by_name: Map(), holds: Holds.new() } }
 
 pub fn Sales.standing(self, ticket: Ticket) -> Standing {
   sale = @by_name.get(ticket.sale) else return :unknown
@@ -78,6 +87,7 @@ pub fn Sales.listings(self, vendor: Str?) -> List<Listing> {
       listings.push(Listing {
         ticket: Ticket { sale: name, attempt: sale.attempt },
         vendor: sale.vendor,
+        held: @holds.held_by(name),
       })
     }
   }
@@ -102,10 +112,10 @@ pub fn Sales.open(edit self, name: Str, vendor: Str) fails IllegalChange {
 }
 
 table allows(status: Status, change: Change) -> Bool {
-  :open                 | :record(_) or :send_commit       => true
-  :open or :commit_sent | :commit(_) or :end(_) or :resume => true
-  :ended(_)             | :restart                         => true
-  _                     | _                                => false
+  :open                 | :record(_) or :hold(_) or :send_commit => true
+  :open or :commit_sent | :commit(_) or :end(_) or :resume       => true
+  :ended(_)             | :restart                               => true
+  _                     | _                                      => false
 }
 
 pub fn Sales.change(edit self, ticket: Ticket, change: Change) fails IllegalChange {
@@ -126,8 +136,19 @@ pub fn Sales.change(edit self, ticket: Ticket, change: Change) fails IllegalChan
   match change {
     :record(step) => sale.steps.push(step)
     :send_commit => sale.status = :commit_sent
-    :commit(_) => sale.status = :committed
-    :end(ending) => sale.status = :ended(ending)
+    :hold(voucher) => {
+      is_taken = @holds.holder(voucher.table, voucher.key) is not none
+      if is_taken or @holds.held_by(ticket.sale) is not none { fail IllegalChange {} }
+      @holds.add(ticket.sale, voucher)
+    }
+    :commit(_) => {
+      sale.status = :committed
+      @holds.release(ticket.sale)
+    }
+    :end(ending) => {
+      sale.status = :ended(ending)
+      @holds.release(ticket.sale)
+    }
     :resume => (sale.attempt, sale.status) = (sale.attempt + 1, :open)
     :restart => {
       sale = Sale { vendor: sale.vendor, place: @begun, attempt: sale.attempt + 1 }

@@ -1,5 +1,6 @@
 // The committed rows, and the drafts that hold an attempt's changes until it commits.
 import sorted { SortedMap }
+import ./holds { Voucher }
 import ./values { Kind, Row, SortKey, Value }
 
 pub data Column { name: Text, kind: Kind, is_required: Bool = false }
@@ -114,7 +115,7 @@ pub spec fn lose_at_most_one_voucher(before: Tables, after: Tables) -> Bool {
 }
 
 // Which of a table's rows have been picked.
-pub type Picked = one(SortKey) | several
+pub type Picked = one(key: Value) | several
 
 // Changes that lie over the committed rows. Whoever reads through a draft sees the latest
 // committed version of each row that the draft hasn't touched. `picked` covers unmarked tables too,
@@ -147,7 +148,7 @@ pub spec fn Draft.is_applied(self, before: Tables, after: Tables) -> Bool {
 }
 
 pub spec fn Draft.may_have_picked(self, name: Text, key: SortKey) -> Bool {
-  @picked.get(name) is some(picked) and (picked is :several or picked == :one(key))
+  @picked.get(name) is some(picked) and (picked is not :one(only) or only.sort_key() == key)
 }
 
 pub spec fn Draft.keeps_picks_of(self, earlier: Draft) -> Bool {
@@ -192,7 +193,7 @@ pub fn Draft.pick(edit self, schema: Schema, rows: [Row]) {
   claim if (old self).deletes_only_picked() { @deletes_only_picked() }
   claim @keeps_picks_of(old self)
 
-  first = Picked.one((rows.first() else return)[schema.key].sort_key())
+  first = Picked.one((rows.first() else return)[schema.key])
   edit picked = @picked.get_or_insert(schema.name, first)
   if rows.size > 1 or picked != first { picked = :several }
 }
@@ -204,6 +205,15 @@ pub fn Draft.has_several_vouchers(self, tables: Tables) -> Bool {
       and (picked is :several
         or @picked.any((other, _) => other != name and tables.holds_vouchers(other)))
   )
+}
+
+// The row that has been picked from the marked tables, for a draft that doesn't have several.
+pub fn Draft.voucher(self, tables: Tables) -> Voucher? {
+  for name, picked in @picked {
+    if picked is :one(key) and tables.holds_vouchers(name) { return Voucher { table: name, key } }
+  }
+
+  none
 }
 
 pub fn Draft.write(edit self, take write: Write) {
