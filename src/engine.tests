@@ -30,7 +30,8 @@ fn Model.is_held(self, serial: Int) -> Bool {
 
 // The vouchers that the sale would be given, in order.
 fn Model.offered(self, name: Name) -> List<Int> {
-  @stock.filter(serial => @sales[name].held == serial or not @is_held(serial)).sorted()
+  own = @stock.filter(serial => @sales[name].held == serial)
+  own + @stock.filter(serial => not @is_held(serial)).sorted()
 }
 
 fn Model.first_difference(self, name: Name) -> Text? {

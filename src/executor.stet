@@ -1,8 +1,8 @@
 // Runs statements. It uses no ports, so the same data always gives the same answer.
-import ./formulas { Formula, Problem, Scope }
-import ./holds { Holds }
+import ./formulas { Formula, Problem, Scope, Test }
+import ./holds { Holds, Voucher }
 import ./statements { Assignment, Expression, Insertion, Output, Selection, Statement }
-import ./tables { Column, Draft, Schema, Tables, Write }
+import ./tables { Column, Draft, KeyRange, Schema, Tables, Write }
 import ./values { Answer, Row, Value }
 
 // Puts the statement's changes in the draft. If it fails, some of them may be there, so the caller
@@ -51,6 +51,7 @@ pub fn run(
 }
 
 // Runs a statement as `run` does, but fails if it picks a voucher and the sale then has several.
+// The one that it holds counts from the start, though a replay may not have got to it yet.
 pub fn run_in_sale(
   statement: Statement,
   inputs: [Value],
@@ -69,7 +70,9 @@ pub fn run_in_sale(
   }
 
   given = run(statement, inputs, tables, holds, sale, edit draft)
-  if picked_voucher(statement, given, tables) and draft.has_several_vouchers(tables) {
+  if not picked_voucher(statement, given, tables) { return given }
+  holds_another = holds.held_by(sale) is some(held) and draft.voucher(tables) != held
+  if holds_another or draft.has_several_vouchers(tables) {
     fail Problem { message: "a sale can take only one voucher" }
   }
 
@@ -109,15 +112,22 @@ type Target {
   scope: Scope,
 }
 
-// If it's choosing for a sale, it passes over the vouchers that other sales hold.
+// If it's choosing for a sale, it passes over the vouchers that other sales hold. And if the one
+// that this sale holds passes the tests, it finds no other.
 fn Target.select(self, selection: Selection, draft: Draft, for_sale: Str?) -> List<Row> {
   tests = selection.conditions.map(condition => @scope.test(condition))
   order = selection.order.map(by => (@scope.position(by.column), by.is_descending))
+  var range = formulas.key_range(tests, @schema.key)
+  if for_sale is some(sale)
+      and @holds.held_by(sale) is some(voucher)
+      and @fits(voucher, range, tests, draft) {
+    range = KeyRange.only(voucher.key)
+  }
 
   // A scan is already in the order of the key, so it can stop at the limit.
   needs_sorting = order.first() is some(first) and first != (@schema.key, false)
   var rows = List<Row>()
-  draft.scan(@tables, @schema.name, formulas.key_range(tests, @schema.key), row => {
+  draft.scan(@tables, @schema.name, range, row => {
     if for_sale is not none and @holds.keeps_from(for_sale, @schema.name, row[@schema.key]) {
       return true
     }
@@ -129,6 +139,14 @@ fn Target.select(self, selection: Selection, draft: Draft, for_sale: Str?) -> Li
   if needs_sorting { rows.sort_with((a, b) => comes_before(a, b, order)) }
   if selection.limit is some(limit) { rows.truncate(limit) }
   rows
+}
+
+// A test can fail, as when a sum overflows. So like a scan, this tests no row outside the range.
+fn Target.fits(self, voucher: Voucher, range: KeyRange, tests: [Test], draft: Draft) -> Bool {
+  voucher.table == @schema.name
+    and range.has(voucher.key)
+    and draft.get(@tables, @schema.name, voucher.key) is some(row)
+    and tests.all(test => test.holds(row))
 }
 
 fn Target.pick(self, selection: Selection, edit draft: Draft) -> List<Row> {

@@ -457,8 +457,6 @@ test "a sale that took two before the mark can't commit" with scenarios {
 test "a replay that picks a second voucher differs, though the sale had picked one" with scenarios {
   with_priced_stock(() => {
     expect_run(1, """
-      > vouchers stock
-      stock holds vouchers
       > ann: begin s1
       ann: s1 attempt 1 began
       > ann: select amount from stock limit 1
@@ -467,6 +465,8 @@ test "a replay that picks a second voucher differs, though the sale had picked o
       > ann: delete from stock where serial = 1 returning pin
       ann: 1 row
         pin='1111'
+      > vouchers stock
+      stock holds vouchers
       > insert into stock values (0, '0000', 20)
       1 row
       > ann: commit
@@ -872,5 +872,119 @@ test "`sales` and `abandon` are good names, but no vendor can send them" with sc
 
     expect vend("ann: {each("sales", "abandon b 2")}")
       == CommandResult { exit_code: 2, stderr: "vend: line 1: expected a statement\n" }
+  })
+}
+
+test "a holder's replay sees its own voucher, though a lower one has come in" with scenarios {
+  with_marked_stock(() => {
+    expect_run(0, """
+      > ann: begin s1
+      ann: s1 attempt 1 began
+      > ann: select amount from stock limit 1
+      ann: 1 row
+        amount=20
+      > ann: delete from stock where serial = 1 returning pin
+      ann: 1 row
+        pin='1111'
+      > insert into stock values (0, '0000', 20)
+      1 row
+      > ann: commit
+      ann: s1 attempt 1 committed
+      > select count(*) from stock
+      1 row
+        count=3
+      """)
+  })
+}
+
+test "a holder sees just its voucher where that fits, and can take no other" with scenarios {
+  with_marked_stock(() => {
+    expect_run(1, """
+      > ann: begin s1
+      ann: s1 attempt 1 began
+      > ann: delete from stock limit 1 returning pin
+      ann: 1 row
+        pin='1111'
+      > bob: begin s2
+      bob: s2 attempt 1 began
+      > bob: select pin from stock limit 1
+      bob: 1 row
+        pin='2222'
+      > ann: rollback
+      ann: s1 attempt 1 rolled back
+      > insert into stock values (0, '0000', 20)
+      1 row
+      > bob: delete from stock where amount = 20 returning pin
+      bob: 1 row
+        pin='2222'
+      > bob: commit delayed
+      bob: s2 attempt 1 sent its commit and lost the connection
+      > sales
+      1 row
+        sale='s2' vendor='bob' attempt=1 table='stock' key=2
+      > deliver s2 1
+      s2 attempt 1 committed
+      > cat: begin s3
+      cat: s3 attempt 1 began
+      > cat: select pin from stock limit 1
+      cat: 1 row
+        pin='0000'
+      > cat: select pin from stock where amount = 50
+      cat: s3 attempt 1 did not commit: a sale can take only one voucher
+      > sales
+      0 rows
+      > select serial from stock
+      3 rows
+        serial=0
+        serial=1
+        serial=3
+      """)
+  })
+}
+
+test "a replay that differs frees the voucher, and a hold binds from the first statement"
+    with scenarios {
+  with_marked_stock(() => {
+    expect_run(1, """
+      > create table prices (amount int primary key, price int)
+      created prices
+      > insert into prices values (20, 21)
+      1 row
+      > ann: begin s1
+      ann: s1 attempt 1 began
+      > ann: delete from stock limit 1 returning pin
+      ann: 1 row
+        pin='1111'
+      > ann: select price from prices
+      ann: 1 row
+        price=21
+      > ann: disconnect
+      ann: disconnected
+      > update prices set price = 22
+      1 row
+      > ann: resume s1
+      ann: s1 attempt 1 did not commit: answer 2 differs
+        statement: select price from prices
+        saw: 1 row
+          price=21
+        now: 1 row
+          price=22
+      > bob: begin s2
+      bob: s2 attempt 1 began
+      > bob: select pin from stock where amount = 100
+      bob: 0 rows
+      > bob: delete from stock limit 1 returning pin
+      bob: 1 row
+        pin='1111'
+      > insert into stock values (4, '4444', 100)
+      1 row
+      > bob: commit
+      bob: s2 attempt 1 did not commit: answer 1 differs
+        statement: select pin from stock where amount = 100
+        saw: 0 rows
+        now: error: a sale can take only one voucher
+      > sales
+      0 rows
+      """)
   })
 }

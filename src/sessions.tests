@@ -696,15 +696,17 @@ type Limit = Int where 0 <= it <= 2
 data Ask { verb: Verb, shelf: Shelf, from: Serial, limit: Limit }
 
 // Lists the rows that the statement's `where` and `limit` leave.
-fn Ask.preview(self) -> Text { "select serial from {@shelf.name} {@clauses()}" }
+fn Ask.preview(self, narrowing: Str) -> Text {
+  "select serial from {@shelf.name} {@clauses(narrowing)}"
+}
 
-fn Ask.clauses(self) -> Text { "where serial >= {@from} limit {@limit}" }
+fn Ask.clauses(self, narrowing: Str) -> Text { "where serial >= {@from}{narrowing} limit {@limit}" }
 
-fn Ask.text(self) -> Text {
+fn Ask.text(self, narrowing: Str = "") -> Text {
   match @verb {
-    :select => "select sold from {@shelf.name} {@clauses()}"
-    :update => "update {@shelf.name} set sold = sold + 1 {@clauses()}"
-    :delete => "delete from {@shelf.name} {@clauses()}"
+    :select => "select sold from {@shelf.name} {@clauses(narrowing)}"
+    :update => "update {@shelf.name} set sold = sold + 1 {@clauses(narrowing)}"
+    :delete => "delete from {@shelf.name} {@clauses(narrowing)}"
     :count => "select count(*) from {@shelf.name}"
     :insert => "insert into {@shelf.name} values ({@from}, 0), ({@from + 4}, 0) returning serial"
   }
@@ -723,6 +725,7 @@ fn with_shelves(edit records: List<List<u8>>) -> Process {
 type Turn = ask(Ask) | mark(Shelf) | reconnect
 
 // The twin is the same sale in a database that's never marked. The marks come from another run.
+// Where the held voucher fits a statement, the twin's is narrowed to that row.
 test "a marked table refuses just a second row, and all else is answered as if unmarked" (
   marked_first: Set<Shelf>,
   turns: List<Turn>,
@@ -733,6 +736,7 @@ test "a marked table refuses just a second row, and all else is answered as if u
   _ = till.say("ann: begin a", edit records)
   _ = twin.say("ann: begin a", edit twin_records)
 
+  var held: (Shelf, Text)? = none
   refusal = "a sale can take only one voucher"
   for turn in marked_first.map(shelf => Turn.mark(shelf)) + turns {
     match turn {
@@ -745,9 +749,17 @@ test "a marked table refuses just a second row, and all else is answered as if u
         has_two = picked.count(((shelf, _)) => marked.has(shelf)) > 1
         expect reply.ends_with("now: error: {refusal}") == has_two
         if has_two { return }
+        held = picked.keys().first_where(((shelf, _)) => marked.has(shelf))
       }
       :ask(ask) => {
-        preview = twin.say("ann: {ask.preview()}", edit twin_records)
+        var narrowing = ""
+        if held is some((shelf, row)) and shelf == ask.shelf {
+          fitting =
+            twin.say("ann: {Ask { ..ask, limit: 1 }.preview(" and {row}")}", edit twin_records)
+          if fitting != "ann: 0 rows" { narrowing = " and {row}" }
+        }
+
+        preview = twin.say("ann: {ask.preview(narrowing)}", edit twin_records)
         rows: List<Str> = if ask.verb is :count | :insert { [] } else { copy preview.lines()[1..] }
         for row in rows { picked.add((ask.shelf, "{row}")) }
         has_two = picked.count(((shelf, _)) => marked.has(shelf)) > 1
@@ -758,13 +770,14 @@ test "a marked table refuses just a second row, and all else is answered as if u
           return
         }
 
-        unmarked = twin.say("ann: {ask.text()}", edit twin_records)
+        unmarked = twin.say("ann: {ask.text(narrowing)}", edit twin_records)
         if unmarked.cut_text("did not commit").1 is some(reason) {
           expect reply.ends_with(reason)
           return
         }
 
         expect reply == unmarked
+        if marked.has(ask.shelf) and rows.first() is some(row) { held = (ask.shelf, "{row}") }
       }
     }
   }

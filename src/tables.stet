@@ -18,6 +18,15 @@ spec fn Write.is_at(self, name: Text, key: SortKey) -> Bool {
 // Both ends are included, and none leaves that end open.
 pub data KeyRange { low: SortKey? = none, high: SortKey? = none }
 
+pub fn KeyRange.only(key: Value) -> KeyRange {
+  KeyRange { low: key.sort_key(), high: key.sort_key() }
+}
+
+pub fn KeyRange.has(self, key: Value) -> Bool {
+  at = key.sort_key()
+  (@low is not some(low) or low <= at) and (@high is not some(high) or at <= high)
+}
+
 type Table { schema: Schema, rows: SortedMap<SortKey, Row>, holds_vouchers: Bool = false }
   claim @rows.is_valid()
 
@@ -293,12 +302,16 @@ pub fn Draft.scan<E>(
   while waiting is some(entry) and visit(entry.value) { waiting = committed.next() }
 }
 
-pub fn Draft.has(self, tables: Tables, name: Str, key: Value) -> Bool {
-  var is_found = false
-  @scan(tables, name, KeyRange { low: key.sort_key(), high: key.sort_key() }, _ => {
-    is_found = true
+pub fn Draft.get(self, tables: Tables, name: Str, key: Value) -> Row? {
+  var found: Row? = none
+  @scan(tables, name, KeyRange.only(key), row => {
+    found = row
     false
   })
 
-  is_found
+  found
+}
+
+pub fn Draft.has(self, tables: Tables, name: Str, key: Value) -> Bool {
+  @get(tables, name, key) is not none
 }
