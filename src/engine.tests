@@ -46,6 +46,7 @@ fn Model.first_difference(self, name: Name) -> Text? {
 fn Model.play(edit self, move: Move) -> Text {
   match move {
     :toggle(serial) => {
+      if @is_held(serial) { return "held" }
       if @stock.has(serial) { @stock.retain(each => each != serial) } else { @stock.push(serial) }
     }
     :mark => @is_marked = true
@@ -135,8 +136,15 @@ fn Real.connect(edit self, name: Name, opening: Opening) -> Text {
 
 fn Real.play(edit self, move: Move) -> Text {
   match move {
-    :toggle(serial) => if @ask("delete from stock where serial = {serial}").count == 0 {
-      _ = @ask("insert into stock values ({serial})")
+    :toggle(serial) => {
+      removed = @engine.run_alone(
+        statement("delete from stock where serial = {serial}")
+      ) catch Problem(problem) {
+        expect problem.message.ends_with(" holds stock {serial}")
+        return "held"
+      }
+
+      if removed.count == 0 { _ = @ask("insert into stock values ({serial})") }
     }
     :mark => @engine.mark_table("stock")
     :restart => {

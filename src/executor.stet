@@ -47,7 +47,9 @@ pub fn run(
     :delete(selection) => target.delete(selection, edit draft)
   }
 
-  answer(target.scope, statement.outputs, rows)
+  given = answer(target.scope, statement.outputs, rows)
+  if statement.action is :update(_, _) | :delete(_) { target.refuse_held(rows) }
+  given
 }
 
 // Runs a statement as `run` does, but fails if it picks a voucher and the sale then has several.
@@ -155,6 +157,16 @@ fn Target.pick(self, selection: Selection, edit draft: Draft) -> List<Row> {
   rows
 }
 
+// Only a statement outside any sale gets to pick a voucher that isn't its own to change.
+fn Target.refuse_held(self, rows: [Row]) {
+  for row in rows {
+    key = row[@schema.key]
+    if @holds.holder(@schema.name, key) is some(holder) and @sale != holder {
+      fail Problem { message: "{holder} holds {@schema.name} {key.literal()}" }
+    }
+  }
+}
+
 fn comes_before(a: Row, b: Row, order: [(Size, Bool)]) -> Bool {
   for (position, is_descending) in order {
     if a[position] != b[position] {
@@ -182,8 +194,9 @@ fn Target.insert(self, insertion: Insertion, edit draft: Draft) -> List<Row> {
       row[position] = formula_for(@schema.columns[position], given[index], no_columns).value([])
     }
 
+    // A held voucher may be one that its holder has inserted, and so not be in the table yet.
     key = row[@schema.key]
-    if draft.has(@tables, @schema.name, key) {
+    if draft.has(@tables, @schema.name, key) or @holds.keeps_from(@sale, @schema.name, key) {
       fail Problem { message: "{@schema.name} already has the key {key.literal()}" }
     }
 

@@ -988,3 +988,50 @@ test "a replay that differs frees the voucher, and a hold binds from the first s
       """)
   })
 }
+
+test "outside a sale, a held voucher can be seen, but not changed or removed" with scenarios {
+  scenarios.run(main, autostart: false, () => {
+    expect_run(1, """
+      > create table cards (code text primary key, pin text, sold text)
+      created cards
+      > insert into cards values ('A1', '1111', null), ('A2', '2222', null), ('A3', '3333', null)
+      3 rows
+      > vouchers cards
+      cards holds vouchers
+      > ann: begin s1
+      ann: s1 attempt 1 began
+      > ann: update cards set sold = 'yes' where sold is null order by code desc limit 1 returning pin
+      ann: 1 row
+        pin='3333'
+      > bob: begin s2
+      bob: s2 attempt 1 began
+      > bob: update cards set sold = 'yes' where sold is null order by code desc limit 1 returning pin
+      bob: 1 row
+        pin='2222'
+      > select code from cards where sold is null
+      3 rows
+        code='A1'
+        code='A2'
+        code='A3'
+      > delete from cards
+      error: s2 holds cards 'A2'
+      > update cards set pin = 'x' order by code desc
+      error: s1 holds cards 'A3'
+      > update cards set pin = '1212' limit 1
+      1 row
+      > abandon s2 1
+      s2 attempt 1 abandoned
+      > delete from cards where code = 'A2'
+      1 row
+      > sales
+      1 row
+        sale='s1' vendor='ann' attempt=1 table='cards' key='A3'
+      > ann: commit
+      ann: s1 attempt 1 committed
+      > select * from cards
+      2 rows
+        code='A1' pin='1212' sold=null
+        code='A3' pin='3333' sold='yes'
+      """)
+  })
+}

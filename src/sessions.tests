@@ -885,3 +885,50 @@ test "an abandoned attempt is blocked, even while its script is answered from th
     ann: a attempt 2 did not commit: it was abandoned
     """)
 }
+
+test "nobody can take the key of a held voucher that its sale inserted" {
+  expect_transcript("""
+    > vouchers stock
+    stock holds vouchers
+    > bob: begin b
+    bob: b attempt 1 began
+    > bob: insert into stock values (0, 'bob')
+    bob: 1 row
+    > ann: begin a
+    ann: a attempt 1 began
+    > ann: insert into stock values (0, 'ann')
+    ann: 1 row
+    > ann: select pin from stock limit 1
+    ann: 1 row
+      pin='ann'
+    > insert into stock values (0, 'owner')
+    error: stock already has the key 0
+    > bob: commit
+    bob: b attempt 1 did not commit: answer 1 differs
+      statement: insert into stock values (0, 'bob')
+      saw: 1 row
+      now: error: stock already has the key 0
+    > ann: commit
+    ann: a attempt 1 committed
+    """)
+}
+
+test "a statement's own error comes before a hold's, and a row that it doesn't see gives none" {
+  expect_transcript("""
+    > vouchers stock
+    stock holds vouchers
+    > ann: begin a
+    ann: a attempt 1 began
+    > ann: select pin from stock where serial = 3
+    ann: 1 row
+      pin='3333'
+    > update stock set pin = null where serial = 3
+    error: pin can't be null
+    > ann: select pin from stock where serial + 9223372036854775805 < 0 and serial < 2
+    ann: 0 rows
+    > bob: begin b
+    bob: b attempt 1 began
+    > bob: select pin from stock where serial + 9223372036854775805 < 0
+    bob: 0 rows
+    """)
+}
