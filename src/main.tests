@@ -1035,3 +1035,101 @@ test "outside a sale, a held voucher can be seen, but not changed or removed" wi
       """)
   })
 }
+
+const picking = "ann: begin a\nann: delete from stock limit 1 returning pin"
+
+test "whatever fails, a voucher that was shown is still held after a power cut" with scenarios {
+  set_time_limit(120s)
+  with_marked_stock(() => {
+    told = simulate(() => vend(picking)).stdout
+    power_loss()
+
+    is_held = vend("sales").stdout.contains("table='stock' key=1")
+    if told.contains("1111") { expect is_held }
+    expect vend("bob: begin b\nbob: delete from stock limit 1 returning pin\nbob: commit").stdout
+      .contains(if is_held { "2222" } else { "1111" })
+
+    // The hold and the answer are kept or lost together.
+    finish = vend("ann: begin a\nann: delete from stock limit 1 returning pin\nann: commit")
+    expect finish.exit_code == 0 and finish.stdout.contains("1 answer matched") == is_held
+  })
+}
+
+test "whatever fails, an attempt that was abandoned stays so, and holds nothing" with scenarios {
+  set_time_limit(120s)
+  with_marked_stock(() => {
+    _ = vend("{picking}\nann: commit delayed")
+    told = simulate(() => vend("abandon a 1")).stdout
+    power_loss()
+
+    is_free = vend("update stock set amount = 0").exit_code == 0
+    if told.contains("abandoned") { expect is_free }
+    expect (vend("sales").stdout == "0 rows\n") == is_free
+    expect vend("deliver a 1").stdout
+      == if is_free { "error: a attempt 1 is blocked\n" } else { "a attempt 1 committed\n" }
+  })
+}
+
+test "tills that pick at the same time are each given a voucher of their own" with scenarios {
+  with_stock(() => {
+    _ = vend("vouchers stock")
+    vendors: List<Text> = ["ann", "bob", "cy"]
+    tills = vendors.map(_ => start_command("db"))
+    for line in 0..4 {
+      for at, vendor in vendors { tills[at].type_text("{sale(vendor).lines()[line]}\n") }
+      wait(1s)
+    }
+
+    for till in tills {
+      till.close_input()
+      expect till.wait_for_exit(1m) == 0
+    }
+
+    expect vend("select count(*) from stock\nselect serial from issued order by serial").stdout
+      == "1 row\n  count=0\n3 rows\n  serial=1\n  serial=2\n  serial=3\n"
+  })
+}
+
+// Written before there were holds. The marked stock has two vouchers, and sales a and b were both
+// shown the first.
+const journal_without_holds = """
+  76656e64206a6f75726e616c20310a28000000000000006198cf4c815cf161c1564583df308f9079a04573746f636ba1
+  03df30503b2a3f4673657269616cc0b7eb0100ff7365616c6564ff43000000000000002d0000000000000037aa0efd81
+  5cf161c1ff09a203755979a043d161c1b7eb01c1b7eb014573746f636b61c1b7eb02c1b7eb024573746f636bff736561
+  6c6564ff8c000000000000000d00000000000000bc7aa98b815cf161c159824573746f636bff7365616c6564ffb50000
+  00000000000d00000000000000e4ec9389815cf161c210a1416143616e6eff7365616c6564ffde000000000000004d00
+  000000000000aa67482f815cf161c2b2ae828d64b0ed014161c1fc01835f9d2e9ed8f3838f90af9945e4614673657269
+  616c6161c1b7eb010160581b73656c656374202a2066726f6d2073746f636b206c696d69742031ff7365616c6564ff47
+  010000000000000d00000000000000d5d9c811815cf161c210a1416243626f62ff7365616c6564ff7001000000000000
+  4d000000000000004661266e815cf161c2b2ae828d64b0ed014162c1fc01835f9d2e9ed8f3838f90af9945e461467365
+  7269616c6161c1b7eb010160581b73656c656374202a2066726f6d2073746f636b206c696d69742031ff7365616c6564
+  ffd901000000000000
+  """
+
+test "a sale from before there were holds has none until it's resumed" with scenarios {
+  scenarios.run(main, autostart: false, () => {
+    hex = journal_without_holds.replace("\n", "")
+    write_file("db/journal", codec.from_hex(hex) else panic("it's hex"))
+    expect_run(1, """
+      > sales
+      2 rows
+        sale='a' vendor='ann' attempt=1 table=null key=null
+        sale='b' vendor='bob' attempt=1 table=null key=null
+      > bob: resume b
+      bob: b attempt 1 is blocked; 1 answer matched, so attempt 2 goes on
+        1. select * from stock limit 1
+           1 row
+             serial=1
+      > ann: resume a
+      ann: a attempt 1 did not commit: answer 1 differs
+        statement: select * from stock limit 1
+        saw: 1 row
+          serial=1
+        now: 1 row
+          serial=2
+      > sales
+      1 row
+        sale='b' vendor='bob' attempt=2 table='stock' key=1
+      """)
+  })
+}

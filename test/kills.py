@@ -3,10 +3,13 @@
 
 Each runs its script again until it gets through. Every sale must then have exactly one voucher,
 and it must be the one that the vendor was shown whenever it was told that the sale had committed.
+That's done with an unmarked batch, and then with a marked one. There no sale may ever fail, or be
+shown any voucher but the one that it ends up with.
 """
 import os
 import random
 import re
+import shutil
 import subprocess
 import time
 from concurrent.futures import ThreadPoolExecutor
@@ -35,7 +38,7 @@ def sale(vendor, number):
     return "".join(f"{vendor}: {request}\n" for request in [f"begin {name}", *requests])
 
 
-def sell(vendor):
+def sell(vendor, is_marked):
     with open(vendor, "w") as file:
         file.write("".join(sale(vendor, number) for number in range(SALES)))
     told = set()
@@ -48,10 +51,15 @@ def sell(vendor):
             process.kill()
         output += process.stdout.read()
         assert process.wait() in ((0, 1, -9) if run < KILLS else (0, 1)), output
-        shown = None
+        assert not is_marked or (process.returncode != 1 and "did not commit" not in output), output
+        name = shown = None
         for line in output.splitlines():
+            if found := re.match(r"\w+: (\S+) attempt ", line):
+                name = found[1]
             if found := re.fullmatch(r" +serial=(\d+)", line):
                 shown = found[1]
+                if is_marked:
+                    told.add((name, shown))
             if found := re.fullmatch(r"\w+: (\S+) attempt \d+ committed", line):
                 told.add((found[1], shown))
         if process.returncode == 0:
@@ -59,16 +67,20 @@ def sell(vendor):
     raise AssertionError(f"{vendor} never got through")
 
 
-vend(
-    "create table stock (serial int primary key)\n"
-    "create table issued (receipt int primary key, sale text, serial int)\n"
-    "insert into stock values " + ", ".join(f"({serial})" for serial in range(STOCK)) + "\n"
-)
-with ThreadPoolExecutor(len(VENDORS)) as pool:
-    told = set().union(*pool.map(sell, VENDORS))
+for is_marked in (False, True):
+    vend(
+        "create table stock (serial int primary key)\n"
+        "create table issued (receipt int primary key, sale text, serial int)\n"
+        "insert into stock values " + ", ".join(f"({serial})" for serial in range(STOCK)) + "\n"
+        + ("vouchers stock\n" if is_marked else "")
+    )
+    with ThreadPoolExecutor(len(VENDORS)) as pool:
+        told = set().union(*pool.map(lambda vendor: sell(vendor, is_marked), VENDORS))
 
-issued = re.findall(r"sale='(.*)' serial=(\d+)", vend("select * from issued\n").stdout)
-left = re.findall(r"serial=(\d+)", vend("select * from stock\n").stdout)
-assert sorted(name for name, _ in issued) == sorted(f"{v}-{n}" for v in VENDORS for n in range(SALES))
-assert sorted(map(int, left + [serial for _, serial in issued])) == list(range(STOCK))
-assert told == set(issued)
+    issued = re.findall(r"sale='(.*)' serial=(\d+)", vend("select * from issued\n").stdout)
+    left = re.findall(r"serial=(\d+)", vend("select * from stock\n").stdout)
+    assert sorted(name for name, _ in issued) == sorted(f"{v}-{n}" for v in VENDORS for n in range(SALES))
+    assert sorted(map(int, left + [serial for _, serial in issued])) == list(range(STOCK))
+    assert told == set(issued)
+    assert vend("sales\n").stdout == "0 rows\n"
+    shutil.rmtree("db")

@@ -1,5 +1,8 @@
 #!/usr/bin/env python3
-"""Loads a large batch, sells from it, and resumes a long sale in a new process, and marks the batch."""
+"""Loads a large batch, sells from it, and resumes a long sale in a new process.
+
+Then it marks the batch, and sells from it again, with and without many sales left open.
+"""
 import os
 import subprocess
 import sys
@@ -8,6 +11,7 @@ import time
 PROGRAM = os.environ["PROGRAM"]
 SCALE = int(sys.argv[1]) if len(sys.argv) > 1 else 1
 STOCK, SALES, STATEMENTS = 200_000 * SCALE, 500 * SCALE, 1000 * SCALE
+OPEN = 1000
 TAKE = "ann: delete from stock limit 1 returning serial, pin\n"
 
 
@@ -42,6 +46,13 @@ assert vend("count", "select count(*) from stock\n") == f"1 row\n  count={left}\
 assert vend("sort", "select * from stock order by pin desc\n").count("\n") == left + 1
 
 vend("marked sales", "vouchers stock\n" + sales("m"))
+vend("holds", "".join(f"ann: begin open{n}\n{TAKE}" for n in range(OPEN)))
+vend("sales past the holds", sales("h"))
+listed = vend("list", "sales\n").splitlines()
+assert listed[0] == f"{OPEN} rows" and len({row.split("key=")[1] for row in listed[1:]}) == OPEN
+first = SALES + STATEMENTS + SALES
+assert vend("held", "delete from stock\n", exit_code=1) == f"error: open0 holds stock {first}\n"
 refused = vend("whole batch", "ann: begin all\nann: delete from stock returning pin\n", exit_code=1)
 assert refused.endswith("began\nann: all attempt 1 did not commit: a sale can take only one voucher\n")
-assert vend("empty", "delete from stock\n") == f"{left - SALES} rows\n"
+vend("abandon", "".join(f"abandon open{n} 1\n" for n in range(OPEN)))
+assert vend("empty", "delete from stock\n") == f"{left - 2 * SALES} rows\n"
