@@ -77,6 +77,31 @@ pub type Engine {
     identical(@state.tables, old @state.tables)
   }
 
+  // A sale keeps its voucher for as long as it's open.
+  claim every pub method except [load] { keeps_holds(old @state, @state) }
+
+  // A held voucher's row stays as it is, unless its own sale commits.
+  claim every pub method except [load] { spares_held_rows(old @state, @state) }
+
+spec fn keeps_holds(before: State, after: State) -> Bool {
+  every name: Text {
+    if before.sales.holds.held_by(name) is some(voucher) {
+      after.sales.holds.held_by(name) == voucher
+        or after.sales.by_name.get(name) is some(sale) and sale.status is :committed | :ended(_)
+    }
+  }
+}
+
+spec fn spares_held_rows(before: State, after: State) -> Bool {
+  every name: Text {
+    if before.sales.holds.held_by(name) is some(voucher) {
+      key = voucher.key.sort_key()
+      after.tables.row(voucher.table, key) == before.tables.row(voucher.table, key)
+        or after.sales.by_name.get(name) is some(sale) and sale.status is :committed
+    }
+  }
+}
+
 pub fn Engine.new() -> Engine {
   Engine { state: State.new(), saved: proof_only(State.new()) }
 }
@@ -212,6 +237,7 @@ pub fn Engine.run_alone(edit self, statement: Statement) -> Answer {
   var draft = Draft.new()
   inputs = @inputs(statement.inputs, none)
   answer = executor.run(statement, inputs, @state.tables, @state.sales.holds, none, edit draft)
+  proof tables.spared_rows_stay(draft, @state.sales.holds, none)
   writes = draft.writes()
   if not writes.is_empty() { @record(:written(writes)) }
   answer
@@ -338,6 +364,13 @@ pub fn Engine.resume(edit self, name: Str, vendor: Str) -> Opening {
   claim if succeeds and result is :resumed(_, _) { replay_matched((old self), name) }
   claim if succeeds { is_resumption(result, name, old @state, @state) }
 
+  // From then on, it holds the voucher that its replay picked.
+  claim if succeeds
+      and result is :resumed(_, draft)
+      and draft.voucher(@state.tables) is some(voucher) {
+    @state.sales.holds.held_by(name) == voucher
+  }
+
   previous = @latest(name, vendor)
   match @sale(name).status {
     :committed => :settled(previous, :committed)
@@ -399,6 +432,20 @@ pub fn Engine.execute(
         is some(now)
       and now.response == :answered(result.answer)
       and identical(now.draft, draft)
+  }
+
+  // If it picked a voucher, the sale now holds that one. Otherwise no hold changes.
+  claim if succeeds {
+    if result.answer.count > 0
+        and statement.action.picks_from() is some(table)
+        and @state.tables.holds_vouchers(table) {
+      draft.picked.get(table) is some(:one(key))
+        and @state.sales.holds.held_by(ticket.sale) is some(held)
+        and held.table == table
+        and held.key == key
+    } else {
+      identical(@state.sales.holds, old @state.sales.holds)
+    }
   }
 
   // A live attempt's statement is never refused. If it fails, the rest of the sale can't commit.
@@ -464,6 +511,7 @@ pub fn Engine.commit(edit self, ticket: Ticket) -> Verdict {
   @check_live(ticket)
   match @replay(ticket.sale) {
     :matched(draft) => {
+      proof tables.spared_rows_stay(draft, @state.sales.holds, ticket.sale)
       @record(:changed(ticket, :commit(draft.writes())))
       :committed
     }

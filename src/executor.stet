@@ -2,7 +2,7 @@
 import ./formulas { Formula, Problem, Scope, Test }
 import ./holds { Holds, Voucher }
 import ./statements { Assignment, Expression, Insertion, Output, Selection, Statement }
-import ./tables { Column, Draft, KeyRange, Schema, Tables, Write }
+import ./tables { Column, Draft, KeyRange, Schema, Tables, Write, are_free }
 import ./values { Answer, Row, Value }
 
 // Puts the statement's changes in the draft. If it fails, some of them may be there, so the caller
@@ -29,6 +29,22 @@ pub fn run(
   claim draft.keeps_picks_of(old draft)
   claim if statement.action is not :count(_) {
     every Target.select(target, _, _, _) returned rows { draft.covers(target.schema, rows) }
+  }
+
+  // Nothing changes a voucher that another holds, and no other sale picks it.
+  claim if succeeds and (old draft).spares(holds, sale) { draft.spares(holds, sale) }
+  claim if sale is not none and statement.action is not :count(_) {
+    every Target.select(target, _, _, _) returned rows {
+      are_free(rows, target.schema, holds, sale)
+    }
+  }
+
+  claim if sale is not none and (old draft).picks_are_free(holds, sale) {
+    draft.picks_are_free(holds, sale)
+  }
+
+  claim if succeeds and result.count > 0 and statement.action.picks_from() is some(name) {
+    draft.picked.has(name)
   }
 
   name = statement.action.table()
@@ -69,6 +85,17 @@ pub fn run_in_sale(
 
   claim if succeeds and (old draft).has_one_voucher_at_most(tables) {
     draft.has_one_voucher_at_most(tables)
+  }
+
+  // It picks no voucher that another sale holds, and a holder picks none but its own.
+  claim if statement.action is not :count(_) {
+    every Target.select(target, _, _, _) returned rows {
+      are_free(rows, target.schema, holds, sale)
+    }
+  }
+
+  claim if succeeds and holds.held_by(sale) is some(held) and (old draft).picks_only(held, tables) {
+    draft.picks_only(held, tables)
   }
 
   given = run(statement, inputs, tables, holds, sale, edit draft)
@@ -117,6 +144,8 @@ type Target {
 // If it's choosing for a sale, it passes over the vouchers that other sales hold. And if the one
 // that this sale holds passes the tests, it finds no other.
 fn Target.select(self, selection: Selection, draft: Draft, for_sale: Str?) -> List<Row> {
+  claim if succeeds and for_sale is not none { are_free(result, @schema, @holds, for_sale) }
+
   tests = selection.conditions.map(condition => @scope.test(condition))
   order = selection.order.map(by => (@scope.position(by.column), by.is_descending))
   var range = formulas.key_range(tests, @schema.key)
@@ -130,6 +159,8 @@ fn Target.select(self, selection: Selection, draft: Draft, for_sale: Str?) -> Li
   needs_sorting = order.first() is some(first) and first != (@schema.key, false)
   var rows = List<Row>()
   draft.scan(@tables, @schema.name, range, row => {
+    invariant if for_sale is not none { are_free(rows, @schema, @holds, for_sale) }
+
     if for_sale is not none and @holds.keeps_from(for_sale, @schema.name, row[@schema.key]) {
       return true
     }
@@ -159,6 +190,8 @@ fn Target.pick(self, selection: Selection, edit draft: Draft) -> List<Row> {
 
 // Only a statement outside any sale gets to pick a voucher that isn't its own to change.
 fn Target.refuse_held(self, rows: [Row]) {
+  claim if succeeds { are_free(rows, @schema, @holds, @sale) }
+
   for row in rows {
     key = row[@schema.key]
     if @holds.holder(@schema.name, key) is some(holder) and @sale != holder {
@@ -179,6 +212,8 @@ fn comes_before(a: Row, b: Row, order: [(Size, Bool)]) -> Bool {
 
 fn Target.insert(self, insertion: Insertion, edit draft: Draft) -> List<Row> {
   claim if (old draft).deletes_only_picked() { draft.deletes_only_picked() }
+
+  claim if (old draft).spares(@holds, @sale) { draft.spares(@holds, @sale) }
 
   names = insertion.columns else @schema.columns.map(column => column.name)
   positions = names.map(name => @scope.position(name))
@@ -215,6 +250,12 @@ fn Target.update(
 ) -> List<Row> {
   claim if (old draft).deletes_only_picked() { draft.deletes_only_picked() }
 
+  claim if succeeds
+      and (old draft).spares(@holds, @sale)
+      and are_free(result, @schema, @holds, @sale) {
+    draft.spares(@holds, @sale)
+  }
+
   changes = assignments.map(assignment => {
     position = @scope.position(assignment.column)
     if position == @schema.key { fail Problem { message: "a primary key can't be updated" } }
@@ -222,7 +263,12 @@ fn Target.update(
   })
 
   var rows = @pick(selection, edit draft)
-  for edit row in rows {
+  for done, edit row in rows {
+    invariant if (old draft).spares(@holds, @sale)
+        and are_free(rows[..done], @schema, @holds, @sale) {
+      draft.spares(@holds, @sale)
+    }
+
     invariant if (old draft).deletes_only_picked() { draft.deletes_only_picked() }
 
     before = copy row
@@ -236,8 +282,18 @@ fn Target.update(
 fn Target.delete(self, selection: Selection, edit draft: Draft) -> List<Row> {
   claim if (old draft).deletes_only_picked() { draft.deletes_only_picked() }
 
+  claim if succeeds
+      and (old draft).spares(@holds, @sale)
+      and are_free(result, @schema, @holds, @sale) {
+    draft.spares(@holds, @sale)
+  }
+
   rows = @pick(selection, edit draft)
   for row in rows {
+    invariant if (old draft).spares(@holds, @sale) and are_free(rows, @schema, @holds, @sale) {
+      draft.spares(@holds, @sale)
+    }
+
     draft.write(Write { table: @schema.name, key: row[@schema.key], row: none })
   }
 
@@ -245,6 +301,13 @@ fn Target.delete(self, selection: Selection, edit draft: Draft) -> List<Row> {
 }
 
 fn Target.put(self, row: Row, edit draft: Draft) {
+  claim if (old draft).deletes_only_picked() { draft.deletes_only_picked() }
+  claim if (old draft).spares(@holds, @sale)
+      and row.get(@schema.key) is some(key)
+      and not @holds.keeps_from(@sale, @schema.name, key) {
+    draft.spares(@holds, @sale)
+  }
+
   for position, column in @schema.columns {
     if column.is_required and row[position] is :null {
       fail Problem { message: "{column.name} can't be null" }

@@ -5,7 +5,11 @@ import ./values { Value }
 pub data Voucher { table: Text, key: Value }
 
 // A sale holds one voucher at most, and a voucher has one holder at most.
-pub type Holds { by_sale: Map<Text, Voucher>, by_table: Map<Text, Map<Value, Text>> }
+pub type Holds { pub readonly by_sale: Map<Text, Voucher>, by_table: Map<Text, Map<Value, Text>> }
+  claim every sale, voucher in @by_sale { @holder(voucher.table, voucher.key) == sale }
+  claim every table, holders in @by_table {
+    every key, sale in holders { @held_by(sale) == Voucher { table, key } }
+  }
 
 pub fn Holds.new() -> Holds { Holds { by_sale: Map(), by_table: Map() } }
 
@@ -17,6 +21,10 @@ pub fn Holds.holder(self, table: Str, key: Value) -> read Text? {
 
 // Whether the row is held, and not by this sale. `sale` is none for a statement outside any sale.
 pub fn Holds.keeps_from(self, sale: Str?, table: Str, key: Value) -> Bool {
+  claim every holder, voucher in @by_sale {
+    if voucher.table == table and voucher.key == key { result == (sale != holder) }
+  }
+
   @holder(table, key) is some(holder) and sale != holder
 }
 

@@ -59,6 +59,12 @@ pub spec fn is_first_difference(
     and now.response != :answered(step.answer)
 }
 
+pub spec fn respects_holds(draft: Draft, tables: Tables, holds: Holds, sale: Str) -> Bool {
+  draft.spares(holds, sale)
+    and draft.picks_are_free(holds, sale)
+    and (holds.held_by(sale) is not some(held) or draft.picks_only(held, tables))
+}
+
 proof fn no_match_after_a_difference(
   steps: [Step],
   tables: Tables,
@@ -79,6 +85,9 @@ pub fn replay(steps: [Step], tables: Tables, holds: Holds, sale: Str) -> Replay 
   }
 
   claim if result is :matched(draft) { draft.has_one_voucher_at_most(tables) }
+
+  // It leaves the vouchers of other sales alone, and a holder picks none but its own.
+  claim if result is :matched(draft) { respects_holds(draft, tables, holds, sale) }
 
   // It goes on to a statement only if each one before it gave the answer that the client saw.
   claim before rerun(_, _, _, _, _) {
@@ -103,6 +112,7 @@ pub fn replay(steps: [Step], tables: Tables, holds: Holds, sale: Str) -> Replay 
   for index, step in steps {
     invariant identical(replayed(steps[..index], tables, holds, sale), some(draft))
     invariant draft.has_one_voucher_at_most(tables)
+    invariant respects_holds(draft, tables, holds, sale)
 
     now = rerun(step, tables, holds, sale, edit draft)
     if now != :answered(step.answer) {

@@ -61,6 +61,21 @@ pub type Sales { pub readonly by_name: Map<Text, Sale>, pub readonly holds: Hold
     }
   }
 
+  // Only an open sale holds a voucher.
+  claim every name, _ in @holds.by_sale {
+    @by_name.get(name) is some(sale) and sale.status is :open | :commit_sent
+  }
+
+  // And it keeps that voucher for as long as it's open.
+  claim every method {
+    every name: Text {
+      if (old @holds).held_by(name) is some(voucher)
+          and @by_name[name].status is :open | :commit_sent {
+        @holds.held_by(name) == voucher
+      }
+    }
+  }
+
   // A committed sale's record never changes, so its client can always learn what it sold.
   claim every method {
     every name, sale in old @by_name { sale.status is not :committed or @by_name.get(name) == sale }
@@ -81,8 +96,27 @@ pub fn Sales.standing(self, ticket: Ticket) -> Standing {
 
 // The open sales, or just one vendor's, in the order in which they were last begun.
 pub fn Sales.listings(self, vendor: Str?) -> List<Listing> {
+  // Every hold is shown, under its sale's latest attempt.
+  claim every name: Text {
+    if @holds.held_by(name) is some(voucher)
+        and (vendor is none or vendor == @by_name[name].vendor) {
+      any listing in result { listing.ticket.sale == name and listing.held == voucher }
+    }
+  }
+
+  // Whatever is shown is live, and holds just what it says.
+  claim every listing in result {
+    @standing(listing.ticket) is :live and listing.held == @holds.held_by(listing.ticket.sale)
+  }
+
   var listings = List<Listing>()
   for name, sale in @by_name {
+    invariant every done, voucher in @holds.by_sale {
+      if not _rest.has(done) and (vendor is none or vendor == @by_name[done].vendor) {
+        any listing in listings { listing.ticket.sale == done and listing.held == voucher }
+      }
+    }
+
     if sale.is_open() and (vendor is none or vendor == sale.vendor) {
       listings.push(Listing {
         ticket: Ticket { sale: name, attempt: sale.attempt },

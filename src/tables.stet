@@ -1,6 +1,6 @@
 // The committed rows, and the drafts that hold an attempt's changes until it commits.
 import sorted { SortedMap }
-import ./holds { Voucher }
+import ./holds { Holds, Voucher }
 import ./values { Kind, Row, SortKey, Value }
 
 pub data Column { name: Text, kind: Kind, is_required: Bool = false }
@@ -194,6 +194,43 @@ pub spec fn Draft.has_one_voucher_at_most(self, tables: Tables) -> Bool {
   }
 }
 
+// None of these rows is held by another sale than this one, or by any if `sale` is none.
+pub spec fn are_free(rows: [Row], schema: Schema, holds: Holds, sale: Str?) -> Bool {
+  every row in rows {
+    if row.get(schema.key) is some(key) { not holds.keeps_from(sale, schema.name, key) }
+  }
+}
+
+// It writes to no voucher that another holds.
+pub spec fn Draft.spares(self, holds: Holds, sale: Str?) -> Bool {
+  every name: Text {
+    every key: SortKey {
+      if @write_at(name, key) is some(write) { not holds.keeps_from(sale, name, write.key) }
+    }
+  }
+}
+
+pub proof fn spared_rows_stay(draft: Draft, holds: Holds, sale: Str?) {
+  require draft.spares(holds, sale)
+  claim every holder, voucher in holds.by_sale {
+    sale == holder or draft.write_at(voucher.table, voucher.key.sort_key()) is none
+  }
+}
+
+// Where it has picked a single row of a table, that isn't one that another holds.
+pub spec fn Draft.picks_are_free(self, holds: Holds, sale: Str?) -> Bool {
+  every name, picked in @picked {
+    if picked is :one(key) { not holds.keeps_from(sale, name, key) }
+  }
+}
+
+// It has picked no other row of the marked tables.
+pub spec fn Draft.picks_only(self, voucher: Voucher, tables: Tables) -> Bool {
+  every name, picked in @picked {
+    if tables.holds_vouchers(name) { name == voucher.table and picked == :one(voucher.key) }
+  }
+}
+
 pub fn Draft.new() -> Draft { Draft { by_table: Map(), picked: Map() } }
 
 // Notes the rows that a statement has picked, which all have different keys.
@@ -218,6 +255,12 @@ pub fn Draft.has_several_vouchers(self, tables: Tables) -> Bool {
 
 // The row that has been picked from the marked tables, for a draft that doesn't have several.
 pub fn Draft.voucher(self, tables: Tables) -> Voucher? {
+  claim if result is some(voucher) {
+    tables.holds_vouchers(voucher.table) and @picked.get(voucher.table) == :one(voucher.key)
+  } else {
+    every name, picked in @picked { picked is :several or not tables.holds_vouchers(name) }
+  }
+
   for name, picked in @picked {
     if picked is :one(key) and tables.holds_vouchers(name) { return Voucher { table: name, key } }
   }
