@@ -43,8 +43,8 @@ It prints:
       receipt=1
     ann: s1 attempt 2 committed
 
-`tmp/main tmp/demo examples/interrupted.vend` shows a lost reply, a delayed commit and a voucher
-that's sold meanwhile.
+`tmp/main tmp/demo examples/interrupted.vend` shows a lost reply, a delayed commit, a hold, an
+abandoned sale and a replay that differs over a price.
 
 ## Scripts
 
@@ -62,10 +62,12 @@ and stops the script with `line N: it has no newline`, unless it's blank or only
 | `ann: commit delayed` | The connection is lost, and the commit is held up in the network |
 | `deliver SALE ATTEMPT` | That attempt's delayed commit arrives, in this run or a later one |
 | `ann: resume SALE` | Reconnects, and finds the commit or replays the sale |
-| `sales`, `sales VENDOR` | Lists the open sales, or that vendor's, in the order in which they last answered `began` |
+| `sales`, `sales VENDOR` | Lists the open sales, or that vendor's, by when they last answered `began` |
 | `abandon SALE ATTEMPT` | Ends that open attempt, even if its vendor is connected or its commit is delayed |
 | `STATEMENT` | Runs a statement outside any sale, and commits it at once |
-| `vouchers TABLE` | Marks a table as holding vouchers, for good. No vendor's name goes before it |
+| `vouchers TABLE` | Marks a table as holding vouchers, for good |
+
+No vendor's name goes before `sales`, `abandon` or `vouchers`.
 
 **Mark each table that holds vouchers.** A sale may pick one row at most from all the marked tables
 together. A select, update or delete picks the rows that its `where` and `limit` leave, whatever it
@@ -74,8 +76,33 @@ would pick a second row fails with `a sale can take only one voucher`, in a repl
 Statements outside a sale aren't limited. **An unmarked table has no such protection:** a till that
 resumes its sale and asks again can be shown a second PIN, and both leave the stock.
 
-**Hand a voucher over only once its sale has committed.** An open sale holds no locks, so two vendors
-can be shown the same voucher. A commit replays the sale too, so only the first of them commits.
+**A sale holds the voucher that it picks,** by its table and key, from that statement's answer until
+the sale commits or ends without committing. Disconnections, resumes, delayed commits and restarts
+don't free it. A sale that picked before the mark, or under a version without holds, holds nothing
+until a successful resume or a new statement picks a voucher.
+
+- Another sale's select, update or delete passes over held vouchers before its `limit` applies, and
+  so may find 0 rows. `count(*)` still counts them, and an insert can't reuse their keys.
+- If the holder's `where` fits its voucher, it sees that one alone. If it doesn't, or the sale has
+  deleted it, finding any free one fails with `a sale can take only one voucher`.
+- Both rules apply to a replay or a commit from its first statement.
+- Outside a sale, a select sees held vouchers. An update or delete that picks one changes nothing, and
+  answers `error: SALE holds TABLE KEY` for the first.
+
+**Holds never expire.** `sales` shows each sale that hasn't committed or ended, with nulls if it holds
+nothing:
+
+    2 rows
+      sale='s1' vendor='ann' attempt=2 table='stock' key=1
+      sale='s7' vendor='bob' attempt=1 table=null key=null
+
+`abandon s1 2` then frees that voucher and blocks the attempt, and the sale may be begun again. It's
+refused for an attempt that has committed, is blocked or hasn't begun.
+
+**Hand a voucher over only once its sale has committed.** A commit replays the sale too, and anything
+else that it saw, such as a price, may have changed. If the sale ends or is abandoned, the next one is
+shown the same PIN. In an unmarked table nothing is held, so two open sales can be shown the same row,
+and only the first of them to commit gets it.
 
 **If a run is killed, run its script again.** After `begin`, statements that are already in the
 sale's record are answered from it, and aren't run twice. A script that starts with `resume` is refused
@@ -134,12 +161,13 @@ side and at the disk on the other, and are about calls that don't panic.
 - A commit that comes after its attempt was blocked, or comes twice, changes nothing. Nor does any
   line from a vendor whose attempt is over, except `begin` and `resume`.
 - A plain `commit`, a `deliver` or a `rollback` is reported as a success only if it has happened.
+- `abandon` succeeds just if that attempt is open, and then blocks it. Otherwise it changes nothing.
 - When the engine resumes your sale, it leaves the old attempt either committed or blocked, and its
   verdict says which.
 
 **Replays and commits**
-- A replay runs the recorded statements in order, with their recorded values, on the current tables,
-  each under the changes of those before it. What a statement does there is only tested.
+- A replay runs the recorded statements in order, with their recorded values, on the current tables
+  and holds, each under the changes of those before it. What a statement does there is only tested.
 - The engine resumes or commits an open sale if every answer is then equal to the recorded one, and
   only then. Otherwise it names the first that isn't, and what that statement gives now.
 - After a commit, the tables have every change of its replay, and all other rows are as they were. A
@@ -152,6 +180,15 @@ side and at the disk on the other, and are about calls that don't panic.
 - Each row that a select, an update or a delete finds counts as picked, and stays so. A sale commits
   only if its replay has picked one row at most of the marked tables. Which rows a statement finds is
   only tested.
+
+**Holds**
+- Once a sale's statement has picked a voucher and is answered, the sale holds that voucher. So it
+  does once a resume's replay has picked one. Any other statement that's answered changes no hold.
+- A voucher has one holder at most, which is an open sale, and it keeps it for as long as it's open.
+- No other sale's select, update or delete finds a held voucher, and its holder is answered for no other.
+- No line changes, adds or removes the row under a held key, except its holder's commit.
+- The list that `sales` prints has every hold, and only open sales, each with just what it holds. Its
+  order, its words, and that it has the sales which hold nothing, are only tested.
 
 **Scripts**
 - A run that resumes a sale which it didn't begin never runs a statement that it found in the record,
@@ -186,6 +223,11 @@ side and at the disk on the other, and are about calls that don't panic.
   that are killed at random.
 - That a statement which picks a second voucher fails at once and shows no row, that no other is
   refused for it, and that a sale updates no marked row but the one that it picked.
+- That a sale which picked its voucher by one statement, and otherwise only inserts keys of its own,
+  can always resume and commit, whatever the others send.
+- That a sale passes over held vouchers and no others, that a holder sees its own alone, and that only
+  a held one is refused outside a sale, against a plain model with four tills. That a hold survives
+  kills and power cuts.
 - That all of this adds up to one voucher for each sale, and that a script which is run again from
   `begin` repeats no statement, leaves none out and gets to its commit.
 - That a line with no newline isn't run, with a script that's cut off at every byte.
@@ -195,5 +237,6 @@ side and at the disk on the other, and are about calls that don't panic.
 
 The journal's checksums are checked as it's read. A run panics if an index or a sum that isn't proved
 safe is out of range, if a recorded statement no longer parses, or if an attempt that has sent its
-commit is asked to record a statement or send another. A forged record with a good checksum can make
-it panic too, as by creating a table twice.
+commit is asked to record a statement or send another. It also checks that a voucher is free as a
+statement takes the hold. A forged record with a good checksum can make it panic too, as by creating a
+table twice.
