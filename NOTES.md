@@ -1,10 +1,11 @@
 # Notes
 
 ## Open questions about the spec
-- **Should a sale hold a voucher that it inserted itself, and hasn't committed?** It does once it
-  picks that row. `sales` then shows the key, and anyone else's insert of it fails with `TABLE already
-  has the key KEY`, though no select or count finds the row. Letting that insert through would put
-  another row under a held key, and the holder could no longer commit.
+- **Should `sequence` ever make a sequence give a number again,** as when a new book repeats an old
+  one's numbers? Read to the letter, the ticket would, but rule 7 forbids it and is kept. So an N that
+  the sequence has already given is refused with `error: NAME has already given N`. Any other N is
+  accepted, even below those given, and if the count then comes to numbers that were given, it passes
+  over them without a word. A book that repeats numbers needs a sequence with another name.
 
 ## Rules that must always hold
 1. One sale never issues two vouchers, however often it is interrupted. A sale that commits after a
@@ -16,7 +17,7 @@
 4. If I'm told that a sale committed, it stays committed, even if the power fails.
 5. A sale takes effect whole or not at all, and nobody sees its changes before it commits.
 6. Two vendors never sell the same voucher: a sale commits only if what it saw is still true.
-7. A sequence never gives the same number twice.
+7. A sequence never gives the same number twice, however it's set.
 8. A mark that was answered survives a restart or a power cut, and binds runs that are already under
    way.
 9. No part of an unfinished line is ever carried out.
@@ -25,6 +26,10 @@
 11. A voucher is held only by an open sale, and `sales` shows every hold.
 12. A sale that got its hold by one statement, and otherwise only inserts keys that nobody else uses,
     can always resume and commit until it's rolled back or abandoned.
+13. A sequence's setting that was answered survives a restart or a power cut, and binds runs that are
+    already under way.
+14. A sale that's open when a sequence is set keeps the numbers that it was given, when it resumes and
+    when it commits.
 
 ## Other rules
 - A sale belongs to the vendor who first began it. Nobody else can begin or resume it.
@@ -44,6 +49,8 @@
   voucher that its replay picked.
 - A hold is on a table and a key. If the holder deletes its voucher and inserts that key again, the
   new row is the one that it holds.
+- A sale holds a voucher that it inserted itself and then picked. `sales` shows the key, and anyone
+  else's insert of it fails with `TABLE already has the key KEY`, though no select or count finds it.
 - An abandoned attempt's statements are refused as blocked, even those that a script which is run
   again would have had answered from the record.
 - Rows that an open sale picked before their table was marked count too. If it has several, it can't
@@ -52,7 +59,7 @@
 - A statement's own error, such as a null where none is allowed, comes before the refusal of a second
   voucher or of a held one. A row that it passes over can't make it fail.
 - Marking a table again changes nothing. An older version of the program stops with 3 at the first
-  mark, hold or abandoned attempt that it doesn't know.
+  mark, hold, abandoned attempt or setting of a sequence that it doesn't know.
 - If a vendor's statement is refused or is sent with no connection, that run can't go on with the
   sale or commit it until it has sent the statement again, or says `begin`. If there are several, it
   sends each once, in their first order. They're owed to the sale that the vendor last named in that
@@ -65,7 +72,8 @@
   even if it would pick the same rows.
 - A run can't resume a sale whose record no longer starts with the answers that it saw, as when
   another run has begun the sale again.
-- A number from a sequence is used up even if its statement or its sale fails.
+- A number from a sequence is used up even if its statement or its sale fails, so `sequence` can't go
+  back to it. One that a setting only jumped over isn't used up.
 - `next()` and `uuid()` are refused where several rows would share one value.
 - A table has exactly one primary key, which can't be updated. Tables can't be dropped or altered.
 - Integers have 64 bits, and a sum that doesn't fit fails. Text is ordered by its bytes, and null
