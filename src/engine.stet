@@ -55,7 +55,10 @@ pub type Engine {
     }
   }
 
-  // No sequence goes back, so a number that has been drawn is never fresh again.
+  // A number that has been drawn is never fresh again.
+  claim every method { @state.sequences.remembers(old @state.sequences) }
+
+  // No sequence goes back.
   claim every method {
     every name: Text {
       @state.sequences.latest(name) >= (old @state.sequences).latest(name)
@@ -175,12 +178,14 @@ pub fn Engine.mark_table(edit self, name: Str) {
   if not @state.tables.holds_vouchers(name) { @record(:marked(name)) }
 }
 
-// Each `next` is given a number of its own, which its sequence hadn't reached before and now has.
+// Each `next` is given a number of its own, which its sequence hadn't given before and now has.
 spec fn are_fresh(wanted: [Input], given: [Value], before: State, after: State) -> Bool {
   given.size == wanted.size and every at, input in wanted {
     if input is :next(name) {
       given[at] is :int(number)
         and before.sequences.latest(name) < number <= after.sequences.latest(name)
+        and not before.sequences.has_given(name, number)
+        and after.sequences.has_given(name, number)
         and every earlier in 0..at { wanted[earlier] != input or given[earlier] != given[at] }
     }
   }
