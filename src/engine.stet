@@ -7,6 +7,7 @@ import ./formulas { Problem }
 import ./parser
 import ./replay
 import ./sales { Ending, Sale, Standing, Step, Ticket }
+import ./sequences { Start }
 import ./state { Event, State }
 import ./statements { Input, Statement }
 import ./tables { Draft, Schema }
@@ -58,8 +59,8 @@ pub type Engine {
   // A number that has been drawn is never fresh again.
   claim every method { @state.sequences.remembers(old @state.sequences) }
 
-  // No sequence goes back.
-  claim every method {
+  // No sequence goes back unless it's set.
+  claim every method except [load, record, set_sequence] {
     every name: Text {
       @state.sequences.latest(name) >= (old @state.sequences).latest(name)
     }
@@ -176,6 +177,16 @@ pub fn Engine.mark_table(edit self, name: Str) {
 
   if @state.tables.schema(name) is none { fail Problem { message: "there is no table {name}" } }
   if not @state.tables.holds_vouchers(name) { @record(:marked(name)) }
+}
+
+// Makes `next` the sequence's next number. It can't be one that the sequence has already given.
+pub fn Engine.set_sequence(edit self, name: Str, next: Int) {
+  start = Start.of(next) else fail Problem { message: "the number is out of range" }
+  if not @state.sequences.is_unused(name, start) {
+    fail Problem { message: "{name} has already given {start}" }
+  }
+
+  @record(:set(name, start))
 }
 
 // Each `next` is given a number of its own, which its sequence hadn't given before and now has.

@@ -19,6 +19,8 @@ pub fn parse(text: Str) -> Sql {
     :create(parser.schema())
   } else if parser.eat("vouchers") {
     :mark(parser.name())
+  } else if parser.eat("sequence") {
+    :set_sequence(parser.name(), parser.number())
   } else {
     statement = parser.statement()
     :statement(Statement { ..statement, inputs: take parser.inputs })
@@ -32,7 +34,7 @@ pub fn parse(text: Str) -> Sql {
 // Reads a statement from a sale's record.
 pub fn parse_recorded(text: Str) -> Statement {
   sql = parse(text) catch _ { panic("it was parsed before it was recorded") }
-  :statement(statement) = sql else panic("no sale creates or marks a table")
+  :statement(statement) = sql else panic("a sale records only statements")
   statement
 }
 

@@ -74,6 +74,7 @@ fn request(edit scanner: scan.Scanner) -> Request {
       :statement(statement) => :execute(text, statement)
       :create(_) => fail scanner.error("a table is created outside any sale")
       :mark(_) => fail scanner.error("a table is marked outside any sale")
+      :set_sequence(_, _) => fail scanner.error("a sequence is set outside any sale")
     }
   }
 
@@ -132,3 +133,11 @@ expect parse(each("ann: sales", "sales ann bob", "sales-1")) fails scan.ParseErr
 expect parse("ABANDON s-1 2;") == Command.abandon(Ticket { sale: "s-1", attempt: 2 })
 expect parse("abandon: begin abandon") == Command.request("abandon", :begin("abandon"))
 expect parse(each("ann: abandon s 1", "abandon s", "abandon s 1 2")) fails scan.ParseError { .. }
+
+expect parse("SEQUENCE Receipts 07; -- a comment") == Command.sql(:set_sequence("receipts", 7))
+expect parse("sequence sequence -5--low") == Command.sql(:set_sequence("sequence", -5))
+expect parse("sequence: begin sequence") == Command.request("sequence", :begin("sequence"))
+expect parse("ann: sequence n 1") fails scan.ParseError { .. }
+expect parse("sequence {each("", "1n", "a-b", "null")} 1") fails scan.ParseError { .. }
+expect parse("sequence n {each("", "1x", "1 + 1", "'1'")}") fails scan.ParseError { .. }
+expect parse("sequence n 9223372036854775808") fails scan.ParseError { .. }

@@ -68,6 +68,10 @@ pub fn Sessions.perform(edit self, command: Command, edit database: Engine) -> R
       database.mark_table(table) catch problem { return replies.error(problem.message) }
       Reply { text: "{table} holds vouchers" }
     }
+    :sql(:set_sequence(name, next)) => {
+      database.set_sequence(name, next) catch problem { return replies.error(problem.message) }
+      Reply { text: "{name} goes on from {next}" }
+    }
     :sql(:statement(statement)) => {
       replies.answer(database.run_alone(statement)) catch problem { replies.error(problem.message) }
     }

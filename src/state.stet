@@ -1,6 +1,6 @@
 // All that the journal keeps, and the events that are the only way to change it.
 import ./sales { Change, Sales, Ticket }
-import ./sequences { Sequences }
+import ./sequences { Sequences, Start }
 import ./tables { Schema, Tables, Write }
 
 pub type Event =
@@ -10,6 +10,7 @@ pub type Event =
   | opened(sale: Text, vendor: Text)
   | changed(Ticket, Change)
   | marked(table: Text)  // as holding vouchers
+  | set(sequence: Text, next: Start)
 
 pub type State {
   pub readonly tables: Tables,
@@ -65,6 +66,7 @@ pub fn State.apply(edit self, event: Event) {
     :marked(table) => @tables.mark(table)
     :written(writes) => @tables.apply(writes)
     :drew(sequence) => @sequences.advance(sequence)
+    :set(sequence, next) => @sequences.set(sequence, next)
     :opened(name, vendor) => @sales.open(name, vendor)
     :changed(ticket, change) => {
       @sales.change(ticket, change)

@@ -94,5 +94,9 @@ pub fn Statement.intent(self) -> Intent {
   }
 }
 
-// A table is created or marked outside any sale, so neither is a Statement.
-pub type Sql = create(Schema) | mark(table: Text) | statement(Statement)
+// Only a Statement can be part of a sale.
+pub type Sql =
+  | create(Schema)
+  | mark(table: Text)
+  | set_sequence(name: Text, next: Int)
+  | statement(Statement)
