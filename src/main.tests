@@ -1352,3 +1352,67 @@ test "a mistyped setting can be mended after a sale has drawn from it" with scen
       """)
   })
 }
+
+test "whatever fails, a setting that was answered still stands after a power cut" with scenarios {
+  set_time_limit(120s)
+  with_stock(() => {
+    told = simulate(() => vend("sequence receipts 5001")).stdout
+    power_loss()
+
+    later = vend("select next(receipts) as n").stdout
+    expect later == "1 row\n  n=5001\n" or (told.is_empty() and later == "1 row\n  n=1\n")
+  })
+}
+
+test "a setting binds a run that's in the middle of a sale" with scenarios {
+  with_stock(() => {
+    till = start_command("db")
+    till.type_text("ann: begin a\nann: insert into issued values ('a', next(receipts))\n")
+    wait(1s)
+    expect vend("sequence receipts 5001").exit_code == 0
+
+    till.type_text("ann: insert into issued values ('b', next(receipts))\nann: commit delayed\n")
+    till.close_input()
+    expect till.wait_for_exit(1m) == 0
+    expect vend("sequence receipts 301\ndeliver a 1").exit_code == 0
+    expect vend("select serial from issued").stdout == "2 rows\n  serial=1\n  serial=5001\n"
+  })
+}
+
+test "a setting that races a draw of its number either comes first or is refused" with scenarios {
+  set_time_limit(120s)
+  with_stock(() => {
+    write_file("draw", "select next(receipts) as n\n")
+    check_concurrent("db", "db draw", reads: ["db draw"], first_input: "sequence receipts 1\n")
+  })
+}
+
+// Written before sequences could be set. `receipts` has given 1, and then 2 to the open sale a.
+const journal_without_settings = """
+  76656e64206a6f75726e616c20310a100000000000000088a40046815cf161c1f929487265636569707473ff7365616c
+  6564ff2b000000000000000d00000000000000963a056e815cf161c210a1416143616e6eff7365616c6564ff54000000
+  0000000057000000000000002b994b4e815cf162c1f929487265636569707473c2b2ae828d64b0ed014161c1fc01835f
+  9d2e9ed8f3838f90af9945e461416e6161c1b7eb020161c1b7eb02581a73656c656374206e6578742872656365697074
+  7329206173206eff7365616c6564ffc700000000000000
+  """
+
+test "a database from before there were settings knows which numbers it has given" with scenarios {
+  scenarios.run(main, autostart: false, () => {
+    hex = journal_without_settings.replace("\n", "")
+    write_file("db/journal", codec.from_hex(hex) else panic("it's hex"))
+    expect_run(1, """
+      > sequence receipts 2
+      error: receipts has already given 2
+      > select next(receipts) as n
+      1 row
+        n=3
+      > sequence receipts 5001
+      receipts goes on from 5001
+      > ann: resume a
+      ann: a attempt 1 is blocked; 1 answer matched, so attempt 2 goes on
+        1. select next(receipts) as n
+           1 row
+             n=2
+      """)
+  })
+}

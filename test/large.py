@@ -1,7 +1,8 @@
 #!/usr/bin/env python3
 """Loads a large batch, sells from it, and resumes a long sale in a new process.
 
-Then it marks the batch, and sells from it again, with and without many sales left open.
+Then it marks the batch, and sells from it again, with and without many sales left open. Last, it
+sets a sequence to many books of receipts, from the highest number down.
 """
 import os
 import subprocess
@@ -56,3 +57,10 @@ refused = vend("whole batch", "ann: begin all\nann: delete from stock returning 
 assert refused.endswith("began\nann: all attempt 1 did not commit: a sale can take only one voucher\n")
 vend("abandon", "".join(f"abandon open{n} 1\n" for n in range(OPEN)))
 assert vend("empty", "delete from stock\n") == f"{left - 2 * SALES} rows\n"
+
+DRAW = "select next(receipts) as n\n"
+TOP = 10**12
+books = range(TOP, TOP - SALES, -1)
+drawn = vend("books", "".join(f"sequence receipts {n}\n{DRAW}" for n in books))
+assert drawn == "".join(f"receipts goes on from {n}\n1 row\n  n={n}\n" for n in books)
+assert vend("past the books", DRAW) == f"1 row\n  n={TOP + 1}\n"
