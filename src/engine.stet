@@ -181,6 +181,18 @@ pub fn Engine.mark_table(edit self, name: Str) {
 
 // Makes `next` the sequence's next number. It can't be one that the sequence has already given.
 pub fn Engine.set_sequence(edit self, name: Str, next: Int) {
+  claim succeeds
+    == (1 <= next <= 1_000_000_000_000 and not (old @state.sequences).has_given(name, next))
+  claim if succeeds { @state.sequences.latest(name) == next - 1 } else { identical(self, old self) }
+
+  // It draws nothing, and changes no other sequence and no sale's record.
+  claim (old @state.sequences).remembers(@state.sequences)
+  claim every other: Text {
+    other == name or @state.sequences.latest(other) == (old @state.sequences).latest(other)
+  }
+
+  claim identical(@state.sales, old @state.sales)
+
   start = Start.of(next) else fail Problem { message: "the number is out of range" }
   if not @state.sequences.is_unused(name, start) {
     fail Problem { message: "{name} has already given {start}" }

@@ -60,5 +60,11 @@ pub fn Numbers.add(edit self, first: Int, last: Int) {
     @has(number) == (first <= number <= last or (old self).has(number))
   }
 
-  if first <= last { _ = @spans.put(first, last) }
+  if first > last { return }
+
+  // If two spans overlapped, one of them would start inside the other.
+  prove not @has(first)
+  prove every span in @spans.entries() { @has(span.key) }
+  prove every span in @spans.entries() { span.value < first or last < span.key }
+  _ = @spans.put(first, last)
 }

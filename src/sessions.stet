@@ -59,6 +59,17 @@ pub fn Sessions.perform(edit self, command: Command, edit database: Engine) -> R
     result.is_ok == database.state.tables.holds_vouchers(table)
   }
 
+  // A setting that's reported as good is of a number that's unused and comes next. Any other
+  // changes nothing.
+  claim if command is :sql(:set_sequence(name, next)) {
+    if result.is_ok {
+      database.state.sequences.latest(name) == next - 1
+        and not database.state.sequences.has_given(name, next)
+    } else {
+      identical(database, old database)
+    }
+  }
+
   match command {
     :sql(:create(schema)) => {
       database.create_table(schema) catch problem { return replies.error(problem.message) }
