@@ -66,8 +66,9 @@ and stops the script with `line N: it has no newline`, unless it's blank or only
 | `abandon SALE ATTEMPT` | Ends that open attempt, even if its vendor is connected or its commit is delayed |
 | `STATEMENT` | Runs a statement outside any sale, and commits it at once |
 | `vouchers TABLE` | Marks a table as holding vouchers, for good |
+| `sequence NAME N` | Makes N the next number of that sequence, whether it's new or in use |
 
-No vendor's name goes before `sales`, `abandon` or `vouchers`.
+No vendor's name goes before `sales`, `abandon`, `vouchers` or `sequence`.
 
 **Mark each table that holds vouchers.** A sale may pick one row at most from all the marked tables
 together. A select, update or delete picks the rows that its `where` and `limit` leave, whatever it
@@ -104,6 +105,12 @@ else that it saw, such as a price, may have changed. If the sale ends or is aban
 shown the same PIN. In an unmarked table nothing is held, so two open sales can be shown the same row,
 and only the first of them to commit gets it.
 
+**To start a new receipt book,** send `sequence receipts 5001`, which answers `receipts goes on from
+5001`. N is from 1 to 1000000000000. The latest setting stands, even if it's lower, and open sales keep
+the numbers that they have. But **no number is ever given twice:** an N that has been given is refused
+with `error: receipts has already given 5001`, and a sequence that counts up to numbers which it has
+given passes over them.
+
 **If a run is killed, run its script again.** After `begin`, statements that are already in the
 sale's record are answered from it, and aren't run twice. A script that starts with `resume` is refused
 any statement that the sale has already run. Statements outside a sale do run again.
@@ -129,7 +136,7 @@ the vendor isn't told it.
 - OUTPUTS is a list of `*`, `COLUMN` and `VALUE as NAME`.
 - A VALUE is a column, an integer, `'text'`, `null`, one of those below, or several joined by `+`
   and `-`. A replay keeps the values that these had the first time.
-  - `next(NAME)` is the next number of a sequence, from 1.
+  - `next(NAME)` is the next number of a sequence, from 1 unless it has been set.
   - `uuid()` is a random id, and `now()` is the milliseconds since 1970.
   - `:COLUMN` is that column of the sale's latest answer that has it. The statement fails unless that
     answer had exactly one row, so a sale that finds no voucher stops there.
@@ -203,8 +210,13 @@ side and at the disk on the other, and are about calls that don't panic.
   count as one.
 
 **Sequences**
-- Each `next()` is given a number of its own, above all that its sequence had reached before the
-  statement. The sequence then has reached that number, and never goes back.
+- Each `next()` is given a number of its own, which its sequence has never given before, however it
+  has been set. That number then counts as given for good.
+- A setting is accepted just if its number is in range and hasn't been given. The sequence then stands
+  just before that number. It draws nothing, and changes no other sequence, no row and no sale's record.
+  One that's refused changes nothing, and no other line takes a sequence back.
+- A draw moves a sequence on to the first number that it hasn't given. That each `next()` makes just
+  one draw is only tested.
 
 **The journal**
 - Every change that a line makes to the engine is in that line's record. The record is written and
@@ -228,6 +240,8 @@ side and at the disk on the other, and are about calls that don't panic.
 - That a sale passes over held vouchers and no others, that a holder sees its own alone, and that only
   a held one is refused outside a sale, against a plain model with four tills. That a hold survives
   kills and power cuts.
+- That `next()` goes on from a setting in every run, and that open sales still resume and commit with
+  their numbers, against a plain model with four runs. That a setting survives kills and power cuts.
 - That all of this adds up to one voucher for each sale, and that a script which is run again from
   `begin` repeats no statement, leaves none out and gets to its commit.
 - That a line with no newline isn't run, with a script that's cut off at every byte.
