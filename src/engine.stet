@@ -201,6 +201,21 @@ pub fn Engine.set_sequence(edit self, name: Str, next: Int) {
   @record(:set(name, start))
 }
 
+fn Engine.draw(edit self, name: Str) -> Int {
+  claim identical(@state.tables, old @state.tables) and identical(@state.sales, old @state.sales)
+  claim (old @state.sequences).latest(name) < result and result == @state.sequences.latest(name)
+  claim not (old @state.sequences).has_given(name, result)
+  claim @state.sequences.has_given(name, result)
+
+  // It passes over only numbers that have been given.
+  claim every passed in (old @state.sequences).latest(name) + 1..result {
+    (old @state.sequences).has_given(name, passed)
+  }
+
+  @record(:drew(name))
+  @state.sequences.latest(name)
+}
+
 // Each `next` is given a number of its own, which its sequence hadn't given before and now has.
 spec fn are_fresh(wanted: [Input], given: [Value], before: State, after: State) -> Bool {
   given.size == wanted.size and every at, input in wanted {
@@ -227,10 +242,7 @@ fn Engine.inputs(edit self, wanted: [Input], sale: Str?) -> List<Value> {
     given.push(match input {
       :now => :int(now.ms())
       :uuid => :text("{uuid.v4(Random.bytes(16))}")
-      :next(sequence) => {
-        @record(:drew(sequence))
-        :int(@state.sequences.latest(sequence))
-      }
+      :next(sequence) => :int(@draw(sequence))
       :earlier_answer(column) => @earlier_answer(sale, column)
         else fail Problem { message: ":{column} needs an earlier answer with exactly one row" }
     })
