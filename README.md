@@ -159,8 +159,12 @@ file couldn't be left, as when the run was killed just then, a power cut can sti
 
 ## What's proved
 
-The proofs cover every state of the engine and every line of a script. They stop at the SQL on one
-side and at the disk on the other, and are about calls that don't panic.
+These rules are proved for every state of the engine, which is the database in memory, and for calls
+that don't panic. Three jobs that they all rely on are mostly only tested: turning a line into the
+right request, working out what its SQL finds, and wording the reply. That a rule still holds after a
+restart, or in another run, rests on reading the journal back, which is only tested too.
+
+A sale's *record* is its statements so far, with their generated values and their answers.
 
 **Attempts**
 - At most one attempt at a sale ever commits, and a sale changes the tables only at that moment.
@@ -189,34 +193,35 @@ side and at the disk on the other, and are about calls that don't panic.
   only tested.
 
 **Holds**
-- Once a sale's statement has picked a voucher and is answered, the sale holds that voucher. So it
-  does once a resume's replay has picked one. Any other statement that's answered changes no hold.
+- Once a sale's new statement has picked a voucher and is answered, the sale holds that voucher. So it
+  does once it resumes with a replay that picked one. Its other answered statements change no hold.
 - A voucher has one holder at most, which is an open sale, and it keeps it for as long as it's open.
-- No other sale's select, update or delete finds a held voucher, and its holder is answered for no other.
+- When a sale's select, update or delete is run or replayed, it finds no voucher that another sale
+  holds, and a holder is given none but its own. Answers from the record aren't covered: see Scripts.
 - No line changes, adds or removes the row under a held key, except its holder's commit.
-- The list that `sales` prints has every hold, and only open sales, each with just what it holds. Its
-  order, its words, and that it has the sales which hold nothing, are only tested.
+- The list for `sales` has every hold, and only open sales, each with just what it holds. Its order,
+  that it has the sales which hold nothing, and that `sales VENDOR` leaves others out, are only tested.
 
 **Scripts**
 - A run that resumes a sale which it didn't begin never runs a statement that it found in the record,
   until it says `begin`. Statements are compared as they're parsed, and without their `returning`. That
   different spellings parse alike is only tested.
-- A new statement is recorded with the answer that its text and its values gave, and that's the
-  answer that's printed. A repeated one is answered from the run's copy of the record. That copy
-  equals the record when the vendor connects, and the vendor's own lines keep it so. What happens when
-  another run takes the sale over meanwhile is only tested.
-- A commit is sent only once the script has got through that copy and owes no statement. Each statement
-  that isn't answered is owed, until that run has it answered or says `begin`. Two with the same text
-  count as one.
+- A sale's new statement is recorded with the answer that it gave, and the vendor is shown that answer.
+- A script that's run again is answered from a copy of the record, which is right when the vendor
+  connects. **It isn't proved that those answers still stand.** If another run takes the sale over and
+  it loses its voucher, the script can be shown a PIN that's now another sale's (REVIEWS.md). That
+  attempt can't commit.
+- A commit is sent only once the script has got to the end of that copy, and has sent again each
+  statement that went unanswered since the run last said `begin`. Two with the same text count as one.
 
 **Sequences**
 - Each `next()` is given a number of its own, which its sequence has never given before, however it
   has been set. That number then counts as given for good.
-- A setting is accepted just if its number is in range and hasn't been given. The sequence then stands
-  just before that number. It draws nothing, and changes no other sequence, no row and no sale's record.
-  One that's refused changes nothing, and no other line takes a sequence back.
-- A draw moves a sequence on to the first number that it hasn't given. That each `next()` makes just
-  one draw is only tested.
+- The engine accepts `sequence NAME N` just if N is in range and hasn't been given, and N is then the
+  next number to be drawn. Setting it uses up no number, and changes no other sequence, no row and no
+  sale's record. A refused setting changes nothing, and only a setting takes a sequence back.
+- Each draw counts up to the next number that the sequence hasn't given. That no number is wasted,
+  because each `next()` draws just once and nothing else draws, is only tested.
 
 **The journal**
 - Every change that a line makes to the engine is in that line's record. The record is written and
