@@ -84,3 +84,105 @@ Each was seen. README.md and NOTES.md allow them, but they could hurt.
   0.7 s.
 
 Power cuts and failed syncs weren't tried.
+
+## 2027-01-08, at 5531e49
+
+The code is the same as above, and this review looked where that one didn't. Three more bugs were
+found. The first loses committed sales, though only from a journal that has been damaged.
+
+### Bugs
+
+**1. A byte that's added or lost in the middle of the journal erases every sale after it.** Make the
+stock of README.md's first example. Here the owner mends a mistyped PIN in the file, where it's plain
+text:
+
+    tmp/main tmp/shop <<'END'
+    insert into stock values (3, '333')
+    ann: begin s1
+    ann: delete from stock limit 1 returning pin
+    ann: insert into issued values ('s1', next(receipts), :pin) returning receipt
+    ann: commit
+    END
+    LC_ALL=C sed -i s/333/3333/ tmp/shop/journal
+    echo sales | tmp/main tmp/shop
+
+- Right: `the journal is damaged at byte 308`, exit code 3, and the file left alone, as happens with
+  `s/333/334/`. README.md says that "damage is refused" unless it "runs to the very end of the file".
+  Here every later record is whole, and has only moved by a byte.
+- Seen: `0 rows`, exit code 0, and the warning `vend: cut 531 bytes off the end of the journal`. No copy
+  is kept, so undoing the edit can't bring s1 back. The next sale commits with s1's PIN and receipt
+  number, 1111 and 1.
+- A faulty copy does the same. With 4,096 bytes missing from the middle of a journal of 1,000 sales, a
+  `select count(*)` erased the second half of the file, and found 415. A byte was also added, and one
+  removed, at each offset after the signature, and none of those 1,646 files was refused as damaged.
+
+**2. A till waits minutes for one line while another run's script goes on.** Make the same stock, and
+fill it to README.md's two million vouchers, with serials as 20-digit PINs. The owner withdraws a list of
+PINs, at about 0.1 s a line:
+
+    python3 -c "
+    for i in range(1000, 7000): print(f\"delete from stock where pin = '{i:020}'\")" > tmp/recall
+    tmp/main tmp/shop tmp/recall
+
+Meanwhile a run that's already open sends sales like the one above, with 0.2 s between its lines.
+
+- Right: each of the till's lines waits for a line or so of the owner's. README.md says that "several
+  runs can use one database at once", and that they "take turns".
+- Seen: the right answers, but one sale took 298 s. Its `delete` waited 159 s, while the owner's run had
+  1,684 turns, and its `commit` waited 137 s. In a second trial, a `begin` waited 173 s. It's a matter of
+  luck, and about half of the lines took under 2 s. After 10 s, the till prints advice to "end the run
+  that has" the lock.
+- In a short trial with 200,000 vouchers, no line waited over 0.4 s.
+
+**3. Going on with a large batch by `resume` takes minutes.** With the same stock, a load of 250,000
+vouchers in one sale is interrupted halfway, and a new run sends the rest:
+
+    rows() { python3 -c "
+    for i in range($1, $2): print(f\"ann: insert into stock values ({i}, '{i:020}')\")"; }
+    (echo 'ann: begin b'; rows 3 125003) | tmp/main tmp/shop
+    (echo 'ann: resume b'; rows 125003 250003; echo 'ann: commit') | tmp/main tmp/shop
+
+- Right: the second half takes about as long as the first, which took 34 s. Sending the whole batch
+  again from `begin` takes only 60 s.
+- Seen: the right answers, after 393 s. A batch of 100,000 took 63 s, against 17 s from `begin`. Unlike
+  in the earlier review's bug 2, no line fails or is refused.
+
+### Gaps for the owner to decide
+
+Each was seen. README.md and NOTES.md allow them or say nothing, but they could hurt.
+
+- **The report of a difference gives away a PIN that's still for sale.** A sale finds the marked stock
+  empty, voucher 3333 comes in, and `resume` answers `now: 1 row` and `pin='3333'`. Nobody holds it, and
+  bob then sells it. Each later `resume` shows it again.
+- **A new run commits a sale without the statement that was lost.** A run deletes a voucher, disconnects,
+  has its `insert into issued` refused, and ends. In the next, `resume` and `commit` succeed, with exit
+  code 0. The voucher has left the stock, and `issued` has no row for it.
+- **Running a killed script again undoes the owner's `abandon`.** Its `begin` starts attempt 2, which
+  commits with exit code 0, though the customer may have been refunded.
+- **A script with `commit delayed` and `deliver s1 1` never commits once it has been killed in that
+  sale.** Each new run begins a later attempt, has its `deliver` refused, and leaves the voucher held.
+- **A voucher can be sold after it has expired.** A sale that picked it by `where exp > now()` resumes
+  and commits later, since its replay keeps the old time.
+- **Subtracting a negative amount with no space drops the `where`.** As in other SQL, `update acct set
+  credit = 50--5 where id = 1` has a comment, and it set every account to 50.
+- **A mistyped sequence is accepted.** `sequence reciepts 5001` is answered as usual, and `receipts`
+  goes on in the old book.
+- **A run that's suspended during a line stops every till,** until it goes on or is killed. One had
+  waited 30 s for `sales` when I ended it.
+- **The PINs are open to the machine's other users.** Under the usual umask, the journal has mode 644
+  and its folder 755. A `chmod 600` of the journal is kept.
+
+### What else was tried, with nothing found
+
+- 764 trials of a sale with real system calls made to fail, once or from then on: syncs, writes, reads,
+  opens, locks and cuts. They included a kill before a failed sync, and a kill or a failure as the journal
+  was then written out afresh. No reported commit was lost, and no PIN or receipt number was repeated.
+- 300 databases that were written with random lines by builds of 6f3c6e1, 3c8aa5f, ca95295 and b14577f in
+  turn. This version read the same rows and next numbers. An older one agreed too, or stopped with 3 and
+  left the file alone.
+- A backup restored under an open run, and grown to the same size or more with one PIN changed: the run
+  stops. A `touch`, `chmod`, hard link or copy of the journal doesn't stop it.
+- Odd names for the database, such as ones with a newline or that aren't UTF-8, and scripts from a link,
+  a named pipe, /dev/stdin or a closed input.
+
+Real power cuts weren't tried, nor a disk that drops what it failed to sync.
