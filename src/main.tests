@@ -1416,3 +1416,40 @@ test "a database from before there were settings knows which numbers it has give
       """)
   })
 }
+
+// Makes the database of README.md's first example.
+fn with_shop(scene: fn()) {
+  scenarios.run(main, autostart: false, () => {
+    expect_run(0, """
+      > create table stock (serial int primary key, pin text not null)
+      created stock
+      > create table issued (sale text primary key, receipt int, pin text)
+      created issued
+      > insert into stock values (1, '1111'), (2, '2222')
+      2 rows
+      > vouchers stock
+      stock holds vouchers
+      """)
+    scene()
+  })
+}
+
+const take_pin = "delete from stock limit 1 returning pin"
+
+fn receipted_sale(name: Str) -> Text {
+  issue = "insert into issued values ('{name}', next(receipts), :pin)"
+  "ann: begin {name}\nann: {take_pin}\nann: {issue}\nann: commit"
+}
+
+test "a PIN that's made longer in the file doesn't erase the sale after it" with scenarios {
+  with_shop(() => {
+    start = journal_bytes().size
+    expect vend("insert into stock values (3, '333')\n{receipted_sale("s1")}").exit_code == 0
+    edited = journal_bytes().replace("333", "3333")
+    write_file("db/journal", edited)
+
+    expect vend("sales")
+      == CommandResult { exit_code: 3, stderr: "vend: the journal is damaged at byte {start}\n" }
+    expect journal_bytes() == edited
+  })
+}
