@@ -1453,3 +1453,38 @@ test "a PIN that's made longer in the file doesn't erase the sale after it" with
     expect journal_bytes() == edited
   })
 }
+
+test "wherever a byte is added or lost before the last record, the journal is left as it is"
+    with scenarios {
+  set_time_limit(120s)
+  with_shop(() => {
+    _ = vend("insert into stock values (3, '3333')\n{receipted_sale("s1")}\n{receipted_sale("s2")}")
+    _ = vend("{receipted_sale("s3")} delayed")
+    last_record = journal_bytes().size
+    _ = vend("deliver s3 1")
+    (whole, is_added) = (journal_bytes(), each(false, true))
+    for at in "vend journal 1\n".size..last_record {
+      var bytes = copy whole
+      if is_added { bytes.insert(at + 1, '3') } else { _ = bytes.remove(at) }
+      write_file("db/journal", bytes)
+      refused = vend("sales")
+      expect refused.exit_code == 3 and refused.stdout.is_empty() and journal_bytes() == bytes
+      expect refused.stderr.starts_with("vend: the journal is damaged at byte ")
+    }
+
+    write_file("db/journal", whole)
+    expect vend("select count(*) from issued") == CommandResult { stdout: "1 row\n  count=3\n" }
+  })
+}
+
+test "a torn write is still cut off if its numbers spell a seal's marker" with scenarios {
+  with_shop(() => {
+    start = journal_bytes().size
+    numbers = "(-43798580201950209, 'sealed'), (28259013835977727, ''), (71886505834014067, '')"
+    expect vend("insert into stock values {numbers}").exit_code == 0
+    torn = copy journal_bytes()[..journal_bytes().size - 17]
+    write_file("db/journal", torn)
+    expect vend("sales")
+      == CommandResult { stdout: "0 rows\n", stderr: cut_warning(torn.size - start) }
+  })
+}
