@@ -30,6 +30,7 @@
     already under way.
 14. A sale that's open when a sequence is set keeps the numbers that it was given, when it resumes and
     when it commits.
+15. Damage that has an intact record after it never erases a sale.
 
 ## Other rules
 - A sale belongs to the vendor who first began it. Nobody else can begin or resume it.
@@ -81,6 +82,9 @@
 - A forged record with a good checksum may make a run panic, and that's accepted.
 - A run stops if its journal is replaced or cut short. But if that's done between runs, as by
   restoring a backup, later sales are forgotten and could be issued again.
+- A record is intact if it has its seal, as each does before its line is answered. Bytes that are added
+  to the last record or lost from it are refused as damage too, so long as its seal is there. If the last
+  record has no seal yet, and whole seals were lost just before it, it passes for a torn write.
 - A run reports a cut of the journal just before it makes it, so if it's killed in between, the next
   run reports the same bytes. A torn seal is cut and reported too, though its record is kept.
 - A run whose sync fails takes back what it had just added, reports that cut too, and stops with 3.

@@ -145,13 +145,15 @@ the vendor isn't told it.
 
 All data is in DATABASE/journal, which only grows and is never compacted. Each line's effect is
 synced before its reply is printed. A run reads the whole journal into memory: with two million
-vouchers, that took about a second and 700 MB. A torn write is cut off, and damage is refused. But
-damage that runs to the very end of the file looks like a torn write, so the sales in it are forgotten.
+vouchers, that took about a second and 700 MB. A torn write is cut off. Damage is refused, whether
+bytes were changed, added or lost: the run stops with 3 and `the journal is damaged at byte N`, and
+leaves the file alone. But damage that runs to the very end of the file looks like a torn write, so the
+sales in it are forgotten.
 
 A run that cuts the journal prints `vend: cut N bytes off the end of the journal` on standard error,
 and goes on as usual. **If you see that, check the latest sales,** since a PIN that was sold may be
 back in stock. A run that can't print it cuts nothing, and stops with 3. A file that has lost whole
-records and nothing more gives no such sign.
+records from its end and nothing more gives no such sign.
 
 A failed sync leaves the file DATABASE/sync-failed, which stops every run that's under way. The next
 run writes the journal out afresh and removes that file, so it needs room for a second copy. If that
@@ -238,6 +240,7 @@ A sale's *record* is its statements so far, with their generated values and thei
 - That the journal gives back each synced record, once and in order, and that runs take turns. It's
   tested under simulated kills, power cuts, failing disks and racing runs, and with real processes
   that are killed at random.
+- That damage before an intact record is refused, with any stretch of bytes changed, added or lost.
 - That a statement which picks a second voucher fails at once and shows no row, that no other is
   refused for it, and that a sale updates no marked row but the one that it picked.
 - That a sale which picked its voucher by one statement, and otherwise only inserts keys of its own,

@@ -3,12 +3,14 @@
 //     frame: the record's size (8 bytes), a checksum (4 bytes), the record
 //     seal:  a marker (8 bytes), the seal's own offset in the file (8 bytes)
 //
-// A seal is only written once its frame has been synced. So bytes that can't be read are a torn
-// write if no seal follows them, and damage if one does. Without seals, a damaged last record
-// would look torn, and dropping it could forget that a sale had committed.
+// A seal is only written once its frame has been synced. So bytes that can't be read are damage if
+// a seal follows them, wherever that seal was written. Without seals, a damaged last record would
+// look torn, and dropping it could forget that a sale had committed.
 import crc
 
 const header_size = 12
+
+// No record has these bytes, since 0xff isn't UTF-8 and no number is saved with it at both ends.
 const seal_marker: [u8; 8] = [0xff, 's', 'e', 'a', 'l', 'e', 'd', 0xff]
 const seal_size = 16
 
@@ -38,7 +40,7 @@ pub fn read(bytes: [u8], start: Size) -> Contents fails Damaged {
     if bytes[at..].starts_with(seal(start + at)) { at += seal_size } else { needs_seal = true }
   }
 
-  if has_seal(bytes[at..], start + at) { fail Damaged { offset: start + at } }
+  if not may_be_torn(bytes[at..], start + at, needs_seal) { fail Damaged { offset: start + at } }
   Contents { records, end: start + at, needs_seal }
 }
 
@@ -48,13 +50,20 @@ fn record_in(bytes: [u8], offset: Size) -> [u8]? {
   if bytes.le32(8) == checksum(record, offset) { record } else { none }
 }
 
-fn has_seal(bytes: [u8], start: Size) -> Bool {
-  var at = 0
-  while bytes[at..].find_bytes(seal_marker) is some(distance) {
-    at += distance
-    if bytes[at..].starts_with(seal(start + at)) { return true }
-    at += 1
+// `rest` is what couldn't be read, from the offset `start`. A torn write leaves no more than the
+// seal that's needed and the frame that's due next, each in its own place. Any other seal or frame
+// was written after these bytes had been synced, and may have been moved since.
+fn may_be_torn(rest: [u8], start: Size, needs_seal: Bool) -> Bool {
+  if rest.find_last_bytes(seal_marker) is some(at) and (at > 0 or not needs_seal) { return false }
+
+  // The last frame may have no seal yet, so only its checksum can show that it's one.
+  due = if needs_seal { start + seal_size } else { start }
+  for at in 0..rest.size {
+    if start + at != due
+        and (record_in(rest[at..], due) else record_in(rest[at..], start + at)) is not none {
+      return false
+    }
   }
 
-  false
+  true
 }
