@@ -1488,3 +1488,56 @@ test "a torn write is still cut off if its numbers spell a seal's marker" with s
       == CommandResult { stdout: "0 rows\n", stderr: cut_warning(torn.size - start) }
   })
 }
+
+test "a load that's run again doesn't put a sold voucher back" with scenarios {
+  scenarios.run(main, autostart: false, () => {
+    expect_run(0, """
+      > create table stock (serial int primary key, pin text not null)
+      created stock
+      > vouchers stock
+      stock holds vouchers
+      > insert into stock values (1, '1111')
+      1 row
+      > insert into stock values (2, '2222')
+      1 row
+      > ann: begin s1
+      ann: s1 attempt 1 began
+      > ann: delete from stock limit 1 returning pin
+      ann: 1 row
+        pin='1111'
+      > ann: commit
+      ann: s1 attempt 1 committed
+      """)
+
+    expect_run(1, """
+      > insert into stock values (1, '1111')
+      error: stock has already sold the key 1
+      > insert into stock values (2, '2222')
+      error: stock already has the key 2
+      > insert into stock values (3, '3333')
+      1 row
+      > ann: begin s1
+      ann: s1 attempt 1 had committed
+        1. delete from stock limit 1 returning pin
+           1 row
+             pin='1111'
+      > ann: delete from stock limit 1 returning pin
+      ann: 1 row
+        pin='1111'
+      > ann: commit
+      ann: s1 attempt 1 committed
+      > bob: begin s2
+      bob: s2 attempt 1 began
+      > bob: delete from stock limit 1 returning pin
+      bob: 1 row
+        pin='2222'
+      > bob: commit
+      bob: s2 attempt 1 committed
+      > insert into stock values (4, '4444'), (2, '9999')
+      error: stock has already sold the key 2
+      > select * from stock
+      1 row
+        serial=3 pin='3333'
+      """)
+  })
+}
