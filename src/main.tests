@@ -1541,3 +1541,216 @@ test "a load that's run again doesn't put a sold voucher back" with scenarios {
       """)
   })
 }
+
+test "a key is sold from its own table, even if its sale had inserted it" with scenarios {
+  scenarios.run(main, autostart: false, () => {
+    expect_run(1, """
+      > create table cards (code text primary key, pin text)
+      created cards
+      > create table promo (code text primary key, pin text)
+      created promo
+      > vouchers cards
+      cards holds vouchers
+      > vouchers promo
+      promo holds vouchers
+      > insert into cards values ('A1', '1111')
+      1 row
+      > ann: begin s1
+      ann: s1 attempt 1 began
+      > ann: delete from cards limit 1
+      ann: 1 row
+      > ann: commit
+      ann: s1 attempt 1 committed
+      > bob: begin load
+      bob: load attempt 1 began
+      > bob: insert into cards values ('A2', '2222')
+      bob: 1 row
+      > bob: insert into cards values ('A1', '1111')
+      bob: load attempt 1 did not commit: cards has already sold the key 'A1'
+      > insert into promo values ('A1', '7777')
+      1 row
+      > cat: begin s2
+      cat: s2 attempt 1 began
+      > cat: insert into cards values ('A3', '3333')
+      cat: 1 row
+      > cat: delete from cards where code = 'A3' returning pin
+      cat: 1 row
+        pin='3333'
+      > cat: commit
+      cat: s2 attempt 1 committed
+      > insert into cards values ('A3', '3333')
+      error: cards has already sold the key 'A3'
+      > select count(*) from cards
+      1 row
+        count=0
+      """)
+  })
+}
+
+test "only a commit that leaves a marked table without the row sells its key" with scenarios {
+  scenarios.run(main, autostart: false, () => {
+    expect_run(0, """
+      > create table stock (serial int primary key, pin text not null)
+      created stock
+      > insert into stock values (1, '1111'), (2, '2222')
+      2 rows
+      > ann: begin s1
+      ann: s1 attempt 1 began
+      > ann: delete from stock limit 1 returning pin
+      ann: 1 row
+        pin='1111'
+      > ann: commit
+      ann: s1 attempt 1 committed
+      > vouchers stock
+      stock holds vouchers
+      > insert into stock values (1, '1111')
+      1 row
+      > ann: begin s2
+      ann: s2 attempt 1 began
+      > ann: delete from stock limit 1 returning pin
+      ann: 1 row
+        pin='1111'
+      > ann: rollback
+      ann: s2 attempt 1 rolled back
+      > ann: begin s3
+      ann: s3 attempt 1 began
+      > ann: delete from stock limit 1 returning pin
+      ann: 1 row
+        pin='1111'
+      > abandon s3 1
+      s3 attempt 1 abandoned
+      > ann: begin s4
+      ann: s4 attempt 1 began
+      > ann: delete from stock limit 1 returning pin
+      ann: 1 row
+        pin='1111'
+      > ann: insert into stock values (1, '1212')
+      ann: 1 row
+      > ann: commit
+      ann: s4 attempt 1 committed
+      > delete from stock
+      2 rows
+      > insert into stock values (1, '1111'), (2, '2222')
+      2 rows
+      > select * from stock
+      2 rows
+        serial=1 pin='1111'
+        serial=2 pin='2222'
+      """)
+  })
+}
+
+test "a replay can't insert a key that was sold meanwhile" with scenarios {
+  scenarios.run(main, autostart: false, () => {
+    expect_run(1, """
+      > create table stock (serial int primary key, pin text not null)
+      created stock
+      > ann: begin load
+      ann: load attempt 1 began
+      > ann: insert into stock values (1, '1111')
+      ann: 1 row
+      > ann: disconnect
+      ann: disconnected
+      > insert into stock values (1, '1111')
+      1 row
+      > bob: begin s1
+      bob: s1 attempt 1 began
+      > bob: delete from stock limit 1 returning pin
+      bob: 1 row
+        pin='1111'
+      > bob: commit delayed
+      bob: s1 attempt 1 sent its commit and lost the connection
+      > vouchers stock
+      stock holds vouchers
+      > insert into stock values (1, '1111')
+      error: stock already has the key 1
+      > deliver s1 1
+      s1 attempt 1 committed
+      > ann: resume load
+      ann: load attempt 1 did not commit: answer 1 differs
+        statement: insert into stock values (1, '1111')
+        saw: 1 row
+        now: error: stock has already sold the key 1
+      > select count(*) from stock
+      1 row
+        count=0
+      """)
+  })
+}
+
+// Written before sold keys were refused. Keys 1 and 2 were sold, and 2 was inserted again.
+const journal_with_restock = """
+  76656e64206a6f75726e616c20310a28000000000000006198cf4c815cf161c1564583df308f9079a04573746f636ba1
+  03df30503b2a3f4673657269616cc0b7eb0100ff7365616c6564ff43000000000000000d00000000000000a2c4311581
+  5cf161c159824573746f636bff7365616c6564ff6c000000000000002d000000000000009cf10788815cf161c1ff09a2
+  03755979a043d161c1b7eb01c1b7eb014573746f636b61c1b7eb02c1b7eb024573746f636bff7365616c6564ffb50000
+  00000000000d00000000000000e4ec9389815cf161c210a1416143616e6eff7365616c6564ffde000000000000005c00
+  000000000000c84ba339815cf162c2b2ae828d64b0ed014161c1fc01835f9d2e9ed8f3838f90af9945e4606001605819
+  64656c6574652066726f6d2073746f636b206c696d69742031c2b2ae828d64b0ed014161c17ee48279a043d1c1b7eb01
+  4573746f636bff7365616c6564ff5601000000000000250000000000000003bff53c815cf161c2b2ae828d64b0ed0141
+  61c1b7e3a103755979a043d1e0c1b7eb014573746f636bff7365616c6564ff97010000000000000d0000000000000075
+  7bff04815cf161c210a1416243616e6eff7365616c6564ffc0010000000000005c000000000000005a79fc18815cf162
+  c2b2ae828d64b0ed014162c1fc01835f9d2e9ed8f3838f90af9945e460600160581964656c6574652066726f6d207374
+  6f636b206c696d69742031c2b2ae828d64b0ed014162c17ee48279a043d1c1b7eb024573746f636bff7365616c6564ff
+  380200000000000025000000000000000329744d815cf161c2b2ae828d64b0ed014162c1b7e3a103755979a043d1e0c1
+  b7eb024573746f636bff7365616c6564ff79020000000000001e00000000000000af9366a7815cf161c1ff09a1037559
+  79a043d161c1b7eb02c1b7eb024573746f636bff7365616c6564ffb302000000000000
+  """
+
+test "an older database's sales count, and a row that's already back stays until it's removed"
+    with scenarios {
+  scenarios.run(main, autostart: false, () => {
+    hex = journal_with_restock.replace("\n", "")
+    write_file("db/journal", codec.from_hex(hex) else panic("it's hex"))
+    expect_run(1, """
+      > select * from stock
+      1 row
+        serial=2
+      > insert into stock values (1)
+      error: stock has already sold the key 1
+      > insert into stock values (2)
+      error: stock already has the key 2
+      > ann: begin c
+      ann: c attempt 1 began
+      > ann: delete from stock
+      ann: 1 row
+      > ann: insert into stock values (2)
+      ann: c attempt 1 did not commit: stock has already sold the key 2
+      > delete from stock
+      1 row
+      > insert into stock values (2)
+      error: stock has already sold the key 2
+      """)
+  })
+}
+
+test "whatever fails, a voucher is either still in stock or can't be put back" with scenarios {
+  set_time_limit(120s)
+  with_shop(() => {
+    _ = vend("{receipted_sale("s1")} delayed")
+    load = "insert into stock values (1, '1111')"
+    told = simulate(() => vend("deliver s1 1\n{load}")).stdout
+    power_loss()
+
+    is_sold = vend("select count(*) from issued").stdout == "1 row\n  count=1\n"
+    if told.contains("committed") { expect is_sold }
+    expect vend(load).stdout
+      == "error: stock {if is_sold { "has already sold" } else { "already has" }} the key 1\n"
+  })
+}
+
+test "a load that races a sale's commit doesn't put its voucher back" with scenarios {
+  set_time_limit(120s)
+  with_shop(() => {
+    _ = vend("{receipted_sale("s1")} delayed")
+    write_file("report", report)
+    load = "insert into stock values (1, '1111')\n"
+    check_concurrent(
+      "db",
+      "db",
+      reads: ["db report"],
+      first_input: "deliver s1 1\n",
+      second_input: load,
+    )
+  })
+}

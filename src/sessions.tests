@@ -945,8 +945,13 @@ data ModelSale {
   held: Spot? = none,
 }
 
-// `open` has each till's sale, oldest first.
-data Model { rows: Map<Spot, Int>, marked: Set<Shelf> = Set(), open: Map<Int, ModelSale> = Map() }
+// `open` has each till's sale, oldest first. `gone` has the keys that sales have sold.
+data Model {
+  rows: Map<Spot, Int>,
+  marked: Set<Shelf> = Set(),
+  open: Map<Int, ModelSale> = Map(),
+  gone: Set<Spot> = Set(),
+}
 
 fn Model.holder(self, spot: Spot) -> Int? {
   @open.keys().first_where(till => @open[till].held == spot)
@@ -974,6 +979,10 @@ fn Model.run(self, ask: Ask, till: Int?, edit work: Work) -> (Text, Spot?) {
       spot = (ask.shelf, serial)
       if @sold(spot, work) is not none or (@holder(spot) is some(holder) and holder != till) {
         fail Problem { message: "{ask.shelf.name} already has the key {serial}" }
+      }
+
+      if @gone.has(spot) {
+        fail Problem { message: "{ask.shelf.name} has already sold the key {serial}" }
       }
 
       work.changes[spot] = some(0)
@@ -1027,6 +1036,13 @@ fn Model.replay(edit self, till: Int) -> Int? {
 fn Model.apply(edit self, work: Work) {
   for spot, change in work.changes {
     if change is some(sold) { @rows[spot] = sold } else { _ = @rows.swap_remove(spot) }
+  }
+}
+
+fn Model.commit(edit self, work: Work) {
+  @apply(work)
+  for spot, change in work.changes {
+    if change is none and @marked.has(spot.0) { @gone.add(spot) }
   }
 }
 
@@ -1102,7 +1118,7 @@ fn Shop.run_errand(edit self, till: RunNumber, errand: Errand) {
         expect reply.starts_with("{attempt} did not commit: answer {index + 1} differs")
       } else if errand is :commit {
         expect reply == "{attempt} committed"
-        @model.apply(@model.open[till].work)
+        @model.commit(@model.open[till].work)
       } else {
         expect reply.starts_with("{attempt} is blocked;")
         @model.open[till].held = sale.held else @model.vouchers(@model.open[till].work).first()
@@ -1157,6 +1173,24 @@ test "four tills and their owner agree with a model of holds" (
 
   for happening in happenings { shop.play(happening) }
   for till in 0..4 { shop.play(:till(till, :commit)) }
+}
+
+// Each sale is one till's statements and its commit, so that many keys are sold and asked for
+// again.
+test "sales that run to their commits agree with the model on which keys are sold" (
+  marked_first: Set<Shelf>,
+  rounds: List<(RunNumber, Serial, List<Verb>, Happening)>,
+) {
+  var shop = Shop.new()
+  for shelf in marked_first { shop.play(:mark(shelf)) }
+  for (till, from, verbs, meanwhile) in rounds {
+    ask = Ask { verb: :delete, shelf: :stock, from, limit: 1 }
+    shop.play(:till(till, :ask(ask)))
+    for verb in verbs.first_items(2) { shop.play(:till(till, :ask(Ask { ..ask, verb }))) }
+    shop.play(meanwhile)
+    shop.play(:till(till, :commit))
+    shop.play(:outside(Ask { ..ask, verb: :insert }))
+  }
 }
 
 table Pick | text: Str {
