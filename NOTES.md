@@ -31,6 +31,7 @@
 14. A sale that's open when a sequence is set keeps the numbers that it was given, when it resumes and
     when it commits.
 15. Damage that has an intact record after it never erases a sale.
+16. A key that a sale has sold never comes back into its table, across runs, kills and power cuts.
 
 ## Other rules
 - A sale belongs to the vendor who first began it. Nobody else can begin or resume it.
@@ -52,6 +53,11 @@
   new row is the one that it holds.
 - A sale holds a voucher that it inserted itself and then picked. `sales` shows the key, and anyone
   else's insert of it fails with `TABLE already has the key KEY`, though no select or count finds it.
+- A sale has sold a key even if it had inserted that row itself.
+- A sold key that's already back in an older database can be updated, and sold once more. An insert of it
+  fails as a duplicate. Once it's deleted it can't be put back, even by the sale that deleted it.
+- An insert of a sold key is refused for that before a null in its row is, as with a duplicate key.
+- An older version of the program doesn't refuse sold keys, and the rows that it puts back stay.
 - An abandoned attempt's statements are refused as blocked, even those that a script which is run
   again would have had answered from the record.
 - Rows that an open sale picked before their table was marked count too. If it has several, it can't

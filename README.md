@@ -105,6 +105,13 @@ else that it saw, such as a price, may have changed. If the sale ends or is aban
 shown the same PIN. In an unmarked table nothing is held, so two open sales can be shown the same row,
 and only the first of them to commit gets it.
 
+**A sold key can't be inserted again.** A sale that deletes a row, and commits without putting it back,
+has sold that key if the table is marked at that moment. Inserting it into that table then fails as a
+duplicate key does, in a sale or a replay too, but with `stock has already sold the key 1`. Nothing else
+makes a key sold: not an update, a rollback or a delete outside a sale. Sales in older databases count,
+and rows that are already back stay. **This goes by key, so a PIN under a new key isn't caught,** as
+when a load takes its keys from `next()` or `uuid()`.
+
 **To start a new receipt book,** send `sequence receipts 5001`, which answers `receipts goes on from
 5001`. N is from 1 to 1000000000000. The latest setting stands, even if it's lower, and open sales keep
 the numbers that they have. But **no number is ever given twice:** an N that has been given is refused
@@ -113,7 +120,8 @@ given passes over them.
 
 **If a run is killed, run its script again.** After `begin`, statements that are already in the
 sale's record are answered from it, and aren't run twice. A script that starts with `resume` is refused
-any statement that the sale has already run. Statements outside a sale do run again.
+any statement that the sale has already run. Statements outside a sale do run again, so a load's inserts
+are refused for the keys that are in stock or have been sold.
 
 The exit code is 0 if all went well, and 1 if a line was refused or a sale failed or differed. The
 script stops with 2 at a line that can't be read or has no newline, and earlier lines stand. It stops

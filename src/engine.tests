@@ -16,13 +16,19 @@ type Move =
   | commit(Name, Age)
   | roll_back(Name)
   | abandon(Name, Age)
-  | toggle(Serial)  // Someone else adds the voucher to the stock, or sells it.
+  | toggle(Serial)  // Someone else adds the voucher to the stock, or removes it.
   | mark            // The stock is marked as holding vouchers.
   | restart
 
 // `fate` is none while the latest attempt is open. `seen` has none for "out of stock".
 data ModelSale { attempt: Int, seen: List<Int?> = [], fate: Text? = none, held: Int? = none }
-data Model { stock: List<Int>, sales: Map<Name, ModelSale> = Map(), is_marked: Bool = false }
+
+data Model {
+  stock: List<Int>,
+  sales: Map<Name, ModelSale> = Map(),
+  is_marked: Bool = false,
+  sold: List<Int> = [],
+}
 
 fn Model.is_held(self, serial: Int) -> Bool {
   @sales.any((_, sale) => sale.fate is none and sale.held == serial)
@@ -47,6 +53,7 @@ fn Model.play(edit self, move: Move) -> Text {
   match move {
     :toggle(serial) => {
       if @is_held(serial) { return "held" }
+      if @sold.has(serial) { return "stock has already sold the key {serial}" }
       if @stock.has(serial) { @stock.retain(each => each != serial) } else { @stock.push(serial) }
     }
     :mark => @is_marked = true
@@ -90,7 +97,11 @@ fn Model.play(edit self, move: Move) -> Text {
       if age == 0 and sale.fate == "committed" { return "committed" }
       if age > 0 or sale.fate is not none { return "refused" }
       fate = @first_difference(name) else "committed"
-      if fate == "committed" { @stock.retain(each => not sale.seen.has(each)) }
+      if fate == "committed" {
+        if @is_marked { @sold += @stock.filter(each => sale.seen.has(each)) }
+        @stock.retain(each => not sale.seen.has(each))
+      }
+
       @sales[name].fate = fate
       return fate
     }
@@ -144,7 +155,10 @@ fn Real.play(edit self, move: Move) -> Text {
         return "held"
       }
 
-      if removed.count == 0 { _ = @ask("insert into stock values ({serial})") }
+      if removed.count == 0 {
+        insert = statement("insert into stock values ({serial})")
+        _ = @engine.run_alone(insert) catch Problem(problem) { return problem.message }
+      }
     }
     :mark => @engine.mark_table("stock")
     :restart => {

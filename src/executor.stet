@@ -308,13 +308,19 @@ fn Target.put(self, row: Row, edit draft: Draft) {
     draft.spares(@holds, @sale)
   }
 
+  // A sold key's row may be in an older database, and can then still be updated.
+  key = row[@schema.key]
+  if @tables.has_sold(@schema.name, key.sort_key()) and not draft.has(@tables, @schema.name, key) {
+    fail Problem { message: "{@schema.name} has already sold the key {key.literal()}" }
+  }
+
   for position, column in @schema.columns {
     if column.is_required and row[position] is :null {
       fail Problem { message: "{column.name} can't be null" }
     }
   }
 
-  draft.write(Write { table: @schema.name, key: row[@schema.key], row })
+  draft.write(Write { table: @schema.name, key, row })
 }
 
 fn formula_for(column: Column, value: Expression, scope: Scope) -> Formula {

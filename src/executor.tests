@@ -127,3 +127,15 @@ test "statements agree with a plain map" (steps: List<Step>) {
     expect db.ask("select * from t").rows == rows_at(model.keys().sorted(), model)
   }
 }
+
+test "a sold key is refused before a null is, and its row can be updated if it's already back" {
+  var db = bench()
+  db.tables.mark("u")
+  db.tables.note_sold([Write { table: "u", key: :text("a"), row: none }])
+  expect db.ask("insert into u (name) values ('a')") fails Problem {
+    message: "u has already sold the key 'a'",
+  }
+
+  db.tables.apply([Write { table: "u", key: :text("a"), row: [:null, :text("a"), :int(1)] }])
+  expect db.ask("update u set n = n + 1 returning n").rows == [[:int(2)]]
+}

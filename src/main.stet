@@ -24,6 +24,7 @@ Options is cli.Cli { database as "DATABASE", script as "SCRIPT" }
 // There's no way to change a table but through an event that the engine has checked.
 claim never uses tables.Tables.apply except [Engine.load, Engine.record]
 claim never uses tables.Tables.mark except [Engine.load, Engine.record]
+claim never uses tables.Tables.note_sold except [Engine.load, Engine.record]
 
 // Nor is there a way to add to a sale without the checks in `serve`.
 claim never uses Engine.execute except [sessions.Session.serve]

@@ -70,7 +70,10 @@ pub fn State.apply(edit self, event: Event) {
     :opened(name, vendor) => @sales.open(name, vendor)
     :changed(ticket, change) => {
       @sales.change(ticket, change)
-      if change is :commit(writes) { @tables.apply(writes) }
+      if change is :commit(writes) {
+        @tables.apply(writes)
+        @tables.note_sold(writes)
+      }
     }
   }
 }

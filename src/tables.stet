@@ -27,7 +27,13 @@ pub fn KeyRange.has(self, key: Value) -> Bool {
   (@low is not some(low) or low <= at) and (@high is not some(high) or at <= high)
 }
 
-type Table { schema: Schema, rows: SortedMap<SortKey, Row>, holds_vouchers: Bool = false }
+// A key in `sold` may have a row too, if an older version let it be inserted again.
+type Table {
+  schema: Schema,
+  rows: SortedMap<SortKey, Row>,
+  holds_vouchers: Bool = false,
+  sold: Set<SortKey> = Set(),
+}
   claim @rows.is_valid()
 
 pub type Tables { by_name: Map<Text, Table> }
@@ -39,6 +45,10 @@ pub fn Tables.schema(self, name: Str) -> read Schema? { (try @by_name.get(name))
 
 pub fn Tables.holds_vouchers(self, name: Str) -> Bool {
   @by_name.get(name) is some(table) and table.holds_vouchers
+}
+
+pub fn Tables.has_sold(self, name: Str, key: SortKey) -> Bool {
+  @by_name.get(name) is some(table) and table.sold.has(key)
 }
 
 // The committed row that has this key, if there is one.
@@ -100,6 +110,15 @@ pub fn Tables.apply(edit self, writes: [Write]) {
       table.rows.put(write.key.sort_key(), row)
     } else {
       table.rows.remove(write.key.sort_key())
+    }
+  }
+}
+
+// Notes the keys that a sale's commit has sold, which are those that it deletes from marked tables.
+pub fn Tables.note_sold(edit self, writes: [Write]) {
+  for write in writes {
+    if write.row is none and @holds_vouchers(write.table) {
+      @by_name[write.table].sold.add(write.key.sort_key())
     }
   }
 }
@@ -346,13 +365,10 @@ pub fn Draft.scan<E>(
 }
 
 pub fn Draft.get(self, tables: Tables, name: Str, key: Value) -> Row? {
-  var found: Row? = none
-  @scan(tables, name, KeyRange.only(key), row => {
-    found = row
-    false
-  })
-
-  found
+  at = key.sort_key()
+  if @by_table.get(name) is some(changes) and changes.get(at) is some(write) { return write.row }
+  table = tables.by_name.get(name) else panic("tables are never dropped")
+  table.rows.get(at)
 }
 
 pub fn Draft.has(self, tables: Tables, name: Str, key: Value) -> Bool {
