@@ -1754,3 +1754,30 @@ test "a load that races a sale's commit doesn't put its voucher back" with scena
     )
   })
 }
+
+// One run has picked a voucher and ended. The scene is given a second, which has sent `begin` too.
+fn with_second_run(scene: fn(scenarios.HostProcess)) {
+  with_shop(() => {
+    _ = vend("ann: begin s1\nann: {take_pin}")
+    second = start_command("db")
+    expect ask(second, "ann: begin s1").contains("attempt 2 goes on")
+    scene(second)
+  })
+}
+
+// Sends an open run a line, and returns its reply.
+fn ask(run: scenarios.HostProcess, line: Str) -> Text {
+  start = run.stdout().size
+  run.type_text("{line}\n")
+  wait(1s)
+  "{run.stdout()[start..]}"
+}
+
+test "a blocked attempt isn't shown the PIN that another vendor has sold" with scenarios {
+  with_second_run(second => {
+    ending = each("abandon s1 2", "ann: resume s1\nann: rollback")
+    expect vend("{ending}\nbob: begin s2\nbob: {take_pin}\nbob: commit\nann: begin s1").stdout
+      .contains("bob: 1 row\n  pin='1111'\nbob: s2 attempt 1 committed\n")
+    expect ask(second, "ann: {take_pin}") == "ann: error: s1 attempt 2 is blocked\n"
+  })
+}
