@@ -1781,3 +1781,31 @@ test "a blocked attempt isn't shown the PIN that another vendor has sold" with s
     expect ask(second, "ann: {take_pin}") == "ann: error: s1 attempt 2 is blocked\n"
   })
 }
+
+test "whatever blocked an attempt, its statement is refused, whether it's recorded or new"
+    with scenarios {
+  with_second_run(second => {
+    _ = vend(
+      each(
+        "ann: resume s1",
+        "ann: resume s1\nann: commit",
+        "ann: resume s1\nann: rollback",
+        "ann: resume s1\nann: select nope from stock",
+        "ann: resume s1\nabandon s1 3",
+        "abandon s1 2\nann: begin s1",
+      )
+    )
+
+    expect ask(second, "ann: {each(take_pin, "select 1 as n")}")
+      == "ann: error: s1 attempt 2 is blocked\n"
+  })
+}
+
+test "a blocked run that begins again is answered from the record of the commit" with scenarios {
+  with_second_run(second => {
+    expect vend("ann: resume s1\nann: commit").exit_code == 0
+    expect ask(second, "ann: {take_pin}") == "ann: error: s1 attempt 2 is blocked\n"
+    expect ask(second, "ann: begin s1").starts_with("ann: s1 attempt 3 had committed\n")
+    expect ask(second, "ann: {take_pin}") == "ann: 1 row\n  pin='1111'\n"
+  })
+}

@@ -36,6 +36,15 @@ pub fn Sessions.perform(edit self, command: Command, edit database: Engine) -> R
     every Session.serve returned reply { result.text == "{vendor}: {reply.text}" }
   }
 
+  // A blocked attempt's statement is never answered, and its vendor is told why.
+  claim if command is :request(vendor, :execute(_, _))
+      and (old @by_vendor).get(vendor) is some(session)
+      and session.connection is some(connection)
+      and (old database).state.sales.standing(connection.ticket) is :blocked {
+    not result.is_ok
+      and result.text == "{vendor}: {replies.refusal(:blocked(connection.ticket)).text}"
+  }
+
   // A late commit can't act for a later attempt, and it's reported as good just if its own
   // committed.
   claim if command is :deliver(ticket) {
@@ -154,6 +163,12 @@ fn Session.serve(edit self, request: Request, edit database: Engine) -> Reply {
       and place.position == earlier.position + 1
       and place.steps[earlier.position].text == text
       and result == replies.answer(place.steps[earlier.position].answer)
+  }
+
+  // A statement is refused as blocked just if its attempt is, even if the record has its answer.
+  claim if request is :execute(_, _) and (old @connection) is some(connection) {
+    (fails Refusal.blocked(ticket) and ticket == connection.ticket)
+      == ((old database).state.sales.standing(connection.ticket) is :blocked)
   }
 
   claim if request is :begin(_) | :resume(_) or (old self).agrees_with(old database) {
