@@ -32,6 +32,7 @@
     when it commits.
 15. Damage that has an intact record after it never erases a sale.
 16. A key that a sale has sold never comes back into its table, across runs, kills and power cuts.
+17. A blocked attempt's statements are never answered.
 
 ## Other rules
 - A sale belongs to the vendor who first began it. Nobody else can begin or resume it.
@@ -58,8 +59,8 @@
   fails as a duplicate. Once it's deleted it can't be put back, even by the sale that deleted it.
 - An insert of a sold key is refused for that before a null in its row is, as with a duplicate key.
 - An older version of the program doesn't refuse sold keys, and the rows that it puts back stay.
-- An abandoned attempt's statements are refused as blocked, even those that a script which is run
-  again would have had answered from the record.
+- A blocked attempt's statement is refused as blocked before it's compared with the record. That drops
+  the connection like any refusal, so the vendor's later lines get `not in a sale`.
 - Rows that an open sale picked before their table was marked count too. If it has several, it can't
   resume or commit, and any statement that picks a marked row fails, even one that it already had.
   Its other statements are still answered.

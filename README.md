@@ -119,7 +119,8 @@ with `error: receipts has already given 5001`, and a sequence that counts up to 
 given passes over them.
 
 **If a run is killed, run its script again.** After `begin`, statements that are already in the
-sale's record are answered from it, and aren't run twice. A script that starts with `resume` is refused
+sale's record are answered from it, and aren't run twice. But once an attempt is blocked, as when another
+run resumes its sale, its statements get `error: s1 attempt 2 is blocked`. A script that starts with `resume` is refused
 any statement that the sale has already run. Statements outside a sale do run again, so a load's inserts
 are refused for the keys that are in stock or have been sold.
 
@@ -217,10 +218,10 @@ A sale's *record* is its statements so far, with their generated values and thei
   until it says `begin`. Statements are compared as they're parsed, and without their `returning`. That
   different spellings parse alike is only tested.
 - A sale's new statement is recorded with the answer that it gave, and the vendor is shown that answer.
-- A script that's run again is answered from a copy of the record, which is right when the vendor
-  connects. **It isn't proved that those answers still stand.** If another run takes the sale over and
-  it loses its voucher, the script can be shown a PIN that's now another sale's (REVIEWS.md). That
-  attempt can't commit.
+- A connected vendor's statement is refused as blocked just if its attempt is blocked, whatever did that.
+- A script that's run again is otherwise answered from a copy of the record, which is right when the
+  vendor connects. Those answers aren't checked again until the commit, so a row that the sale doesn't
+  hold may have changed meanwhile.
 - A commit is sent only once the script has got to the end of that copy, and has sent again each
   statement that went unanswered since the run last said `begin`. Two with the same text count as one.
 

@@ -608,10 +608,3 @@ pub fn Engine.abandon(edit self, ticket: Ticket) {
   @check_live(ticket)
   _ = @end(ticket, :abandoned)
 }
-
-pub fn Engine.check_not_abandoned(self, ticket: Ticket) {
-  sale = @sale(ticket.sale)
-  if sale.attempt == ticket.attempt and sale.status is :ended(:abandoned) {
-    fail Refusal.blocked(ticket)
-  }
-}

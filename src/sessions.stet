@@ -307,8 +307,8 @@ fn Session.execute(
 
   ticket = copy connection.ticket
 
-  // The record may show a voucher that the sale has lost, so it mustn't answer from there either.
-  database.check_not_abandoned(ticket)
+  // The record may show a voucher that's now another sale's, so it mustn't answer from there.
+  if database.state.sales.standing(ticket) is :blocked { fail Refusal.blocked(ticket) }
   edit place = @progress[ticket.sale]
   answer = place.repeat(text, @backlog.owed(ticket.sale)) else {
     database.check_live(ticket)
