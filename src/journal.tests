@@ -229,3 +229,31 @@ test "a torn end is left in place until its cut can be reported" {
   expect stored() == []
   expect io.read_text("db/journal") == signature
 }
+
+// When a run asked for a turn, and when it got it.
+data Wait { start: MonotonicTime, end: MonotonicTime }
+
+fn take_turns(count: Int, length: Duration, pause: Duration) -> List<Wait> {
+  var journal = open("db"), waits = List<Wait>()
+  for _ in 0..count {
+    if pause > 0s { _ = tasks.sleep(pause) }
+    start = Clock.monotonic()
+    turn = journal.start_turn(_ => {})
+    waits.push(Wait { start, end: Clock.monotonic() })
+    _ = tasks.sleep(length)
+    journal.finish_turn(turn, "a".bytes)
+  }
+
+  waits
+}
+
+// How many of the other run's turns began during this wait.
+fn Wait.passed_by(self, other: [Wait]) -> Int { other.count(turn => @start < turn.end < @end) }
+
+test "a till's line doesn't wait for the whole of another run's script" {
+  _ = open("db")
+  runs: List<(Int, Duration, Duration)> = [(60, 100ms, 0s), (4, 1ms, 250ms)]
+  [script, till] = tasks.map(runs, ((count, length, pause)) => take_turns(count, length, pause))
+    else panic("there are two")
+  for wait in till { expect wait.passed_by(script) <= 1 }
+}
