@@ -257,3 +257,25 @@ test "a till's line doesn't wait for the whole of another run's script" {
     else panic("there are two")
   for wait in till { expect wait.passed_by(script) <= 1 }
 }
+
+table Pace | time: Duration {
+  quick    | 5ms
+  usual    | 90ms
+  slow     | 1300ms
+}
+
+type Habits = List<(Pace, Pace?)> where 2 <= it.size <= 5
+
+// Each run has a length for its turns, and may pause between them. A tie can cost one more turn.
+test "however many runs share the journal, a wait lasts two turns of each other run at most" (
+  habits: Habits,
+) {
+  set_time_limit(120s)
+  _ = open("db")
+  runs = tasks.map(habits, ((length, pause)) => take_turns(4, length.time, pause?.time else 0s))
+  for waits in runs {
+    for wait in waits { expect runs.all(other => wait.passed_by(other) <= 2) }
+  }
+
+  expect stored().size == 4 * habits.size
+}
