@@ -86,6 +86,10 @@
 - A table has exactly one primary key, which can't be updated. Tables can't be dropped or altered.
 - Integers have 64 bits, and a sum that doesn't fit fails. Text is ordered by its bytes, and null
   sorts first.
+- A run whose turn has come may go on for 2 ms, so several quick lines can pass a waiting one.
+- A run that's suspended while it waits is passed over within 0.4 s, and has its place back when it
+  wakes. One that's suspended in its turn stops the others, which say so after 10 s.
+- A run that can't open or lock DATABASE/queue takes its turns in no order, as an older version does.
 - A forged record with a good checksum may make a run panic, and that's accepted.
 - A run stops if its journal is replaced or cut short. But if that's done between runs, as by
   restoring a backup, later sales are forgotten and could be issued again.

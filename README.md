@@ -12,7 +12,8 @@ Otherwise the vendor is shown the first one that differs.
     tmp/main DATABASE [SCRIPT]
 
 DATABASE is a folder, which is created if it's missing. With no SCRIPT, it answers standard input a
-line at a time. Several runs can use one database at once.
+line at a time. Several runs can use one database at once. They take turns by the line, and the one
+that has waited longest goes next. A run that's killed, while waiting or in its turn, holds nobody up.
 
 This run ends in the middle of a sale:
 
@@ -159,6 +160,8 @@ bytes were changed, added or lost: the run stops with 3 and `the journal is dama
 leaves the file alone. But damage that runs to the very end of the file looks like a torn write, so the
 sales in it are forgotten.
 
+Runs wait for their turns by locks on DATABASE/queue, which is always empty and needs no backup.
+
 A run that cuts the journal prints `vend: cut N bytes off the end of the journal` on standard error,
 and goes on as usual. **If you see that, check the latest sales,** since a PIN that was sold may be
 back in stock. A run that can't print it cuts nothing, and stops with 3. A file that has lost whole
@@ -249,6 +252,8 @@ A sale's *record* is its statements so far, with their generated values and thei
 - That the journal gives back each synced record, once and in order, and that runs take turns. It's
   tested under simulated kills, power cuts, failing disks and racing runs, and with real processes
   that are killed at random.
+- That a waiting line gets its turn within two slow lines of each other run, and that a run which is
+  killed, or suspended while it waits, doesn't stop the others.
 - That damage before an intact record is refused, with any stretch of bytes changed, added or lost.
 - That a statement which picks a second voucher fails at once and shows no row, that no other is
   refused for it, and that a sale updates no marked row but the one that it picked.

@@ -7,6 +7,7 @@
 import io
 import unix { Stderr }
 import ./framing
+import ./turns
 
 const signature = "vend journal 1\n"
 
@@ -17,6 +18,7 @@ pub type Unusable = not_a_journal | damaged(offset: Int) | replaced | unsynced |
 pub type Journal {
   path: Path,
   mark: Path,
+  queue: turns.Queue,
   end: Size,
   bookmark: io.Bookmark?,
   has_had_turn: Bool = false,
@@ -24,7 +26,7 @@ pub type Journal {
   claim @has_had_turn or @end == signature.size
 
 // Other processes wait until it's finished.
-pub unique type Turn { log: io.Appender }
+pub unique type Turn { log: io.Appender, place: turns.Place? }
 
 // Creates the folder and the journal if they're missing.
 pub fn open(folder: Path) -> Journal {
@@ -39,7 +41,7 @@ pub fn open(folder: Path) -> Journal {
   io.sync(folder)
   check_signature(io.open(path))
   if io.exists(mark) { rewrite(folder, path, mark) }
-  Journal { path, mark, end: signature.size, bookmark: none }
+  Journal { path, mark, queue: turns.Queue.new(folder), end: signature.size, bookmark: none }
 }
 
 fn rewrite(folder: Path, path: Path, mark: Path) {
@@ -71,6 +73,7 @@ pub fn Journal.start_turn<E>(edit self, load: fn([u8]) fails E) -> Turn {
         and said == "vend: cut {log.size - size} bytes off the end of the journal\n".bytes)
   }
 
+  place = @queue.wait()
   var log = io.open_appender(@path, @bookmark.take())
   if (@has_had_turn and log.change is :other) or log.size < @end { fail Unusable.replaced }
   if not @has_had_turn { check_signature(log.file) }
@@ -85,7 +88,7 @@ pub fn Journal.start_turn<E>(edit self, load: fn([u8]) fails E) -> Turn {
 
   log.cut_to(contents.end)
   if contents.needs_seal { @seal(edit log) }
-  Turn { log }
+  Turn { log, place }
 }
 
 // What's cut off may be a commit that was damaged, since that looks the same as a torn write.

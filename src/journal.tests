@@ -279,3 +279,26 @@ test "however many runs share the journal, a wait lasts two turns of each other 
 
   expect stored().size == 4 * habits.size
 }
+
+test "a run that can't use the queue still gets its turns" {
+  io.make_folders("db/queue")
+  var journal = open("db")
+  _ = journal.add("a")
+  expect stored() == ["a"]
+}
+
+test "a run that waits long says so once, and goes on as soon as the one in its turn is gone" {
+  var stuck = open("db")
+  var turn: Turn? = stuck.start_turn(_ => {})
+  (_, waits) = tasks.all(
+    () => {
+      _ = tasks.sleep(25s)
+      _ = turn.take()
+    },
+    () => take_turns(1, 0s, 0s),
+  )
+
+  expect 25s <= waits[0].end - waits[0].start <= 25s + 20ms
+  expect Log.line.calls.map(call => "{call.args.s}")
+    == ["waiting for the lock on db/journal: end the run that has it"]
+}
