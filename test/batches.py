@@ -6,10 +6,11 @@ It compares the time that runs spend computing, which depends little on the disk
 import os
 import subprocess
 import sys
+from concurrent.futures import ThreadPoolExecutor
 
 PROGRAM = os.environ["PROGRAM"]
 SIZE = int(sys.argv[1]) if len(sys.argv) > 1 else 40_000
-CREATE = "create table stock (serial int primary key, pin text not null, batch int)\n"
+CREATE = "create table stock (serial int primary key, pin text not null, batch int)\nvouchers stock\n"
 
 
 def vend(database, script, ending, exit_code=0):
@@ -23,11 +24,52 @@ def vend(database, script, ending, exit_code=0):
     return usage.ru_utime
 
 
-def rows(start=0):
-    line = "ann: insert into stock values ({0}, '{0:020}', 7)\n"
-    return "".join(line.format(n) for n in range(start, start + SIZE))
+def rows(start, count, values="'{0:020}', 7)"):
+    line = "ann: insert into stock values ({0}, " + values + "\n"
+    return "".join(line.format(n) for n in range(start, start + count))
 
 
-first = vend("db", f"{CREATE}ann: begin b\n{rows()}", "ann: 1 row\n")
-second = vend("db", f"ann: resume b\n{rows(SIZE)}ann: commit\n", "attempt 2 committed\n")
-assert second <= 4 * first, f"the halves took {first:.1f} s and {second:.1f} s"
+# Each kind of batch is a list of runs. A run has a script, how its output ends, and any exit code.
+def resumed(size):
+    return [
+        (f"ann: begin b\n{rows(0, size)}", "ann: 1 row\n"),
+        (f"ann: resume b\n{rows(size, size)}ann: commit\n", "attempt 2 committed\n"),
+    ]
+
+
+def run_again(size):
+    script = f"ann: begin b\n{rows(0, size)}ann: commit\n"
+    return [(script, "attempt 1 committed\n")] * 2
+
+
+def from_first_answer(size):
+    lines = rows(0, size, ":pin, :batch) returning serial")
+    return [(f"ann: begin b\nann: select '' as pin, 7 as batch\n{lines}ann: commit\n", "committed\n")]
+
+
+def failed(size):
+    return [(f"ann: begin b\nann: select nope as n\n{rows(0, 2 * size)}", "not in a sale\n", 1)]
+
+
+def lost_and_sent_again(size):
+    lines = rows(0, size)
+    return [(f"ann: begin b\nann: disconnect\n{lines}ann: resume b\n{lines}ann: commit\n", "committed\n", 1)]
+
+
+def times(kind, size):
+    database = f"{kind.__name__}-{size}"
+    vend(database, CREATE, "stock holds vouchers\n")
+    return [vend(database, *run) for run in kind(size)]
+
+
+# If each line's cost grew with the batch, ten times the lines would take a hundred times as long.
+def check(kind):
+    small, large = times(kind, SIZE // 10), times(kind, SIZE)
+    print(f"{kind.__name__}: {sum(small):.1f} s, and {sum(large):.1f} s for ten times the lines")
+    assert sum(large) <= 20 * sum(small) + 1, f"{kind.__name__} gets slower as it grows"
+    assert large[-1] <= 4 * large[0], f"{kind.__name__} took {large[0]:.1f} s, and then {large[-1]:.1f} s"
+
+
+KINDS = [resumed, run_again, from_first_answer, failed, lost_and_sent_again]
+with ThreadPoolExecutor(len(KINDS)) as pool:
+    list(pool.map(check, KINDS))
