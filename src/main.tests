@@ -1809,3 +1809,54 @@ test "a blocked run that begins again is answered from the record of the commit"
     expect ask(second, "ann: {take_pin}") == "ann: 1 row\n  pin='1111'\n"
   })
 }
+
+test "a batch goes on in a new run, which can't repeat a line of it" with scenarios {
+  scenarios.run(main, autostart: false, () => {
+    expect_run(0, """
+      > create table stock (serial int primary key, pin text not null)
+      created stock
+      > vouchers stock
+      stock holds vouchers
+      > ann: begin b
+      ann: b attempt 1 began
+      > ann: insert into stock values (1, '1111')
+      ann: 1 row
+      > ann: insert into stock values (2, '2222')
+      ann: 1 row
+      """)
+
+    expect_run(1, """
+      > ann: resume b
+      ann: b attempt 1 is blocked; 2 answers matched, so attempt 2 goes on
+        1. insert into stock values (1, '1111')
+           1 row
+        2. insert into stock values (2, '2222')
+           1 row
+      > ann: insert into stock values (3, '3333')
+      ann: 1 row
+      > ann: insert into stock values (2, '2222') returning pin
+      ann: error: that already ran as statement 2; run the sale from `begin`
+      > ann: begin b
+      ann: b attempt 2 is blocked; 3 answers matched, so attempt 3 goes on
+        1. insert into stock values (1, '1111')
+           1 row
+        2. insert into stock values (2, '2222')
+           1 row
+        3. insert into stock values (3, '3333')
+           1 row
+      > ann: insert into stock values (1, '1111')
+      ann: 1 row
+      > ann: insert into stock values (2, '2222')
+      ann: 1 row
+      > ann: insert into stock values (3, '3333')
+      ann: 1 row
+      > ann: insert into stock values (4, '4444')
+      ann: 1 row
+      > ann: commit
+      ann: b attempt 3 committed
+      > select count(*) from stock
+      1 row
+        count=4
+      """)
+  })
+}

@@ -10,18 +10,29 @@ import ./values { Answer }
 pub type Mismatch = expected(index: Size, text: Text) | already_ran(index: Size) | begun_again
 
 // The script has reached `position`. If it resumed a sale that it hadn't begun, it skipped the
-// first steps, and `inherited` has the intent of each.
+// first `skipped_count` steps, and `inherited` has the index of the first with each intent.
 pub type Progress {
   pub readonly steps: List<Step>,
   pub readonly position: Size,
-  inherited: List<Intent>,
-} where inherited.size <= position <= steps.size
-  claim every at, intent in @inherited {
-    parser.parse(@steps[at].text) returns :statement(made) and intent == made.intent()
-  }
+  skipped_count: Size,
+  inherited: Map<Intent, Size>,
+} where skipped_count <= position <= steps.size
+  claim is_index(@inherited, @steps[..@skipped_count])
   claim every method { @skipped() == (old self).skipped() }
 
-pub spec fn Progress.skipped(self) -> [Step] { @steps[..@inherited.size] }
+pub spec fn Progress.skipped(self) -> [Step] { @steps[..@skipped_count] }
+
+// It has the intent of each step, and each of its intents leads to a step that has it.
+spec fn is_index(intents: Map<Intent, Size>, steps: [Step]) -> Bool {
+  (every step in steps {
+    parser.parse(step.text) returns :statement(made) and intents.has(made.intent())
+  })
+    and every intent, at in intents {
+      at < steps.size
+        and parser.parse(steps[at].text) returns :statement(made)
+        and intent == made.intent()
+    }
+}
 
 // The statement is the step's own, or asks for the same change and only returns something else.
 // It mustn't call `intent`, which the claims check against it.
@@ -37,14 +48,20 @@ pub spec fn repeats(statement: Statement, step: Step) -> Bool {
 }
 
 pub fn Progress.at_start(steps: [Step]) -> Progress {
-  Progress { steps: copy steps, position: 0, inherited: [] }
+  Progress { steps: copy steps, position: 0, skipped_count: 0, inherited: Map() }
 }
 
 pub fn Progress.at_end(steps: [Step]) -> Progress {
   claim result.skipped() == steps
 
-  inherited = steps.map(step => parser.parse_recorded(step.text).intent())
-  Progress { steps: copy steps, position: steps.size, inherited }
+  var inherited = Map<Intent, Size>()
+  for at, step in steps {
+    invariant is_index(inherited, steps[..at])
+
+    _ = inherited.get_or_insert(parser.parse_recorded(step.text).intent(), at)
+  }
+
+  Progress { steps: copy steps, position: steps.size, skipped_count: steps.size, inherited }
 }
 
 // Keeps the script's place in the sale's current record, which has to begin with all that the
@@ -77,7 +94,7 @@ pub fn Progress.check_new(self, statement: Statement) fails Mismatch {
     succeeds and every step in @skipped() { not repeats(statement, step) }
   }
 
-  if @inherited.find(statement.intent()) is some(index) { fail Mismatch.already_ran(index) }
+  if @inherited.get(statement.intent()) is some(index) { fail Mismatch.already_ran(index) }
 }
 
 pub fn Progress.add(edit self, take step: Step) {

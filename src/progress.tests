@@ -17,3 +17,9 @@ test may_follow {
   "select a from t", "delete from t returning a"                             => true
   "select count(*) from t", "select count(*) from t"                         => false
 }
+
+test "a repeat is told the first statement that it repeats" {
+  texts: List<Text> = ["select 1 as a", "select 2 as a", "SELECT 2 AS A"]
+  place = Progress.at_end(texts.map(text => step(text)))
+  expect place.check_new(parser.parse_recorded(texts[2])) fails Mismatch.already_ran(1)
+}
