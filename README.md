@@ -267,6 +267,7 @@ A sale's *record* is its statements so far, with their generated values and thei
 - That all of this adds up to one voucher for each sale, and that a script which is run again from
   `begin` repeats no statement, leaves none out and gets to its commit.
 - That a line with no newline isn't run, with a script that's cut off at every byte.
+- That a batch's inserts don't get slower as it grows, whether it's resumed, run again or has failed.
 - The words of the replies, and the exit codes.
 
 ## What's checked at run time

@@ -254,8 +254,8 @@ fn Engine.inputs(edit self, wanted: [Input], sale: Str?) -> List<Value> {
 // Only the latest answer with that column counts. If that found nothing, an older value mustn't
 // stand in for it.
 fn Engine.earlier_answer(self, sale: Str?, column: Str) -> Value? {
-  steps = (try @state.sales.by_name.get(try sale)).steps
-  answer = (try steps.last_where(step => step.answer.columns.has(column))).answer
+  open = try @state.sales.by_name.get(try sale)
+  answer = open.steps[try open.by_column.get(column)].answer
   [row] = answer.rows else return none
   row[try answer.columns.find(column)]
 }

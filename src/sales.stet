@@ -21,13 +21,20 @@ pub type Status = open | commit_sent | committed | ended(Ending)
 
 pub type Attempt = Int where it >= 1
 
-// `place` is how many times any sale had been begun before this one last was.
+// `place` is how many times any sale had been begun before this one last was. While it's open,
+// `by_column` has the index of the latest step whose answer has each column.
 pub data Sale {
   vendor: Text,
   place: Int,
   attempt: Attempt = 1,
   status: Status = :open,
   steps: List<Step> = [],
+  by_column: Map<Text, Size> = Map(),
+}
+
+fn Sale.add(edit self, step: Step) {
+  for column in step.answer.columns { @by_column[column] = @steps.size }
+  @steps.push(step)
 }
 
 pub fn Sale.is_open(self) -> Bool { @status is :open | :commit_sent }
@@ -168,7 +175,7 @@ pub fn Sales.change(edit self, ticket: Ticket, change: Change) fails IllegalChan
   edit sale = @by_name.get(ticket.sale) else fail IllegalChange {}
   if ticket.attempt != sale.attempt or not allows(sale.status, change) { fail IllegalChange {} }
   match change {
-    :record(step) => sale.steps.push(step)
+    :record(step) => sale.add(step)
     :send_commit => sale.status = :commit_sent
     :hold(voucher) => {
       is_taken = @holds.holder(voucher.table, voucher.key) is not none
@@ -176,11 +183,11 @@ pub fn Sales.change(edit self, ticket: Ticket, change: Change) fails IllegalChan
       @holds.add(ticket.sale, voucher)
     }
     :commit(_) => {
-      sale.status = :committed
+      (sale.status, sale.by_column) = (:committed, Map())
       @holds.release(ticket.sale)
     }
     :end(ending) => {
-      sale.status = :ended(ending)
+      (sale.status, sale.by_column) = (:ended(ending), Map())
       @holds.release(ticket.sale)
     }
     :resume => (sale.attempt, sale.status) = (sale.attempt + 1, :open)

@@ -1295,3 +1295,41 @@ test "runs that set and draw numbers agree with a plain model, and open sales ke
       == "1 row\n  n={number}"
   }
 }
+
+type Label = left | right
+type Remark = show(Label) | show_none(Label) | recall(Label) | restart | begin_again
+
+test "`:COLUMN` is from the sale's latest answer with that column" (remarks: List<Remark>) {
+  var records = List<List<u8>>(), till = with_shelves(edit records), latest = Map<Label, Int?>()
+  _ = till.say("ann: begin a", edit records)
+  for index, remark in remarks {
+    match remark {
+      :show(label) => {
+        _ = till.say("ann: select {index} as {label.name}", edit records)
+        latest[label] = some(index)
+      }
+      :show_none(label) => {
+        _ = till.say("ann: select {index} as {label.name} from stock limit 0", edit records)
+        latest[label] = none
+      }
+      :recall(label) => {
+        reply = till.say("ann: select :{label.name} as n{index}", edit records)
+        if latest.get(label) is some(some(value)) {
+          expect reply == "ann: 1 row\n  n{index}={value}"
+        } else {
+          expect reply.ends_with(":{label.name} needs an earlier answer with exactly one row")
+          _ = till.say("ann: begin a", edit records)
+          latest.clear()
+        }
+      }
+      :restart => {
+        till = Process.new()
+        _ = till.say("ann: resume a", edit records)
+      }
+      :begin_again => {
+        for line in ["ann: rollback", "ann: begin a"] { _ = till.say(line, edit records) }
+        latest.clear()
+      }
+    }
+  }
+}
