@@ -205,6 +205,10 @@ A sale's *record* is its statements so far, with their generated values and thei
 - Each row that a select, an update or a delete finds counts as picked, and stays so. A sale commits
   only if its replay has picked one row at most of the marked tables. Which rows a statement finds is
   only tested.
+- When a commit removes a row from a marked table, its key is sold, and stays so. Only a commit sells a
+  key, and only one that it deletes from a marked table.
+- No line gives a row to a sold key that has none. That an insert is refused as sold only for such a
+  key, and that a sale can't delete and reinsert one that's already back, are only tested.
 
 **Holds**
 - Once a sale's new statement has picked a voucher and is answered, the sale holds that voucher. So it

@@ -11,7 +11,7 @@ import ./sequences { Start }
 import ./state { Event, State }
 import ./statements { Input, Statement }
 import ./tables { Draft, Schema }
-import ./values { Answer, Value }
+import ./values { Answer, SortKey, Value }
 
 // One record of the journal. Its events take effect together or not at all.
 data Entry { events: List<Event> }
@@ -86,6 +86,19 @@ pub type Engine {
 
   // A held voucher's row stays as it is, unless its own sale commits.
   claim every pub method except [load] { spares_held_rows(old @state, @state) }
+
+  // A key that has been sold stays so, and nothing that a client sends gives it a row again.
+  claim every method {
+    every name: Text {
+      every key: SortKey {
+        if (old @state.tables).has_sold(name, key) { @state.tables.has_sold(name, key) }
+      }
+    }
+  }
+
+  claim every pub method except [load] {
+    tables.keep_sold_keys_out(old @state.tables, @state.tables)
+  }
 
 spec fn keeps_holds(before: State, after: State) -> Bool {
   every name: Text {
@@ -547,6 +560,9 @@ pub fn Engine.commit(edit self, ticket: Ticket) -> Verdict {
   // Whatever the sale's statements are, the marked tables lose one row at most.
   claim tables.lose_at_most_one_voucher(old @state.tables, @state.tables)
 
+  // That row's key is then sold.
+  claim tables.sell_each_lost_voucher(old @state.tables, @state.tables)
+
   if @state.sales.standing(ticket) is :committed { return :committed }
   @check_live(ticket)
   match @replay(ticket.sale) {
@@ -583,6 +599,7 @@ pub fn Engine.deliver(edit self, ticket: Ticket) -> Verdict {
   }
 
   claim tables.lose_at_most_one_voucher(old @state.tables, @state.tables)
+  claim tables.sell_each_lost_voucher(old @state.tables, @state.tables)
 
   is_unsent = match @state.sales.standing(ticket) {
     :unknown => true

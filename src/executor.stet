@@ -31,6 +31,9 @@ pub fn run(
     every Target.select(target, _, _, _) returned rows { draft.covers(target.schema, rows) }
   }
 
+  // No sold key is put back.
+  claim if (old draft).restocks_nothing(tables) { draft.restocks_nothing(tables) }
+
   // Nothing changes a voucher that another holds, and no other sale picks it.
   claim if succeeds and (old draft).spares(holds, sale) { draft.spares(holds, sale) }
   claim if sale is not none and statement.action is not :count(_) {
@@ -211,6 +214,7 @@ fn comes_before(a: Row, b: Row, order: [(Size, Bool)]) -> Bool {
 }
 
 fn Target.insert(self, insertion: Insertion, edit draft: Draft) -> List<Row> {
+  claim if (old draft).restocks_nothing(@tables) { draft.restocks_nothing(@tables) }
   claim if (old draft).deletes_only_picked() { draft.deletes_only_picked() }
 
   claim if (old draft).spares(@holds, @sale) { draft.spares(@holds, @sale) }
@@ -248,6 +252,7 @@ fn Target.update(
   assignments: [Assignment],
   edit draft: Draft,
 ) -> List<Row> {
+  claim if (old draft).restocks_nothing(@tables) { draft.restocks_nothing(@tables) }
   claim if (old draft).deletes_only_picked() { draft.deletes_only_picked() }
 
   claim if succeeds
@@ -280,6 +285,7 @@ fn Target.update(
 }
 
 fn Target.delete(self, selection: Selection, edit draft: Draft) -> List<Row> {
+  claim if (old draft).restocks_nothing(@tables) { draft.restocks_nothing(@tables) }
   claim if (old draft).deletes_only_picked() { draft.deletes_only_picked() }
 
   claim if succeeds
@@ -301,6 +307,7 @@ fn Target.delete(self, selection: Selection, edit draft: Draft) -> List<Row> {
 }
 
 fn Target.put(self, row: Row, edit draft: Draft) {
+  claim if (old draft).restocks_nothing(@tables) { draft.restocks_nothing(@tables) }
   claim if (old draft).deletes_only_picked() { draft.deletes_only_picked() }
   claim if (old draft).spares(@holds, @sale)
       and row.get(@schema.key) is some(key)

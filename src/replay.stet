@@ -85,6 +85,7 @@ pub fn replay(steps: [Step], tables: Tables, holds: Holds, sale: Str) -> Replay 
   }
 
   claim if result is :matched(draft) { draft.has_one_voucher_at_most(tables) }
+  claim if result is :matched(draft) { draft.restocks_nothing(tables) }
 
   // It leaves the vouchers of other sales alone, and a holder picks none but its own.
   claim if result is :matched(draft) { respects_holds(draft, tables, holds, sale) }
@@ -112,6 +113,7 @@ pub fn replay(steps: [Step], tables: Tables, holds: Holds, sale: Str) -> Replay 
   for index, step in steps {
     invariant identical(replayed(steps[..index], tables, holds, sale), some(draft))
     invariant draft.has_one_voucher_at_most(tables)
+    invariant draft.restocks_nothing(tables)
     invariant respects_holds(draft, tables, holds, sale)
 
     now = rerun(step, tables, holds, sale, edit draft)

@@ -56,6 +56,13 @@ pub fn State.apply(edit self, event: Event) {
     tables.are_made(writes, old @tables, @tables)
   }
 
+  // A commit sells the keys that it deletes from marked tables, and nothing else sells one.
+  claim if succeeds and event is :changed(_, :commit(writes)) {
+    tables.are_sold(writes, old @tables, @tables)
+  } else {
+    tables.have_same_sold_keys(old @tables, @tables)
+  }
+
   // A table holds vouchers from the moment that it's marked, and only then.
   claim every name: Text {
     @tables.holds_vouchers(name) == ((old @tables).holds_vouchers(name) or event == :marked(name))

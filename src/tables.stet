@@ -51,6 +51,12 @@ pub fn Tables.has_sold(self, name: Str, key: SortKey) -> Bool {
   @by_name.get(name) is some(table) and table.sold.has(key)
 }
 
+pub spec fn have_same_sold_keys(before: Tables, after: Tables) -> Bool {
+  every name: Text {
+    every key: SortKey { after.has_sold(name, key) == before.has_sold(name, key) }
+  }
+}
+
 // The committed row that has this key, if there is one.
 pub spec fn Tables.row(self, name: Text, key: SortKey) -> Row? {
   (try @by_name.get(name)).rows.get(key)
@@ -98,11 +104,11 @@ pub spec fn are_made(writes: [Write], before: Tables, after: Tables) -> Bool {
 }
 
 pub fn Tables.apply(edit self, writes: [Write]) {
-  claim are_made(writes, old self, self)
+  claim are_made(writes, old self, self) and have_same_sold_keys(old self, self)
   claim every name: Text { @holds_vouchers(name) == (old self).holds_vouchers(name) }
 
   for done, write in writes {
-    invariant are_made(writes[..done], old self, self)
+    invariant are_made(writes[..done], old self, self) and have_same_sold_keys(old self, self)
     invariant every name: Text { @holds_vouchers(name) == (old self).holds_vouchers(name) }
 
     edit table = @by_name.get(write.table) else panic("tables are never dropped")
@@ -114,9 +120,27 @@ pub fn Tables.apply(edit self, writes: [Write]) {
   }
 }
 
-// Notes the keys that a sale's commit has sold, which are those that it deletes from marked tables.
+// The keys that the writes delete from marked tables have been added to those sold, and no others.
+pub spec fn are_sold(writes: [Write], before: Tables, after: Tables) -> Bool {
+  every name: Text {
+    every key: SortKey {
+      after.has_sold(name, key)
+        == (before.has_sold(name, key)
+          or before.holds_vouchers(name)
+            and any write in writes { write.is_at(name, key) and write.row is none })
+    }
+  }
+}
+
+// `writes` are those of a sale's commit.
 pub fn Tables.note_sold(edit self, writes: [Write]) {
-  for write in writes {
+  claim are_sold(writes, old self, self) and are_made([], old self, self)
+  claim every name: Text { @holds_vouchers(name) == (old self).holds_vouchers(name) }
+
+  for done, write in writes {
+    invariant are_sold(writes[..done], old self, self) and are_made([], old self, self)
+    invariant every name: Text { @holds_vouchers(name) == (old self).holds_vouchers(name) }
+
     if write.row is none and @holds_vouchers(write.table) {
       @by_name[write.table].sold.add(write.key.sort_key())
     }
@@ -125,6 +149,25 @@ pub fn Tables.note_sold(edit self, writes: [Write]) {
 
 spec fn loses_voucher(before: Tables, after: Tables, name: Text, key: SortKey) -> Bool {
   before.holds_vouchers(name) and before.row(name, key) is not none and after.row(name, key) is none
+}
+
+pub spec fn sell_each_lost_voucher(before: Tables, after: Tables) -> Bool {
+  every name: Text {
+    every key: SortKey {
+      if loses_voucher(before, after, name, key) { after.has_sold(name, key) }
+    }
+  }
+}
+
+// A sold key that had no row still has none.
+pub spec fn keep_sold_keys_out(before: Tables, after: Tables) -> Bool {
+  every name: Text {
+    every key: SortKey {
+      if before.has_sold(name, key) and before.row(name, key) is none {
+        after.row(name, key) is none
+      }
+    }
+  }
 }
 
 pub spec fn lose_at_most_one_voucher(before: Tables, after: Tables) -> Bool {
@@ -209,6 +252,19 @@ pub spec fn Draft.has_one_voucher_at_most(self, tables: Tables) -> Bool {
     if tables.holds_vouchers(name) {
       picked is :one(_)
         and every other, _ in @picked { other == name or not tables.holds_vouchers(other) }
+    }
+  }
+}
+
+// It has no row for a sold key, unless the table has one too.
+pub spec fn Draft.restocks_nothing(self, tables: Tables) -> Bool {
+  every name: Text {
+    every key: SortKey {
+      if tables.has_sold(name, key)
+          and @write_at(name, key) is some(write)
+          and write.row is not none {
+        tables.row(name, key) is not none
+      }
     }
   }
 }
@@ -365,6 +421,8 @@ pub fn Draft.scan<E>(
 }
 
 pub fn Draft.get(self, tables: Tables, name: Str, key: Value) -> Row? {
+  claim result == @row(name, key.sort_key(), tables.row(name, key.sort_key()))
+
   at = key.sort_key()
   if @by_table.get(name) is some(changes) and changes.get(at) is some(write) { return write.row }
   table = tables.by_name.get(name) else panic("tables are never dropped")
