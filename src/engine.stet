@@ -501,6 +501,8 @@ pub fn Engine.execute(
     }
   }
 
+  claim if fails Refusal.blocked(_) { (old @state.sales).standing(ticket) is :blocked }
+
   // A live attempt's statement is never refused. If it fails, the rest of the sale can't commit.
   claim if fails and (old @state.sales).standing(ticket) is :live {
     (executor.run_in_sale failed _ or Engine.inputs failed _)

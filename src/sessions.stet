@@ -258,6 +258,8 @@ fn Session.serve(edit self, request: Request, edit database: Engine) -> Reply {
 }
 
 fn Session.begin(edit self, name: Str, edit database: Engine) -> Reply {
+  claim if (old @connection) is none { @agrees_with(database) }
+
   @backlog.turn_to(name)
   opening = database.begin(name, @vendor)
   @backlog.forget(name)
@@ -266,6 +268,8 @@ fn Session.begin(edit self, name: Str, edit database: Engine) -> Reply {
 }
 
 fn Session.resume(edit self, name: Str, edit database: Engine) -> Reply {
+  claim if (old @connection) is none { @agrees_with(database) }
+
   @backlog.turn_to(name)
   if edit @progress.get(name) is some(place) { place.follow(database.sale(name).steps) }
   opening = database.resume(name, @vendor)
@@ -304,6 +308,12 @@ fn Session.execute(
     name = (old connection).ticket.sale
     @progress[name].position == (old @progress)[name].position + 1
   }
+
+  claim (fails Refusal.blocked(refused) and refused == (old connection).ticket)
+    == ((old database).state.sales.standing((old connection).ticket) is :blocked)
+
+  // Only an answer takes anything off the backlog.
+  claim if not (succeeds and result.is_ok) { identical(@backlog, old @backlog) }
 
   ticket = copy connection.ticket
 
