@@ -1,11 +1,7 @@
 # Notes
 
 ## Open questions about the spec
-- **Should `sequence` ever make a sequence give a number again,** as when a new book repeats an old
-  one's numbers? Read to the letter, the ticket would, but rule 7 forbids it and is kept. So an N that
-  the sequence has already given is refused with `error: NAME has already given N`. Any other N is
-  accepted, even below those given, and if the count then comes to numbers that were given, it passes
-  over them without a word. A book that repeats numbers needs a sequence with another name.
+None.
 
 ## Rules that must always hold
 1. One sale never issues two vouchers, however often it is interrupted. A sale that commits after a

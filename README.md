@@ -117,7 +117,7 @@ when a load takes its keys from `next()` or `uuid()`.
 5001`. N is from 1 to 1000000000000. The latest setting stands, even if it's lower, and open sales keep
 the numbers that they have. But **no number is ever given twice:** an N that has been given is refused
 with `error: receipts has already given 5001`, and a sequence that counts up to numbers which it has
-given passes over them.
+given passes over them. A book that repeats an old one's numbers needs a sequence with another name.
 
 **If a run is killed, run its script again.** After `begin`, statements that are already in the
 sale's record are answered from it, and aren't run twice. But once an attempt is blocked, as when another
@@ -279,5 +279,5 @@ A sale's *record* is its statements so far, with their generated values and thei
 The journal's checksums are checked as it's read. A run panics if an index or a sum that isn't proved
 safe is out of range, if a recorded statement no longer parses, or if an attempt that has sent its
 commit is asked to record a statement or send another. It also checks that a voucher is free as a
-statement takes the hold. A forged record with a good checksum can make it panic too, as by creating a
-table twice.
+statement takes the hold, and that lost statements are answered in their order. A forged record with a
+good checksum can make it panic too, as by creating a table twice.
