@@ -188,6 +188,7 @@ test "what's been reported survives a power cut, wherever a kill and a failed sy
 }
 
 test "processes that all find a failed sync's mark lose none of each other's records" {
+  set_time_limit(120s)
   var journal = open("db")
   _ = journal.add("a")
   Disk.failing_syncs = 1

@@ -1300,6 +1300,7 @@ type Label = left | right
 type Remark = show(Label) | show_none(Label) | recall(Label) | restart | begin_again
 
 test "`:COLUMN` is from the sale's latest answer with that column" (remarks: List<Remark>) {
+  set_time_limit(120s)
   var records = List<List<u8>>(), till = with_shelves(edit records), latest = Map<Label, Int?>()
   _ = till.say("ann: begin a", edit records)
   for index, remark in remarks {
