@@ -24,7 +24,7 @@ Each holds across runs, kills and power cuts.
 9. A key that a sale has sold never comes back into its table.
 10. A sequence never gives the same number twice, however it's set.
 11. No part of an unfinished line is ever carried out.
-12. Damage that has an intact record after it never erases a sale.
+12. Damage to the journal that has an intact entry after it never erases a sale.
 
 ## Other rules
 
@@ -37,8 +37,7 @@ Each holds across runs, kills and power cuts.
 - A statement in a sale sees the latest committed rows, under the sale's own changes.
 
 **Replays**
-- Only what the vendor was shown is compared. A change with no `returning` answers with a count, so
-  its replay may change other rows, or start from other values, and still match.
+- Only what the vendor was shown is compared, so a replay may change other rows and still match.
 - A statement that fails in a replay counts as an answer that differs.
 - Once an answer has differed, `resume` reports the same difference, even if the data changes back.
 - A replay counts the rows that it picks itself. Unless the sale holds a voucher, they may not be those
@@ -84,17 +83,16 @@ Each holds across runs, kills and power cuts.
 **Turns**
 - A run whose turn has come may go on for 2 ms, so several quick lines can pass a waiting one.
 - A run that's suspended while it waits is passed over within 0.4 s, and has its place back when it
-  wakes. One that's suspended in its turn stops the others, which say so after 10 s.
+  wakes. Runs that wait behind one that's suspended in its turn say so after 10 s.
 - A run that can't open or lock DATABASE/queue takes its turns in no order.
 
 **The journal**
-- A run stops if its journal is replaced or cut short. But if that's done between runs, as by
-  restoring a backup, later sales are forgotten and could be issued again.
-- A record is intact if it has its seal, as each does before its line is answered. Bytes that are added
-  to the last record or lost from it are refused as damage too, so long as its seal is there. If the last
-  record has no seal yet, and whole seals were lost just before it, it passes for a torn write.
+- A run stops if its journal is replaced or cut short while it's under way.
+- An entry is intact if it has its seal, as each does before its line is answered. Bytes that are added
+  to the last entry or lost from it are refused as damage too, so long as its seal is there. If the last
+  entry has no seal yet, and whole seals were lost just before it, it passes for a torn write.
 - A run reports a cut of the journal just before it makes it, so if it's killed in between, the next
-  run reports the same bytes. A torn seal is cut and reported too, though its record is kept.
+  run reports the same bytes. A torn seal is cut and reported too, though its entry is kept.
 - A run whose sync fails takes back what it had just added, reports that cut too, and stops with 3.
   If a write fails partway, the part that was written is taken back with only the write's own error,
   since its size isn't known. Nobody had been told of those bytes.

@@ -171,6 +171,22 @@ test "the example prints what its .out file says" with scenarios {
   })
 }
 
+const readme: [u8] = embed "../README.md"
+
+test "each run in README.md prints the block that follows it" with scenarios {
+  paragraphs = readme.utf8_lossy().split_text("\n\n").map(paragraph => "\n{paragraph}\n")
+  blocks = paragraphs
+    .filter(paragraph => paragraph.starts_with("\n    "))
+    .map(block => "{block.replace("\n    ", "\n")[1..]}")
+  scenarios.run(main, autostart: false, () => {
+    for run in 0..2 {
+      typed = blocks[2 * run].strip_prefix("tmp/main tmp/shop <<'END'\n")?.strip_suffix("END\n")
+      expect run_command("tmp/shop", input: typed else panic("it's a run"))
+        == CommandResult { stdout: blocks[2 * run + 1] }
+    }
+  })
+}
+
 test "a resumed sale can't take a second voucher by spelling its change another way"
     with scenarios {
   with_stock(() => {
