@@ -17,6 +17,51 @@ const report = "select * from stock\nselect * from issued\n"
 // Ends the script's last line, and runs it.
 fn vend(script: Str) -> CommandResult { run_command("db", input: "{script}\n") }
 
+// A line that starts with `> ` is the script's, and the rest are what it should print.
+fn expect_run(exit_code: u8, transcript: Str) {
+  var script = "", stdout = ""
+  for line in transcript.lines() {
+    if line.strip_prefix("> ") is some(sent) {
+      script.add("{sent}\n")
+    } else {
+      stdout.add("{line}\n")
+    }
+  }
+
+  expect run_command("db", input: script) == CommandResult { exit_code, stdout }
+}
+
+// Sends an open run some lines, and returns its replies.
+fn ask(run: scenarios.HostProcess, lines: Str) -> Text {
+  start = run.stdout().size
+  run.type_text("{lines}\n")
+  wait(1s)
+  "{run.stdout()[start..]}"
+}
+
+fn cut_warning(count: Int) -> Text { "vend: cut {count} bytes off the end of the journal\n" }
+
+// Ends an open run's input, and returns its exit code.
+fn finish(run: scenarios.HostProcess) -> Int? {
+  run.close_input()
+  run.wait_for_exit(1m)
+}
+
+fn damage_report(offset: Int) -> CommandResult {
+  CommandResult { exit_code: 3, stderr: "vend: the journal is damaged at byte {offset}\n" }
+}
+
+// Runs the scene on a machine that has the program, and no database yet.
+fn with_machine(scene: fn()) { scenarios.run(main, autostart: false, scene) }
+
+// Runs the scene on a database that an older version wrote.
+fn with_old_journal(hex: Str, scene: fn()) {
+  with_machine(() => {
+    write_file("db/journal", codec.from_hex(hex.replace("\n", "")) else panic("it's hex"))
+    scene()
+  })
+}
+
 fn journal_bytes() -> List<u8> { read_file_bytes("db/journal") else panic("it was set up") }
 
 // Runs the scene on a machine whose database has three vouchers in stock.
@@ -65,8 +110,7 @@ test "a damaged journal stops the script" with scenarios {
     var bytes = journal_bytes()
     bytes[30] ^= 1
     write_file("db/journal", bytes)
-    expect run_command("db report")
-      == CommandResult { exit_code: 3, stderr: "vend: the journal is damaged at byte 15\n" }
+    expect run_command("db report") == damage_report(15)
   })
 }
 
@@ -77,8 +121,8 @@ test "whatever fails, a statement happens whole or not at all" with scenarios {
 }
 
 test "two runs that create a database at once take turns" with scenarios {
-  create = "create table t (k int primary key)\n"
-  scenarios.run(main, autostart: false, files: [("create", create)], () => {
+  with_machine(() => {
+    write_file("create", "create table t (k int primary key)\n")
     check_concurrent("db create", "db create", reads: ["db create"])
   })
 }
@@ -150,14 +194,12 @@ test "a run that was taken for dead can't commit after another has resumed its s
     with scenarios {
   with_stock(() => {
     stalled = start_command("db")
-    stalled.type_text("ann: begin a\nann: delete from stock limit 1\n")
-    wait(1s)
+    _ = ask(stalled, "ann: begin a\nann: delete from stock limit 1")
     expect vend("ann: resume a\nann: commit").exit_code == 0
 
-    stalled.type_text("ann: commit\nselect count(*) from stock\n")
-    stalled.close_input()
-    expect stalled.wait_for_exit(1m) == 1
-    expect stalled.stdout().ends_with("ann: error: a attempt 1 is blocked\n1 row\n  count=2\n")
+    expect ask(stalled, "ann: commit\nselect count(*) from stock")
+      == "ann: error: a attempt 1 is blocked\n1 row\n  count=2\n"
+    expect finish(stalled) == 1
   })
 }
 
@@ -165,7 +207,7 @@ const example: [u8] = embed "../examples/interrupted.vend"
 const example_output: [u8] = embed "../examples/interrupted.out"
 
 test "the example prints what its .out file says" with scenarios {
-  scenarios.run(main, autostart: false, () => {
+  with_machine(() => {
     expect run_command("db", input: example)
       == CommandResult { exit_code: 1, stdout: example_output.utf8_lossy() }
   })
@@ -178,7 +220,7 @@ test "each run in README.md prints the block that follows it" with scenarios {
   blocks = paragraphs
     .filter(paragraph => paragraph.starts_with("\n    "))
     .map(block => "{block.replace("\n    ", "\n")[1..]}")
-  scenarios.run(main, autostart: false, () => {
+  with_machine(() => {
     for run in 0..2 {
       typed = blocks[2 * run].strip_prefix("tmp/main tmp/shop <<'END'\n")?.strip_suffix("END\n")
       expect run_command("tmp/shop", input: typed else panic("it's a run"))
@@ -223,10 +265,9 @@ test "whatever fails, a number that was shown is never given again" with scenari
 test "a run stops if its journal is replaced, and another won't use a foreign file" with scenarios {
   with_stock(() => {
     running = start_command("db")
-    running.type_text("ann: begin a\n")
-    wait(1s)
+    _ = ask(running, "ann: begin a")
     write_file("db/journal", "Dear diary")
-    running.type_text("ann: commit\n")
+    _ = ask(running, "ann: commit")
     expect running.wait_for_exit(1m) == 3
     expect running.stdout() == "ann: a attempt 1 began\n"
     expect run_command("db report") == CommandResult {
@@ -239,12 +280,12 @@ test "a run stops if its journal is replaced, and another won't use a foreign fi
 test "a resumed script that's run again doesn't pick a second voucher" with scenarios {
   with_stock(() => {
     pick = "ann: select * from stock limit 1\nann: delete from stock where serial = :serial"
-    finish = "ann: insert into issued values ('s1', :serial)\nann: commit"
+    ending = "ann: insert into issued values ('s1', :serial)\nann: commit"
     _ = vend("ann: begin s1")
     _ = vend("ann: resume s1\n{pick}")
-    again = vend("ann: resume s1\n{pick}\n{finish}")
+    again = vend("ann: resume s1\n{pick}\n{ending}")
 
-    recovery = each("ann: resume s1\n{finish}", "ann: begin s1\n{pick}\n{finish}")
+    recovery = each("ann: resume s1\n{ending}", "ann: begin s1\n{pick}\n{ending}")
     expect vend(recovery).exit_code == 0
     expect run_command("db report").stdout
       == "2 rows\n  serial=2 pin='2222'\n  serial=3 pin='3333'\n1 row\n  sale='s1' serial=1\n"
@@ -254,7 +295,7 @@ test "a resumed script that's run again doesn't pick a second voucher" with scen
 
 // Written before tables could be marked. The stock had four vouchers. Sale a took two and
 // committed, and sale b is open with the other two.
-const old_journal = """
+const journal_without_marks = """
   76656e64206a6f75726e616c20310a28000000000000006198cf4c815cf161c1564583df308f9079a04573746f636ba1
   03df30503b2a3f4673657269616cc0b7eb0100ff7365616c6564ff43000000000000004b000000000000006c3c949981
   5cf161c1ff09a403755979a043d161c1b7eb01c1b7eb014573746f636b61c1b7eb02c1b7eb024573746f636b61c1b7eb
@@ -269,8 +310,7 @@ const old_journal = """
   """
 
 test "a database from before there were marks still opens, and can be marked" with scenarios {
-  scenarios.run(main, autostart: false, () => {
-    write_file("db/journal", codec.from_hex(old_journal.replace("\n", "")) else panic("it's hex"))
+  with_old_journal(journal_without_marks, () => {
     expect vend("vouchers stock\nselect * from stock")
       == CommandResult { stdout: "stock holds vouchers\n2 rows\n  serial=3\n  serial=4\n" }
 
@@ -293,7 +333,7 @@ test "a database from before there were marks still opens, and can be marked" wi
 }
 
 fn with_priced_stock(scene: fn()) {
-  scenarios.run(main, autostart: false, () => {
+  with_machine(() => {
     expect_run(0, """
       > create table stock (serial int primary key, pin text not null, amount int)
       created stock
@@ -309,20 +349,6 @@ fn with_marked_stock(scene: fn()) {
     expect vend("vouchers stock") == CommandResult { stdout: "stock holds vouchers\n" }
     scene()
   })
-}
-
-// A line that starts with `> ` is the script's, and the rest are what it should print.
-fn expect_run(exit_code: u8, transcript: Str) {
-  var script = "", stdout = ""
-  for line in transcript.lines() {
-    if line.strip_prefix("> ") is some(sent) {
-      script.add("{sent}\n")
-    } else {
-      stdout.add("{line}\n")
-    }
-  }
-
-  expect run_command("db", input: script) == CommandResult { exit_code, stdout }
 }
 
 test "an interrupted sale can't take a second voucher, in the same run or a new one"
@@ -501,15 +527,12 @@ test "a replay that picks a second voucher differs, though the sale had picked o
 test "a mark binds a run that's in the middle of a sale" with scenarios {
   with_stock(() => {
     till = start_command("db")
-    till.type_text("ann: begin a\nann: select pin from stock limit 1\n")
-    wait(1s)
+    expect ask(till, "ann: begin a\nann: select pin from stock limit 1").ends_with("pin='1111'\n")
     expect vend("vouchers stock").exit_code == 0
 
-    till.type_text("ann: delete from stock where serial = 2 returning pin\n")
-    till.close_input()
-    expect till.wait_for_exit(1m) == 1
-    expect till.stdout()
-      .ends_with("pin='1111'\nann: a attempt 1 did not commit: a sale can take only one voucher\n")
+    expect ask(till, "ann: delete from stock where serial = 2 returning pin")
+      == "ann: a attempt 1 did not commit: a sale can take only one voucher\n"
+    expect finish(till) == 1
   })
 }
 
@@ -535,7 +558,7 @@ test "the refusal of a repeat comes before that of a second voucher" with scenar
 }
 
 test "a delete that's cut off before its `where` doesn't empty the stock" with scenarios {
-  scenarios.run(main, autostart: false, () => {
+  with_machine(() => {
     script = """
       create table stock (serial int primary key, pin text not null, amount int)
       insert into stock values (1, '1111', 20), (2, '2222', 20), (3, '3333', 50)
@@ -565,7 +588,7 @@ test "wherever a script is cut off, just its finished lines are carried out" wit
   ]
   (done, is_file) = (each(0..lines.size), each(false, true))
   finished = lines[..done].join("")
-  scenarios.run(main, autostart: false, () => {
+  with_machine(() => {
     whole = run_command("whole", input: finished)
     expect whole.exit_code == 0 and whole.stdout.is_empty() == (done == 0)
 
@@ -603,7 +626,7 @@ test "a run that forgets a commit at the journal's end says what it cut off" wit
     write_file("db/journal", bytes)
 
     stdout = "1 row\n  count=3\n"
-    stderr = "vend: cut {bytes.size - before.size} bytes off the end of the journal\n"
+    stderr = cut_warning(bytes.size - before.size)
     expect vend("select count(*) from stock") == CommandResult { stdout, stderr }
     expect vend("select count(*) from stock") == CommandResult { stdout }
   })
@@ -611,19 +634,13 @@ test "a run that forgets a commit at the journal's end says what it cut off" wit
 
 test "a run goes on after it has cut the journal, and ignores an unfinished comment"
     with scenarios {
-  files: List<(Str, [u8])> = [
-    ("db/journal", "vend journal 1\nxxxxxxxx"),
-    ("script", "select 1 as x\n-- the end"),
-  ]
-  scenarios.run(main, autostart: false, files: files, () => {
-    expect run_command("db script") == CommandResult {
-      stdout: "1 row\n  x=1\n",
-      stderr: "vend: cut 8 bytes off the end of the journal\n",
-    }
+  with_machine(() => {
+    write_file("db/journal", "vend journal 1\nxxxxxxxx")
+    write_file("script", "select 1 as x\n-- the end")
+    expect run_command("db script")
+      == CommandResult { stdout: "1 row\n  x=1\n", stderr: cut_warning(8) }
   })
 }
-
-fn cut_warning(count: Int) -> Text { "vend: cut {count} bytes off the end of the journal\n" }
 
 test "however much of the last record is lost, a run says just what it cut" with scenarios {
   set_time_limit(120s)
@@ -665,12 +682,10 @@ test "whatever fails, a torn end doesn't vanish in silence" with scenarios {
 test "a run that's under way says when it cuts off another's torn write" with scenarios {
   with_stock(() => {
     running = start_command("db")
-    running.type_text("ann: begin a\n")
-    wait(1s)
+    _ = ask(running, "ann: begin a")
     scenarios.main_host().edit_disk(disk => disk.files["db/journal"].extend("torn"))
-    running.type_text("ann: commit\n")
-    running.close_input()
-    expect running.wait_for_exit(1m) == 0
+    _ = ask(running, "ann: commit")
+    expect finish(running) == 0
     expect running.stderr() == cut_warning(4)
   })
 }
@@ -1006,7 +1021,7 @@ test "a replay that differs frees the voucher, and a hold binds from the first s
 }
 
 test "outside a sale, a held voucher can be seen, but not changed or removed" with scenarios {
-  scenarios.run(main, autostart: false, () => {
+  with_machine(() => {
     expect_run(1, """
       > create table cards (code text primary key, pin text, sold text)
       created cards
@@ -1066,8 +1081,8 @@ test "whatever fails, a voucher that was shown is still held after a power cut" 
       .contains(if is_held { "2222" } else { "1111" })
 
     // The hold and the answer are kept or lost together.
-    finish = vend("ann: begin a\nann: delete from stock limit 1 returning pin\nann: commit")
-    expect finish.exit_code == 0 and finish.stdout.contains("1 answer matched") == is_held
+    again = vend("ann: begin a\nann: delete from stock limit 1 returning pin\nann: commit")
+    expect again.exit_code == 0 and again.stdout.contains("1 answer matched") == is_held
   })
 }
 
@@ -1096,11 +1111,7 @@ test "tills that pick at the same time are each given a voucher of their own" wi
       wait(1s)
     }
 
-    for till in tills {
-      till.close_input()
-      expect till.wait_for_exit(1m) == 0
-    }
-
+    for till in tills { expect finish(till) == 0 }
     expect vend("select count(*) from stock\nselect serial from issued order by serial").stdout
       == "1 row\n  count=0\n3 rows\n  serial=1\n  serial=2\n  serial=3\n"
   })
@@ -1123,9 +1134,7 @@ const journal_without_holds = """
   """
 
 test "a sale from before there were holds has none until it's resumed" with scenarios {
-  scenarios.run(main, autostart: false, () => {
-    hex = journal_without_holds.replace("\n", "")
-    write_file("db/journal", codec.from_hex(hex) else panic("it's hex"))
+  with_old_journal(journal_without_holds, () => {
     expect_run(1, """
       > sales
       2 rows
@@ -1151,7 +1160,7 @@ test "a sale from before there were holds has none until it's resumed" with scen
 }
 
 test "a sequence goes on from where it's set, in this run and the next" with scenarios {
-  scenarios.run(main, autostart: false, () => {
+  with_machine(() => {
     expect_run(0, """
       > sequence receipts 5001
       receipts goes on from 5001
@@ -1185,7 +1194,7 @@ test "a sequence goes on from where it's set, in this run and the next" with sce
 }
 
 test "of two settings, the later one stands" with scenarios {
-  scenarios.run(main, autostart: false, () => {
+  with_machine(() => {
     expect_run(0, """
       > select next(receipts) as n
       1 row
@@ -1204,7 +1213,7 @@ test "of two settings, the later one stands" with scenarios {
 }
 
 test "a sale that's open when a sequence is set keeps its number" with scenarios {
-  scenarios.run(main, autostart: false, () => {
+  with_machine(() => {
     expect_run(0, """
       > create table stock (serial int primary key, pin text not null)
       created stock
@@ -1259,7 +1268,7 @@ test "a sale that's open when a sequence is set keeps its number" with scenarios
 
 test "a setting needs a number from 1 to a trillion, though a sequence counts on past that"
     with scenarios {
-  scenarios.run(main, autostart: false, () => {
+  with_machine(() => {
     expect_run(1, """
       > sequence receipts 1
       receipts goes on from 1
@@ -1296,7 +1305,7 @@ test "a setting needs a number from 1 to a trillion, though a sequence counts on
 }
 
 test "`sequence` is a good name, but no vendor can send that line" with scenarios {
-  scenarios.run(main, autostart: false, () => {
+  with_machine(() => {
     expect_run(0, """
       > create table sequence (sequence int primary key)
       created sequence
@@ -1341,7 +1350,7 @@ test "a number that has been given can't be set, whatever became of it" with sce
 }
 
 test "a mistyped setting can be mended after a sale has drawn from it" with scenarios {
-  scenarios.run(main, autostart: false, () => {
+  with_machine(() => {
     expect_run(0, """
       > sequence receipts 53
       receipts goes on from 53
@@ -1383,13 +1392,11 @@ test "whatever fails, a setting that was answered still stands after a power cut
 test "a setting binds a run that's in the middle of a sale" with scenarios {
   with_stock(() => {
     till = start_command("db")
-    till.type_text("ann: begin a\nann: insert into issued values ('a', next(receipts))\n")
-    wait(1s)
+    _ = ask(till, "ann: begin a\nann: insert into issued values ('a', next(receipts))")
     expect vend("sequence receipts 5001").exit_code == 0
 
-    till.type_text("ann: insert into issued values ('b', next(receipts))\nann: commit delayed\n")
-    till.close_input()
-    expect till.wait_for_exit(1m) == 0
+    _ = ask(till, "ann: insert into issued values ('b', next(receipts))\nann: commit delayed")
+    expect finish(till) == 0
     expect vend("sequence receipts 301\ndeliver a 1").exit_code == 0
     expect vend("select serial from issued").stdout == "2 rows\n  serial=1\n  serial=5001\n"
   })
@@ -1413,9 +1420,7 @@ const journal_without_settings = """
   """
 
 test "a database from before there were settings knows which numbers it has given" with scenarios {
-  scenarios.run(main, autostart: false, () => {
-    hex = journal_without_settings.replace("\n", "")
-    write_file("db/journal", codec.from_hex(hex) else panic("it's hex"))
+  with_old_journal(journal_without_settings, () => {
     expect_run(1, """
       > sequence receipts 2
       error: receipts has already given 2
@@ -1435,7 +1440,7 @@ test "a database from before there were settings knows which numbers it has give
 
 // Makes the database of README.md's first example.
 fn with_shop(scene: fn()) {
-  scenarios.run(main, autostart: false, () => {
+  with_machine(() => {
     expect_run(0, """
       > create table stock (serial int primary key, pin text not null)
       created stock
@@ -1464,8 +1469,7 @@ test "a PIN that's made longer in the file doesn't erase the sale after it" with
     edited = journal_bytes().replace("333", "3333")
     write_file("db/journal", edited)
 
-    expect vend("sales")
-      == CommandResult { exit_code: 3, stderr: "vend: the journal is damaged at byte {start}\n" }
+    expect vend("sales") == damage_report(start)
     expect journal_bytes() == edited
   })
 }
@@ -1506,7 +1510,7 @@ test "a torn write is still cut off if its numbers spell a seal's marker" with s
 }
 
 test "a load that's run again doesn't put a sold voucher back" with scenarios {
-  scenarios.run(main, autostart: false, () => {
+  with_machine(() => {
     expect_run(0, """
       > create table stock (serial int primary key, pin text not null)
       created stock
@@ -1559,7 +1563,7 @@ test "a load that's run again doesn't put a sold voucher back" with scenarios {
 }
 
 test "a key is sold from its own table, even if its sale had inserted it" with scenarios {
-  scenarios.run(main, autostart: false, () => {
+  with_machine(() => {
     expect_run(1, """
       > create table cards (code text primary key, pin text)
       created cards
@@ -1604,7 +1608,7 @@ test "a key is sold from its own table, even if its sale had inserted it" with s
 }
 
 test "only a commit that leaves a marked table without the row sells its key" with scenarios {
-  scenarios.run(main, autostart: false, () => {
+  with_machine(() => {
     expect_run(0, """
       > create table stock (serial int primary key, pin text not null)
       created stock
@@ -1657,7 +1661,7 @@ test "only a commit that leaves a marked table without the row sells its key" wi
 }
 
 test "a replay can't insert a key that was sold meanwhile" with scenarios {
-  scenarios.run(main, autostart: false, () => {
+  with_machine(() => {
     expect_run(1, """
       > create table stock (serial int primary key, pin text not null)
       created stock
@@ -1715,9 +1719,7 @@ const journal_with_restock = """
 
 test "an older database's sales count, and a row that's already back stays until it's removed"
     with scenarios {
-  scenarios.run(main, autostart: false, () => {
-    hex = journal_with_restock.replace("\n", "")
-    write_file("db/journal", codec.from_hex(hex) else panic("it's hex"))
+  with_old_journal(journal_with_restock, () => {
     expect_run(1, """
       > select * from stock
       1 row
@@ -1781,14 +1783,6 @@ fn with_second_run(scene: fn(scenarios.HostProcess)) {
   })
 }
 
-// Sends an open run a line, and returns its reply.
-fn ask(run: scenarios.HostProcess, line: Str) -> Text {
-  start = run.stdout().size
-  run.type_text("{line}\n")
-  wait(1s)
-  "{run.stdout()[start..]}"
-}
-
 test "a blocked attempt isn't shown the PIN that another vendor has sold" with scenarios {
   with_second_run(second => {
     ending = each("abandon s1 2", "ann: resume s1\nann: rollback")
@@ -1827,7 +1821,7 @@ test "a blocked run that begins again is answered from the record of the commit"
 }
 
 test "a batch goes on in a new run, which can't repeat a line of it" with scenarios {
-  scenarios.run(main, autostart: false, () => {
+  with_machine(() => {
     expect_run(0, """
       > create table stock (serial int primary key, pin text not null)
       created stock
