@@ -5,15 +5,6 @@ import server/scenarios {
   start_command, wait, write_file,
 }
 
-const setup = """
-  create table stock (serial int primary key, pin text not null)
-  create table issued (sale text primary key, serial int not null)
-  insert into stock values (1, '1111'), (2, '2222'), (3, '3333')
-
-  """
-
-const report = "select * from stock\nselect * from issued\n"
-
 // Ends the script's last line, and runs it.
 fn vend(script: Str) -> CommandResult { run_command("db", input: "{script}\n") }
 
@@ -62,28 +53,68 @@ fn with_old_journal(hex: Str, scene: fn()) {
   })
 }
 
-fn journal_bytes() -> List<u8> { read_file_bytes("db/journal") else panic("it was set up") }
+// Runs the scene on a database with the tables of a shop. `db report` prints them both.
+fn with_shop(is_stocked: Bool = true, is_marked: Bool = true, scene: fn()) {
+  with_machine(() => {
+    write_file("report", "select * from stock\nselect * from issued\n")
+    expect_run(0, """
+      > create table stock (serial int primary key, pin text not null, amount int)
+      created stock
+      > create table issued (sale text primary key, receipt int, pin text)
+      created issued
+      """)
 
-// Runs the scene on a machine whose database has three vouchers in stock.
-fn with_stock(scene: fn()) {
-  scenarios.run(main, autostart: false, files: [("setup", setup), ("report", report)], () => {
-    expect run_command("db setup")
-      == CommandResult { stdout: "created stock\ncreated issued\n3 rows\n" }
+    if is_stocked {
+      expect vend("insert into stock values (1, '1111', 20), (2, '2222', 20), (3, '3333', 50)")
+        == CommandResult { stdout: "3 rows\n" }
+    }
+
+    if is_marked {
+      expect vend("vouchers stock") == CommandResult { stdout: "stock holds vouchers\n" }
+    }
+
     scene()
   })
 }
 
+const take_pin = "delete from stock limit 1 returning pin"
+
+// Where a sale's script stops.
+type Stage = picked | commit_delayed | committed
+
+// The script of a sale in that shop.
+fn sale(name: Str, until: Stage = :committed, vendor: Str = "ann") -> Text {
+  var requests: List<Text> = ["begin {name}", take_pin]
+  if until is not :picked {
+    requests.push("insert into issued values ('{name}', next(receipts), :pin)")
+    requests.push(if until is :commit_delayed { "commit delayed" } else { "commit" })
+  }
+
+  requests.map(request => "{vendor}: {request}").join("\n")
+}
+
+const report_after_s1 = """
+  2 rows
+    serial=2 pin='2222' amount=20
+    serial=3 pin='3333' amount=50
+  1 row
+    sale='s1' receipt=1 pin='1111'
+
+  """
+
+fn journal_bytes() -> List<u8> { read_file_bytes("db/journal") else panic("it was set up") }
+
 test "what one run saves, the next one sees" with scenarios {
-  with_stock(() => {
+  with_shop(is_marked: false, () => {
     expect vend("delete from stock where serial = 2").exit_code == 0
-    expect run_command("db report")
-      == CommandResult { stdout: "2 rows\n  serial=1 pin='1111'\n  serial=3 pin='3333'\n0 rows\n" }
+    stdout = "2 rows\n  serial=1 pin='1111' amount=20\n  serial=3 pin='3333' amount=50\n0 rows\n"
+    expect run_command("db report") == CommandResult { stdout }
   })
 }
 
 test "a statement that fails changes nothing, and the script goes on" with scenarios {
-  with_stock(() => {
-    expect vend("insert into stock values (4, 'a'), (1, 'b')\nselect count(*) from stock")
+  with_shop(is_marked: false, () => {
+    expect vend("insert into stock values (4, 'a', 0), (1, 'b', 0)\nselect count(*) from stock")
       == CommandResult {
         exit_code: 1,
         stdout: "error: stock already has the key 1\n1 row\n  count=3\n",
@@ -95,7 +126,7 @@ test "a statement that fails changes nothing, and the script goes on" with scena
 }
 
 test "a line that can't be read stops the script" with scenarios {
-  with_stock(() => {
+  with_shop(is_marked: false, () => {
     expect vend("\nselct 1\ndelete from stock")
       == CommandResult { exit_code: 2, stderr: "vend: line 2: expected a statement\n" }
     expect run_command("db", input: [0xff, '\n'])
@@ -106,7 +137,7 @@ test "a line that can't be read stops the script" with scenarios {
 }
 
 test "a damaged journal stops the script" with scenarios {
-  with_stock(() => {
+  with_shop(is_marked: false, () => {
     var bytes = journal_bytes()
     bytes[30] ^= 1
     write_file("db/journal", bytes)
@@ -115,7 +146,7 @@ test "a damaged journal stops the script" with scenarios {
 }
 
 test "whatever fails, a statement happens whole or not at all" with scenarios {
-  with_stock(() => {
+  with_shop(is_marked: false, () => {
     check_all_or_nothing("db", input: "delete from stock where serial < 3\n", reads: ["db report"])
   })
 }
@@ -128,7 +159,7 @@ test "two runs that create a database at once take turns" with scenarios {
 }
 
 test "a sale that's resumed later commits the time and the id that its client saw" with scenarios {
-  with_stock(() => {
+  with_shop(is_marked: false, () => {
     _ = vend("create table receipts (id text primary key, at int)")
     insert = "insert into receipts values (uuid(), now()) returning *"
     seen = vend("ann: begin a\nann: {insert}").stdout.lines()[2]
@@ -141,60 +172,50 @@ test "a sale that's resumed later commits the time and the id that its client sa
   })
 }
 
-fn sale(vendor: Str) -> Text {
-  """
-    {vendor}: begin {vendor}-1
-    {vendor}: delete from stock limit 1 returning serial
-    {vendor}: insert into issued values ('{vendor}-1', :serial)
-    {vendor}: commit
-    """
-}
-
 test "whatever fails, a sale happens whole or not at all, and a second run finishes it"
     with scenarios {
   set_time_limit(120s)
-  with_stock(() => check_all_or_nothing("db", input: "{sale("ann")}\n", reads: ["db report"]))
+  with_shop(is_marked: false, () => check_all_or_nothing("db", input: "{sale("s1")}\n", reads: [
+    "db report",
+  ]))
 }
 
 test "whatever fails, what a client has been told stays true" with scenarios {
   set_time_limit(120s)
-  with_stock(() => {
-    _ = vend("{sale("ann")} delayed")
-    told = simulate(() => vend("ann: resume ann-1\nann: commit")).stdout
+  with_shop(is_marked: false, () => {
+    _ = vend(sale("s1", until: :commit_delayed))
+    told = simulate(() => vend("ann: resume s1\nann: commit")).stdout
     power_loss()
 
-    late = vend("deliver ann-1 1").stdout
-    if told.contains("attempt 1 is blocked") {
-      expect late == "error: ann-1 attempt 1 is blocked\n"
-    }
+    late = vend("deliver s1 1").stdout
+    if told.contains("attempt 1 is blocked") { expect late == "error: s1 attempt 1 is blocked\n" }
 
-    settled = vend("ann: resume ann-1\nann: commit")
+    settled = vend("ann: resume s1\nann: commit")
     if told.contains("committed") { expect settled.stdout.contains("attempt 2 had committed") }
     expect settled.exit_code == 0
-    expect run_command("db report").stdout
-      == "2 rows\n  serial=2 pin='2222'\n  serial=3 pin='3333'\n1 row\n  sale='ann-1' serial=1\n"
+    expect run_command("db report").stdout == report_after_s1
   })
 }
 
 test "a delayed commit that races a resume is either found or blocked" with scenarios {
   set_time_limit(120s)
-  with_stock(() => {
-    _ = vend("{sale("ann")} delayed")
+  with_shop(is_marked: false, () => {
+    _ = vend(sale("s1", until: :commit_delayed))
     check_concurrent(
       "db",
       "db",
       reads: ["db report"],
-      first_input: "ann: resume ann-1\n",
-      second_input: "deliver ann-1 1\n",
+      first_input: "ann: resume s1\n",
+      second_input: "deliver s1 1\n",
     )
   })
 }
 
 test "a run that was taken for dead can't commit after another has resumed its sale"
     with scenarios {
-  with_stock(() => {
+  with_shop(is_marked: false, () => {
     stalled = start_command("db")
-    _ = ask(stalled, "ann: begin a\nann: delete from stock limit 1")
+    _ = ask(stalled, sale("a", until: :picked))
     expect vend("ann: resume a\nann: commit").exit_code == 0
 
     expect ask(stalled, "ann: commit\nselect count(*) from stock")
@@ -231,8 +252,8 @@ test "each run in README.md prints the block that follows it" with scenarios {
 
 test "a resumed sale can't take a second voucher by spelling its change another way"
     with scenarios {
-  with_stock(() => {
-    _ = vend("ann: begin s1\nann: delete from stock limit 1 returning pin")
+  with_shop(is_marked: false, () => {
+    _ = vend(sale("s1", until: :picked))
     for again in [
       "DELETE from stock limit 1 returning pin",
       "delete  from Stock limit 01 returning PIN;",
@@ -253,7 +274,7 @@ test "a resumed sale can't take a second voucher by spelling its change another 
 
 test "whatever fails, a number that was shown is never given again" with scenarios {
   set_time_limit(120s)
-  with_stock(() => {
+  with_shop(is_marked: false, () => {
     draw = "select next(receipts) as n"
     told = simulate(() => vend("{draw}\nann: begin a\nann: {draw}")).stdout
     power_loss()
@@ -263,7 +284,7 @@ test "whatever fails, a number that was shown is never given again" with scenari
 }
 
 test "a run stops if its journal is replaced, and another won't use a foreign file" with scenarios {
-  with_stock(() => {
+  with_shop(is_marked: false, () => {
     running = start_command("db")
     _ = ask(running, "ann: begin a")
     write_file("db/journal", "Dear diary")
@@ -278,17 +299,16 @@ test "a run stops if its journal is replaced, and another won't use a foreign fi
 }
 
 test "a resumed script that's run again doesn't pick a second voucher" with scenarios {
-  with_stock(() => {
+  with_shop(is_marked: false, () => {
     pick = "ann: select * from stock limit 1\nann: delete from stock where serial = :serial"
-    ending = "ann: insert into issued values ('s1', :serial)\nann: commit"
+    ending = "ann: insert into issued values ('s1', next(receipts), :pin)\nann: commit"
     _ = vend("ann: begin s1")
     _ = vend("ann: resume s1\n{pick}")
     again = vend("ann: resume s1\n{pick}\n{ending}")
 
     recovery = each("ann: resume s1\n{ending}", "ann: begin s1\n{pick}\n{ending}")
     expect vend(recovery).exit_code == 0
-    expect run_command("db report").stdout
-      == "2 rows\n  serial=2 pin='2222'\n  serial=3 pin='3333'\n1 row\n  sale='s1' serial=1\n"
+    expect run_command("db report").stdout == report_after_s1
     expect not again.stdout.contains("2222")
   })
 }
@@ -332,31 +352,10 @@ test "a database from before there were marks still opens, and can be marked" wi
   })
 }
 
-fn with_priced_stock(scene: fn()) {
-  with_machine(() => {
-    expect_run(0, """
-      > create table stock (serial int primary key, pin text not null, amount int)
-      created stock
-      > insert into stock values (1, '1111', 20), (2, '2222', 20), (3, '3333', 50)
-      3 rows
-      """)
-    scene()
-  })
-}
-
-fn with_marked_stock(scene: fn()) {
-  with_priced_stock(() => {
-    expect vend("vouchers stock") == CommandResult { stdout: "stock holds vouchers\n" }
-    scene()
-  })
-}
-
 test "an interrupted sale can't take a second voucher, in the same run or a new one"
     with scenarios {
-  with_priced_stock(() => {
+  with_shop(() => {
     expect_run(1, """
-      > vouchers stock
-      stock holds vouchers
       > ann: begin s1
       ann: s1 attempt 1 began
       > ann: delete from stock limit 1 returning pin
@@ -409,7 +408,7 @@ test "an interrupted sale can't take a second voucher, in the same run or a new 
 }
 
 test "a sale may pick its voucher again, and counts and inserts pick nothing" with scenarios {
-  with_priced_stock(() => {
+  with_shop(is_marked: false, () => {
     expect_run(0, """
       > VOUCHERS Stock
       stock holds vouchers
@@ -443,7 +442,7 @@ test "a sale may pick its voucher again, and counts and inserts pick nothing" wi
 }
 
 test "a sale can't pick two vouchers at once, or one from each of two tables" with scenarios {
-  with_priced_stock(() => {
+  with_shop(is_marked: false, () => {
     expect_run(1, """
       > create table promo (serial int primary key, pin text)
       created promo
@@ -474,7 +473,7 @@ test "a sale can't pick two vouchers at once, or one from each of two tables" wi
 }
 
 test "a sale that took two before the mark can't commit" with scenarios {
-  with_priced_stock(() => {
+  with_shop(is_marked: false, () => {
     expect_run(1, """
       > ann: begin s1
       ann: s1 attempt 1 began
@@ -497,7 +496,7 @@ test "a sale that took two before the mark can't commit" with scenarios {
 }
 
 test "a replay that picks a second voucher differs, though the sale had picked one" with scenarios {
-  with_priced_stock(() => {
+  with_shop(is_marked: false, () => {
     expect_run(1, """
       > ann: begin s1
       ann: s1 attempt 1 began
@@ -525,7 +524,7 @@ test "a replay that picks a second voucher differs, though the sale had picked o
 }
 
 test "a mark binds a run that's in the middle of a sale" with scenarios {
-  with_stock(() => {
+  with_shop(is_marked: false, () => {
     till = start_command("db")
     expect ask(till, "ann: begin a\nann: select pin from stock limit 1").ends_with("pin='1111'\n")
     expect vend("vouchers stock").exit_code == 0
@@ -538,7 +537,7 @@ test "a mark binds a run that's in the middle of a sale" with scenarios {
 
 test "whatever fails, a mark that was answered still binds after a power cut" with scenarios {
   set_time_limit(120s)
-  with_stock(() => {
+  with_shop(is_marked: false, () => {
     told = simulate(() => vend("vouchers stock").stdout + vend("vouchers stock").stdout)
     power_loss()
 
@@ -548,29 +547,24 @@ test "whatever fails, a mark that was answered still binds after a power cut" wi
 }
 
 test "the refusal of a repeat comes before that of a second voucher" with scenarios {
-  with_stock(() => {
-    take_one = "ann: delete from stock limit 1"
-    _ = vend("vouchers stock\nann: begin a\n{take_one}")
-    expect vend("ann: resume a\n{take_one}").stdout
+  with_shop(() => {
+    _ = vend(sale("a", until: :picked))
+    expect vend("ann: resume a\nann: {take_pin}").stdout
       .ends_with("ann: error: that already ran as statement 1; run the sale from `begin`\n")
-    expect vend("ann: begin a\n{take_one}\nann: commit").exit_code == 0
+    expect vend(sale("a")).exit_code == 0
   })
 }
 
 test "a delete that's cut off before its `where` doesn't empty the stock" with scenarios {
-  with_machine(() => {
-    script = """
-      create table stock (serial int primary key, pin text not null, amount int)
-      insert into stock values (1, '1111', 20), (2, '2222', 20), (3, '3333', 50)
-      delete from stock
-      """
+  with_shop(is_marked: false, () => {
+    script = "select 1 as n\ninsert into stock values (4, '4444', 20)\ndelete from stock"
     expect run_command("db", input: script) == CommandResult {
       exit_code: 2,
-      stdout: "created stock\n3 rows\n",
+      stdout: "1 row\n  n=1\n1 row\n",
       stderr: "vend: line 3: it has no newline\n",
     }
 
-    expect vend("select count(*) from stock").stdout == "1 row\n  count=3\n"
+    expect vend("select count(*) from stock").stdout == "1 row\n  count=4\n"
   })
 }
 
@@ -616,8 +610,8 @@ test "wherever a script is cut off, just its finished lines are carried out" wit
 }
 
 test "a run that forgets a commit at the journal's end says what it cut off" with scenarios {
-  with_stock(() => {
-    _ = vend("ann: begin a\nann: delete from stock limit 1")
+  with_shop(is_marked: false, () => {
+    _ = vend(sale("a", until: :picked))
     _ = vend("ann: resume a\nann: commit delayed")
     before = journal_bytes()
     _ = vend("deliver a 2")
@@ -644,7 +638,7 @@ test "a run goes on after it has cut the journal, and ignores an unfinished comm
 
 test "however much of the last record is lost, a run says just what it cut" with scenarios {
   set_time_limit(120s)
-  with_stock(() => {
+  with_shop(is_marked: false, () => {
     start = journal_bytes().size
     _ = vend("delete from stock where serial = 1")
     whole = journal_bytes()
@@ -672,7 +666,7 @@ test "however much of the last record is lost, a run says just what it cut" with
 
 test "whatever fails, a torn end doesn't vanish in silence" with scenarios {
   set_time_limit(120s)
-  with_stock(() => {
+  with_shop(is_marked: false, () => {
     write_file("db/journal", concat([journal_bytes()[..], "torn"]))
     first = simulate(() => vend("delete from stock where serial = 1"))
     expect (first.stderr + vend("select 1 as x").stderr).contains(cut_warning(4))
@@ -680,7 +674,7 @@ test "whatever fails, a torn end doesn't vanish in silence" with scenarios {
 }
 
 test "a run that's under way says when it cuts off another's torn write" with scenarios {
-  with_stock(() => {
+  with_shop(is_marked: false, () => {
     running = start_command("db")
     _ = ask(running, "ann: begin a")
     scenarios.main_host().edit_disk(disk => disk.files["db/journal"].extend("torn"))
@@ -691,7 +685,7 @@ test "a run that's under way says when it cuts off another's torn write" with sc
 }
 
 test "just an open attempt can be abandoned, and its sale may be begun again" with scenarios {
-  with_marked_stock(() => {
+  with_shop(() => {
     expect_run(1, """
       > ann: begin s1
       ann: s1 attempt 1 began
@@ -746,20 +740,20 @@ test "just an open attempt can be abandoned, and its sale may be begun again" wi
 
 test "an abandonment that races a delayed commit either blocks it or is refused" with scenarios {
   set_time_limit(120s)
-  with_stock(() => {
-    _ = vend("vouchers stock\n{sale("ann")} delayed")
+  with_shop(() => {
+    _ = vend(sale("s1", until: :commit_delayed))
     check_concurrent(
       "db",
       "db",
       reads: ["db report"],
-      first_input: "abandon ann-1 1\n",
-      second_input: "deliver ann-1 1\n",
+      first_input: "abandon s1 1\n",
+      second_input: "deliver s1 1\n",
     )
   })
 }
 
 test "other sales pass over a held voucher, in this run and the next" with scenarios {
-  with_marked_stock(() => {
+  with_shop(() => {
     expect_run(0, """
       > ann: begin s1
       ann: s1 attempt 1 began
@@ -825,7 +819,7 @@ test "other sales pass over a held voucher, in this run and the next" with scena
 }
 
 test "a sale that picked before the mark holds nothing until it's resumed" with scenarios {
-  with_priced_stock(() => {
+  with_shop(is_marked: false, () => {
     expect_run(1, """
       > ann: begin s1
       ann: s1 attempt 1 began
@@ -866,7 +860,7 @@ test "a sale that picked before the mark holds nothing until it's resumed" with 
 }
 
 test "`sales` and `abandon` are good names, but no vendor can send them" with scenarios {
-  with_marked_stock(() => {
+  with_shop(() => {
     expect_run(0, """
       > create table sales (k int primary key)
       created sales
@@ -907,7 +901,7 @@ test "`sales` and `abandon` are good names, but no vendor can send them" with sc
 }
 
 test "a holder's replay sees its own voucher, though a lower one has come in" with scenarios {
-  with_marked_stock(() => {
+  with_shop(() => {
     expect_run(0, """
       > ann: begin s1
       ann: s1 attempt 1 began
@@ -929,7 +923,7 @@ test "a holder's replay sees its own voucher, though a lower one has come in" wi
 }
 
 test "a holder sees just its voucher where that fits, and can take no other" with scenarios {
-  with_marked_stock(() => {
+  with_shop(() => {
     expect_run(1, """
       > ann: begin s1
       ann: s1 attempt 1 began
@@ -975,7 +969,7 @@ test "a holder sees just its voucher where that fits, and can take no other" wit
 
 test "a replay that differs frees the voucher, and a hold binds from the first statement"
     with scenarios {
-  with_marked_stock(() => {
+  with_shop(() => {
     expect_run(1, """
       > create table prices (amount int primary key, price int)
       created prices
@@ -1067,29 +1061,26 @@ test "outside a sale, a held voucher can be seen, but not changed or removed" wi
   })
 }
 
-const picking = "ann: begin a\nann: delete from stock limit 1 returning pin"
-
 test "whatever fails, a voucher that was shown is still held after a power cut" with scenarios {
   set_time_limit(120s)
-  with_marked_stock(() => {
-    told = simulate(() => vend(picking)).stdout
+  with_shop(() => {
+    told = simulate(() => vend(sale("a", until: :picked))).stdout
     power_loss()
 
     is_held = vend("sales").stdout.contains("table='stock' key=1")
     if told.contains("1111") { expect is_held }
-    expect vend("bob: begin b\nbob: delete from stock limit 1 returning pin\nbob: commit").stdout
-      .contains(if is_held { "2222" } else { "1111" })
+    expect vend(sale("b", vendor: "bob")).stdout.contains(if is_held { "2222" } else { "1111" })
 
     // The hold and the answer are kept or lost together.
-    again = vend("ann: begin a\nann: delete from stock limit 1 returning pin\nann: commit")
+    again = vend(sale("a"))
     expect again.exit_code == 0 and again.stdout.contains("1 answer matched") == is_held
   })
 }
 
 test "whatever fails, an attempt that was abandoned stays so, and holds nothing" with scenarios {
   set_time_limit(120s)
-  with_marked_stock(() => {
-    _ = vend("{picking}\nann: commit delayed")
+  with_shop(() => {
+    _ = vend(sale("a", until: :commit_delayed))
     told = simulate(() => vend("abandon a 1")).stdout
     power_loss()
 
@@ -1102,18 +1093,20 @@ test "whatever fails, an attempt that was abandoned stays so, and holds nothing"
 }
 
 test "tills that pick at the same time are each given a voucher of their own" with scenarios {
-  with_stock(() => {
-    _ = vend("vouchers stock")
+  with_shop(() => {
     vendors: List<Text> = ["ann", "bob", "cy"]
     tills = vendors.map(_ => start_command("db"))
     for line in 0..4 {
-      for at, vendor in vendors { tills[at].type_text("{sale(vendor).lines()[line]}\n") }
+      for at, vendor in vendors {
+        tills[at].type_text("{sale("{vendor}-1", vendor: vendor).lines()[line]}\n")
+      }
+
       wait(1s)
     }
 
     for till in tills { expect finish(till) == 0 }
-    expect vend("select count(*) from stock\nselect serial from issued order by serial").stdout
-      == "1 row\n  count=0\n3 rows\n  serial=1\n  serial=2\n  serial=3\n"
+    expect vend("select count(*) from stock\nselect pin from issued order by pin").stdout
+      == "1 row\n  count=0\n3 rows\n  pin='1111'\n  pin='2222'\n  pin='3333'\n"
   })
 }
 
@@ -1213,22 +1206,14 @@ test "of two settings, the later one stands" with scenarios {
 }
 
 test "a sale that's open when a sequence is set keeps its number" with scenarios {
-  with_machine(() => {
+  with_shop(() => {
     expect_run(0, """
-      > create table stock (serial int primary key, pin text not null)
-      created stock
-      > create table issued (receipt int primary key, sale text, pin text)
-      created issued
-      > insert into stock values (1, '1111'), (2, '2222')
-      2 rows
-      > vouchers stock
-      stock holds vouchers
       > ann: begin s1
       ann: s1 attempt 1 began
       > ann: delete from stock limit 1 returning pin
       ann: 1 row
         pin='1111'
-      > ann: insert into issued values (next(receipts), 's1', :pin) returning receipt
+      > ann: insert into issued values ('s1', next(receipts), :pin) returning receipt
       ann: 1 row
         receipt=1
       > ann: disconnect
@@ -1240,7 +1225,7 @@ test "a sale that's open when a sequence is set keeps its number" with scenarios
         pin='2222'
       > sequence receipts 301
       receipts goes on from 301
-      > bob: insert into issued values (next(receipts), 's2', :pin) returning receipt
+      > bob: insert into issued values ('s2', next(receipts), :pin) returning receipt
       bob: 1 row
         receipt=301
       > bob: commit
@@ -1250,15 +1235,15 @@ test "a sale that's open when a sequence is set keeps its number" with scenarios
         1. delete from stock limit 1 returning pin
            1 row
              pin='1111'
-        2. insert into issued values (next(receipts), 's1', :pin) returning receipt
+        2. insert into issued values ('s1', next(receipts), :pin) returning receipt
            1 row
              receipt=1
       > ann: commit
       ann: s1 attempt 2 committed
       > select * from issued
       2 rows
-        receipt=1 sale='s1' pin='1111'
-        receipt=301 sale='s2' pin='2222'
+        sale='s1' receipt=1 pin='1111'
+        sale='s2' receipt=301 pin='2222'
       > select next(receipts) as n
       1 row
         n=302
@@ -1329,14 +1314,14 @@ test "`sequence` is a good name, but no vendor can send that line" with scenario
 }
 
 test "a number that has been given can't be set, whatever became of it" with scenarios {
-  with_stock(() => {
+  with_shop(is_marked: false, () => {
     draw = "select next(receipts) as n"
     _ = vend(
       each(
         "{draw}",
         "ann: begin a\nann: {draw}",
         "ann: begin a\nann: {draw}\nann: rollback",
-        "insert into stock values (next(receipts), 'taken')",
+        "insert into stock values (next(receipts), 'taken', 0)",
         "{draw}\nsequence receipts 900\nsequence receipts 2",
       )
     )
@@ -1380,7 +1365,7 @@ test "a mistyped setting can be mended after a sale has drawn from it" with scen
 
 test "whatever fails, a setting that was answered still stands after a power cut" with scenarios {
   set_time_limit(120s)
-  with_stock(() => {
+  with_shop(is_marked: false, () => {
     told = simulate(() => vend("sequence receipts 5001")).stdout
     power_loss()
 
@@ -1390,21 +1375,21 @@ test "whatever fails, a setting that was answered still stands after a power cut
 }
 
 test "a setting binds a run that's in the middle of a sale" with scenarios {
-  with_stock(() => {
+  with_shop(is_marked: false, () => {
     till = start_command("db")
-    _ = ask(till, "ann: begin a\nann: insert into issued values ('a', next(receipts))")
+    _ = ask(till, "ann: begin a\nann: insert into issued values ('a', next(receipts), null)")
     expect vend("sequence receipts 5001").exit_code == 0
 
-    _ = ask(till, "ann: insert into issued values ('b', next(receipts))\nann: commit delayed")
+    _ = ask(till, "ann: insert into issued values ('b', next(receipts), null)\nann: commit delayed")
     expect finish(till) == 0
     expect vend("sequence receipts 301\ndeliver a 1").exit_code == 0
-    expect vend("select serial from issued").stdout == "2 rows\n  serial=1\n  serial=5001\n"
+    expect vend("select receipt from issued").stdout == "2 rows\n  receipt=1\n  receipt=5001\n"
   })
 }
 
 test "a setting that races a draw of its number either comes first or is refused" with scenarios {
   set_time_limit(120s)
-  with_stock(() => {
+  with_shop(is_marked: false, () => {
     write_file("draw", "select next(receipts) as n\n")
     check_concurrent("db", "db draw", reads: ["db draw"], first_input: "sequence receipts 1\n")
   })
@@ -1438,35 +1423,11 @@ test "a database from before there were settings knows which numbers it has give
   })
 }
 
-// Makes the database of README.md's first example.
-fn with_shop(scene: fn()) {
-  with_machine(() => {
-    expect_run(0, """
-      > create table stock (serial int primary key, pin text not null)
-      created stock
-      > create table issued (sale text primary key, receipt int, pin text)
-      created issued
-      > insert into stock values (1, '1111'), (2, '2222')
-      2 rows
-      > vouchers stock
-      stock holds vouchers
-      """)
-    scene()
-  })
-}
-
-const take_pin = "delete from stock limit 1 returning pin"
-
-fn receipted_sale(name: Str) -> Text {
-  issue = "insert into issued values ('{name}', next(receipts), :pin)"
-  "ann: begin {name}\nann: {take_pin}\nann: {issue}\nann: commit"
-}
-
 test "a PIN that's made longer in the file doesn't erase the sale after it" with scenarios {
   with_shop(() => {
     start = journal_bytes().size
-    expect vend("insert into stock values (3, '333')\n{receipted_sale("s1")}").exit_code == 0
-    edited = journal_bytes().replace("333", "3333")
+    expect vend("insert into stock values (4, '444', 20)\n{sale("s1")}").exit_code == 0
+    edited = journal_bytes().replace("444", "4444")
     write_file("db/journal", edited)
 
     expect vend("sales") == damage_report(start)
@@ -1478,8 +1439,8 @@ test "wherever a byte is added or lost before the last record, the journal is le
     with scenarios {
   set_time_limit(120s)
   with_shop(() => {
-    _ = vend("insert into stock values (3, '3333')\n{receipted_sale("s1")}\n{receipted_sale("s2")}")
-    _ = vend("{receipted_sale("s3")} delayed")
+    _ = vend("insert into stock values (4, '4444', 20)\n{sale("s1")}\n{sale("s2")}")
+    _ = vend(sale("s3", until: :commit_delayed))
     last_record = journal_bytes().size
     _ = vend("deliver s3 1")
     (whole, is_added) = (journal_bytes(), each(false, true))
@@ -1501,7 +1462,7 @@ test "a torn write is still cut off if its numbers spell a seal's marker" with s
   with_shop(() => {
     start = journal_bytes().size
     numbers = "(-43798580201950209, 'sealed'), (28259013835977727, ''), (71886505834014067, '')"
-    expect vend("insert into stock values {numbers}").exit_code == 0
+    expect vend("insert into stock (serial, pin) values {numbers}").exit_code == 0
     torn = copy journal_bytes()[..journal_bytes().size - 17]
     write_file("db/journal", torn)
     expect vend("sales")
@@ -1510,15 +1471,11 @@ test "a torn write is still cut off if its numbers spell a seal's marker" with s
 }
 
 test "a load that's run again doesn't put a sold voucher back" with scenarios {
-  with_machine(() => {
+  with_shop(is_stocked: false, () => {
     expect_run(0, """
-      > create table stock (serial int primary key, pin text not null)
-      created stock
-      > vouchers stock
-      stock holds vouchers
-      > insert into stock values (1, '1111')
+      > insert into stock values (1, '1111', 20)
       1 row
-      > insert into stock values (2, '2222')
+      > insert into stock values (2, '2222', 20)
       1 row
       > ann: begin s1
       ann: s1 attempt 1 began
@@ -1530,11 +1487,11 @@ test "a load that's run again doesn't put a sold voucher back" with scenarios {
       """)
 
     expect_run(1, """
-      > insert into stock values (1, '1111')
+      > insert into stock values (1, '1111', 20)
       error: stock has already sold the key 1
-      > insert into stock values (2, '2222')
+      > insert into stock values (2, '2222', 20)
       error: stock already has the key 2
-      > insert into stock values (3, '3333')
+      > insert into stock values (3, '3333', 20)
       1 row
       > ann: begin s1
       ann: s1 attempt 1 had committed
@@ -1553,11 +1510,11 @@ test "a load that's run again doesn't put a sold voucher back" with scenarios {
         pin='2222'
       > bob: commit
       bob: s2 attempt 1 committed
-      > insert into stock values (4, '4444'), (2, '9999')
+      > insert into stock values (4, '4444', 20), (2, '9999', 20)
       error: stock has already sold the key 2
       > select * from stock
       1 row
-        serial=3 pin='3333'
+        serial=3 pin='3333' amount=20
       """)
   })
 }
@@ -1608,11 +1565,9 @@ test "a key is sold from its own table, even if its sale had inserted it" with s
 }
 
 test "only a commit that leaves a marked table without the row sells its key" with scenarios {
-  with_machine(() => {
+  with_shop(is_stocked: false, is_marked: false, () => {
     expect_run(0, """
-      > create table stock (serial int primary key, pin text not null)
-      created stock
-      > insert into stock values (1, '1111'), (2, '2222')
+      > insert into stock values (1, '1111', 20), (2, '2222', 20)
       2 rows
       > ann: begin s1
       ann: s1 attempt 1 began
@@ -1623,7 +1578,7 @@ test "only a commit that leaves a marked table without the row sells its key" wi
       ann: s1 attempt 1 committed
       > vouchers stock
       stock holds vouchers
-      > insert into stock values (1, '1111')
+      > insert into stock values (1, '1111', 20)
       1 row
       > ann: begin s2
       ann: s2 attempt 1 began
@@ -1644,34 +1599,32 @@ test "only a commit that leaves a marked table without the row sells its key" wi
       > ann: delete from stock limit 1 returning pin
       ann: 1 row
         pin='1111'
-      > ann: insert into stock values (1, '1212')
+      > ann: insert into stock values (1, '1212', 20)
       ann: 1 row
       > ann: commit
       ann: s4 attempt 1 committed
       > delete from stock
       2 rows
-      > insert into stock values (1, '1111'), (2, '2222')
+      > insert into stock values (1, '1111', 20), (2, '2222', 20)
       2 rows
       > select * from stock
       2 rows
-        serial=1 pin='1111'
-        serial=2 pin='2222'
+        serial=1 pin='1111' amount=20
+        serial=2 pin='2222' amount=20
       """)
   })
 }
 
 test "a replay can't insert a key that was sold meanwhile" with scenarios {
-  with_machine(() => {
+  with_shop(is_stocked: false, is_marked: false, () => {
     expect_run(1, """
-      > create table stock (serial int primary key, pin text not null)
-      created stock
       > ann: begin load
       ann: load attempt 1 began
-      > ann: insert into stock values (1, '1111')
+      > ann: insert into stock values (1, '1111', 20)
       ann: 1 row
       > ann: disconnect
       ann: disconnected
-      > insert into stock values (1, '1111')
+      > insert into stock values (1, '1111', 20)
       1 row
       > bob: begin s1
       bob: s1 attempt 1 began
@@ -1682,13 +1635,13 @@ test "a replay can't insert a key that was sold meanwhile" with scenarios {
       bob: s1 attempt 1 sent its commit and lost the connection
       > vouchers stock
       stock holds vouchers
-      > insert into stock values (1, '1111')
+      > insert into stock values (1, '1111', 20)
       error: stock already has the key 1
       > deliver s1 1
       s1 attempt 1 committed
       > ann: resume load
       ann: load attempt 1 did not commit: answer 1 differs
-        statement: insert into stock values (1, '1111')
+        statement: insert into stock values (1, '1111', 20)
         saw: 1 row
         now: error: stock has already sold the key 1
       > select count(*) from stock
@@ -1745,8 +1698,8 @@ test "an older database's sales count, and a row that's already back stays until
 test "whatever fails, a voucher is either still in stock or can't be put back" with scenarios {
   set_time_limit(120s)
   with_shop(() => {
-    _ = vend("{receipted_sale("s1")} delayed")
-    load = "insert into stock values (1, '1111')"
+    _ = vend(sale("s1", until: :commit_delayed))
+    load = "insert into stock values (1, '1111', 20)"
     told = simulate(() => vend("deliver s1 1\n{load}")).stdout
     power_loss()
 
@@ -1760,9 +1713,8 @@ test "whatever fails, a voucher is either still in stock or can't be put back" w
 test "a load that races a sale's commit doesn't put its voucher back" with scenarios {
   set_time_limit(120s)
   with_shop(() => {
-    _ = vend("{receipted_sale("s1")} delayed")
-    write_file("report", report)
-    load = "insert into stock values (1, '1111')\n"
+    _ = vend(sale("s1", until: :commit_delayed))
+    load = "insert into stock values (1, '1111', 20)\n"
     check_concurrent(
       "db",
       "db",
@@ -1776,7 +1728,7 @@ test "a load that races a sale's commit doesn't put its voucher back" with scena
 // One run has picked a voucher and ended. The scene is given a second, which has sent `begin` too.
 fn with_second_run(scene: fn(scenarios.HostProcess)) {
   with_shop(() => {
-    _ = vend("ann: begin s1\nann: {take_pin}")
+    _ = vend(sale("s1", until: :picked))
     second = start_command("db")
     expect ask(second, "ann: begin s1").contains("attempt 2 goes on")
     scene(second)
@@ -1786,8 +1738,8 @@ fn with_second_run(scene: fn(scenarios.HostProcess)) {
 test "a blocked attempt isn't shown the PIN that another vendor has sold" with scenarios {
   with_second_run(second => {
     ending = each("abandon s1 2", "ann: resume s1\nann: rollback")
-    expect vend("{ending}\nbob: begin s2\nbob: {take_pin}\nbob: commit\nann: begin s1").stdout
-      .contains("bob: 1 row\n  pin='1111'\nbob: s2 attempt 1 committed\n")
+    expect vend("{ending}\n{sale("s2", vendor: "bob")}\nann: begin s1").stdout
+      .contains("bob: 1 row\n  pin='1111'\nbob: 1 row\nbob: s2 attempt 1 committed\n")
     expect ask(second, "ann: {take_pin}") == "ann: error: s1 attempt 2 is blocked\n"
   })
 }
@@ -1821,46 +1773,42 @@ test "a blocked run that begins again is answered from the record of the commit"
 }
 
 test "a batch goes on in a new run, which can't repeat a line of it" with scenarios {
-  with_machine(() => {
+  with_shop(is_stocked: false, () => {
     expect_run(0, """
-      > create table stock (serial int primary key, pin text not null)
-      created stock
-      > vouchers stock
-      stock holds vouchers
       > ann: begin b
       ann: b attempt 1 began
-      > ann: insert into stock values (1, '1111')
+      > ann: insert into stock values (1, '1111', 20)
       ann: 1 row
-      > ann: insert into stock values (2, '2222')
+      > ann: insert into stock values (2, '2222', 20)
       ann: 1 row
       """)
 
     expect_run(1, """
       > ann: resume b
       ann: b attempt 1 is blocked; 2 answers matched, so attempt 2 goes on
-        1. insert into stock values (1, '1111')
+        1. insert into stock values (1, '1111', 20)
            1 row
-        2. insert into stock values (2, '2222')
+        2. insert into stock values (2, '2222', 20)
            1 row
-      > ann: insert into stock values (3, '3333')
+      > ann: insert into stock values (3, '3333', 20)
       ann: 1 row
-      > ann: insert into stock values (2, '2222') returning pin
+      > ann: insert into stock values (2, '2222', 20) returning pin
       ann: error: that already ran as statement 2; run the sale from `begin`
       > ann: begin b
       ann: b attempt 2 is blocked; 3 answers matched, so attempt 3 goes on
-        1. insert into stock values (1, '1111')
+        1. insert into stock values (1, '1111', 20)
            1 row
-        2. insert into stock values (2, '2222')
+        2. insert into stock values (2, '2222', 20)
            1 row
-        3. insert into stock values (3, '3333')
+        3. insert into stock values (3, '3333', 20)
            1 row
-      > ann: insert into stock values (1, '1111')
+      > ann: insert into stock values (1, '1111', 20)
       ann: 1 row
-      > ann: insert into stock values (2, '2222')
+      > ann: insert into stock values (2, '2222', 20)
       ann: 1 row
-      > ann: insert into stock values (3, '3333')
+      > ann: insert into stock values (3, '3333', 20)
       ann: 1 row
-      > ann: insert into stock values (4, '4444')
+      > ann: insert into stock values (4, '4444', 20)
       ann: 1 row
       > ann: commit
       ann: b attempt 3 committed
