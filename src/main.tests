@@ -1,12 +1,12 @@
 // These tests run the real main on a simulated machine.
 import codec
 import server/scenarios {
-  CommandResult, check_all_or_nothing, check_concurrent, read_file_bytes, power_loss, run_command,
+  CommandResult, check_all_or_nothing, check_concurrent, power_loss, read_file_bytes, run_command,
   start_command, wait, write_file,
 }
 
 // Ends the script's last line, and runs it.
-fn vend(script: Str) -> CommandResult { run_command("db", input: "{script}\n") }
+pub fn vend(script: Str) -> CommandResult { run_command("db", input: "{script}\n") }
 
 // A line that starts with `> ` is the script's, and the rest are what it should print.
 fn expect_run(exit_code: u8, transcript: Str) {
@@ -23,27 +23,21 @@ fn expect_run(exit_code: u8, transcript: Str) {
 }
 
 // Sends an open run some lines, and returns its replies.
-fn ask(run: scenarios.HostProcess, lines: Str) -> Text {
+pub fn ask(run: scenarios.HostProcess, lines: Str) -> Text {
   start = run.stdout().size
   run.type_text("{lines}\n")
   wait(1s)
   "{run.stdout()[start..]}"
 }
 
-fn cut_warning(count: Int) -> Text { "vend: cut {count} bytes off the end of the journal\n" }
-
 // Ends an open run's input, and returns its exit code.
-fn finish(run: scenarios.HostProcess) -> Int? {
+pub fn finish(run: scenarios.HostProcess) -> Int? {
   run.close_input()
   run.wait_for_exit(1m)
 }
 
-fn damage_report(offset: Int) -> CommandResult {
-  CommandResult { exit_code: 3, stderr: "vend: the journal is damaged at byte {offset}\n" }
-}
-
 // Runs the scene on a machine that has the program, and no database yet.
-fn with_machine(scene: fn()) { scenarios.run(main, autostart: false, scene) }
+pub fn with_machine(scene: fn()) { scenarios.run(main, autostart: false, scene) }
 
 // Runs the scene on a database that an older version wrote.
 fn with_old_journal(hex: Str, scene: fn()) {
@@ -54,7 +48,7 @@ fn with_old_journal(hex: Str, scene: fn()) {
 }
 
 // Runs the scene on a database with the tables of a shop. `db report` prints them both.
-fn with_shop(is_stocked: Bool = true, is_marked: Bool = true, scene: fn()) {
+pub fn with_shop(is_stocked: Bool = true, is_marked: Bool = true, scene: fn()) {
   with_machine(() => {
     write_file("report", "select * from stock\nselect * from issued\n")
     expect_run(0, """
@@ -80,10 +74,10 @@ fn with_shop(is_stocked: Bool = true, is_marked: Bool = true, scene: fn()) {
 const take_pin = "delete from stock limit 1 returning pin"
 
 // Where a sale's script stops.
-type Stage = picked | commit_delayed | committed
+pub type Stage = picked | commit_delayed | committed
 
 // The script of a sale in that shop.
-fn sale(name: Str, until: Stage = :committed, vendor: Str = "ann") -> Text {
+pub fn sale(name: Str, until: Stage = :committed, vendor: Str = "ann") -> Text {
   var requests: List<Text> = ["begin {name}", take_pin]
   if until is not :picked {
     requests.push("insert into issued values ('{name}', next(receipts), :pin)")
@@ -102,7 +96,7 @@ const report_after_s1 = """
 
   """
 
-fn journal_bytes() -> List<u8> { read_file_bytes("db/journal") else panic("it was set up") }
+pub fn journal_bytes() -> List<u8> { read_file_bytes("db/journal") else panic("it was set up") }
 
 test "what one run saves, the next one sees" with scenarios {
   with_shop(is_marked: false, () => {
@@ -133,15 +127,6 @@ test "a line that can't be read stops the script" with scenarios {
       == CommandResult { exit_code: 2, stderr: "vend: line 1: it isn't UTF-8\n" }
     expect run_command("db x")
       == CommandResult { exit_code: 2, stderr: "vend: \"x\": no such file or folder\n" }
-  })
-}
-
-test "a damaged journal stops the script" with scenarios {
-  with_shop(is_marked: false, () => {
-    var bytes = journal_bytes()
-    bytes[30] ^= 1
-    write_file("db/journal", bytes)
-    expect run_command("db report") == damage_report(15)
   })
 }
 
@@ -280,21 +265,6 @@ test "whatever fails, a number that was shown is never given again" with scenari
     power_loss()
 
     expect vend(draw).stdout.lines() is ["1 row", fresh] and not told.lines().has(fresh)
-  })
-}
-
-test "a run stops if its journal is replaced, and another won't use a foreign file" with scenarios {
-  with_shop(is_marked: false, () => {
-    running = start_command("db")
-    _ = ask(running, "ann: begin a")
-    write_file("db/journal", "Dear diary")
-    _ = ask(running, "ann: commit")
-    expect running.wait_for_exit(1m) == 3
-    expect running.stdout() == "ann: a attempt 1 began\n"
-    expect run_command("db report") == CommandResult {
-      exit_code: 3,
-      stderr: "vend: the file named journal isn't one of this program's\n",
-    }
   })
 }
 
@@ -606,81 +576,6 @@ test "wherever a script is cut off, just its finished lines are carried out" wit
 
       expect read_file_bytes("db{size}/journal") == read_file_bytes("whole/journal")
     }
-  })
-}
-
-test "a run that forgets a commit at the journal's end says what it cut off" with scenarios {
-  with_shop(is_marked: false, () => {
-    _ = vend(sale("a", until: :picked))
-    _ = vend("ann: resume a\nann: commit delayed")
-    before = journal_bytes()
-    _ = vend("deliver a 2")
-    var bytes = journal_bytes()
-    for edit byte in bytes[bytes.size - 30..] { byte = 0 }
-    write_file("db/journal", bytes)
-
-    stdout = "1 row\n  count=3\n"
-    stderr = cut_warning(bytes.size - before.size)
-    expect vend("select count(*) from stock") == CommandResult { stdout, stderr }
-    expect vend("select count(*) from stock") == CommandResult { stdout }
-  })
-}
-
-test "a run goes on after it has cut the journal, and ignores an unfinished comment"
-    with scenarios {
-  with_machine(() => {
-    write_file("db/journal", "vend journal 1\nxxxxxxxx")
-    write_file("script", "select 1 as x\n-- the end")
-    expect run_command("db script")
-      == CommandResult { stdout: "1 row\n  x=1\n", stderr: cut_warning(8) }
-  })
-}
-
-test "however much of the last record is lost, a run says just what it cut" with scenarios {
-  set_time_limit(120s)
-  with_shop(is_marked: false, () => {
-    start = journal_bytes().size
-    _ = vend("delete from stock where serial = 1")
-    whole = journal_bytes()
-    (frame_end, is_overwritten) = (whole.size - 16, each(false, true))
-    for intact in start..=whole.size {
-      var bytes = copy whole[..intact]
-      if is_overwritten { bytes.grow_to(whole.size, '?') }
-      write_file("db/journal", bytes)
-
-      kept = if intact == whole.size {
-        intact
-      } else if intact >= frame_end {
-        frame_end
-      } else {
-        start
-      }
-
-      expect vend("select count(*) from stock") == CommandResult {
-        stdout: "1 row\n  count={if kept == start { 3 } else { 2 }}\n",
-        stderr: if kept < bytes.size { cut_warning(bytes.size - kept) } else { "" },
-      }
-    }
-  })
-}
-
-test "whatever fails, a torn end doesn't vanish in silence" with scenarios {
-  set_time_limit(120s)
-  with_shop(is_marked: false, () => {
-    write_file("db/journal", concat([journal_bytes()[..], "torn"]))
-    first = simulate(() => vend("delete from stock where serial = 1"))
-    expect (first.stderr + vend("select 1 as x").stderr).contains(cut_warning(4))
-  })
-}
-
-test "a run that's under way says when it cuts off another's torn write" with scenarios {
-  with_shop(is_marked: false, () => {
-    running = start_command("db")
-    _ = ask(running, "ann: begin a")
-    scenarios.main_host().edit_disk(disk => disk.files["db/journal"].extend("torn"))
-    _ = ask(running, "ann: commit")
-    expect finish(running) == 0
-    expect running.stderr() == cut_warning(4)
   })
 }
 
@@ -1420,53 +1315,6 @@ test "a database from before there were settings knows which numbers it has give
            1 row
              n=2
       """)
-  })
-}
-
-test "a PIN that's made longer in the file doesn't erase the sale after it" with scenarios {
-  with_shop(() => {
-    start = journal_bytes().size
-    expect vend("insert into stock values (4, '444', 20)\n{sale("s1")}").exit_code == 0
-    edited = journal_bytes().replace("444", "4444")
-    write_file("db/journal", edited)
-
-    expect vend("sales") == damage_report(start)
-    expect journal_bytes() == edited
-  })
-}
-
-test "wherever a byte is added or lost before the last record, the journal is left as it is"
-    with scenarios {
-  set_time_limit(120s)
-  with_shop(() => {
-    _ = vend("insert into stock values (4, '4444', 20)\n{sale("s1")}\n{sale("s2")}")
-    _ = vend(sale("s3", until: :commit_delayed))
-    last_record = journal_bytes().size
-    _ = vend("deliver s3 1")
-    (whole, is_added) = (journal_bytes(), each(false, true))
-    for at in "vend journal 1\n".size..last_record {
-      var bytes = copy whole
-      if is_added { bytes.insert(at + 1, '3') } else { _ = bytes.remove(at) }
-      write_file("db/journal", bytes)
-      refused = vend("sales")
-      expect refused.exit_code == 3 and refused.stdout.is_empty() and journal_bytes() == bytes
-      expect refused.stderr.starts_with("vend: the journal is damaged at byte ")
-    }
-
-    write_file("db/journal", whole)
-    expect vend("select count(*) from issued") == CommandResult { stdout: "1 row\n  count=3\n" }
-  })
-}
-
-test "a torn write is still cut off if its numbers spell a seal's marker" with scenarios {
-  with_shop(() => {
-    start = journal_bytes().size
-    numbers = "(-43798580201950209, 'sealed'), (28259013835977727, ''), (71886505834014067, '')"
-    expect vend("insert into stock (serial, pin) values {numbers}").exit_code == 0
-    torn = copy journal_bytes()[..journal_bytes().size - 17]
-    write_file("db/journal", torn)
-    expect vend("sales")
-      == CommandResult { stdout: "0 rows\n", stderr: cut_warning(torn.size - start) }
   })
 }
 
