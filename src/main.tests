@@ -62,7 +62,7 @@ pub fn with_shop(is_stocked: Bool = true, is_marked: Bool = true, scene: fn()) {
   })
 }
 
-const take_pin = "delete from stock limit 1 returning pin"
+pub const take_pin = "delete from stock limit 1 returning pin"
 
 // Where a sale's script stops.
 pub type Stage = picked | commit_delayed | committed
@@ -77,15 +77,6 @@ pub fn sale(name: Str, until: Stage = :committed, vendor: Str = "ann") -> Text {
 
   requests.map(request => "{vendor}: {request}").join("\n")
 }
-
-const report_after_s1 = """
-  2 rows
-    serial=2 pin='2222' amount=20
-    serial=3 pin='3333' amount=50
-  1 row
-    sale='s1' receipt=1 pin='1111'
-
-  """
 
 pub fn journal_bytes() -> List<u8> { read_file_bytes("db/journal") else panic("it was set up") }
 
@@ -134,72 +125,6 @@ test "two runs that create a database at once take turns" with scenarios {
   })
 }
 
-test "a sale that's resumed later commits the time and the id that its client saw" with scenarios {
-  with_shop(is_marked: false, () => {
-    _ = vend("create table receipts (id text primary key, at int)")
-    insert = "insert into receipts values (uuid(), now()) returning *"
-    seen = vend("ann: begin a\nann: {insert}").stdout.lines()[2]
-    wait(1h)
-    expect vend("ann: resume a\nann: commit").exit_code == 0
-    expect vend("select * from receipts").stdout == "1 row\n{seen}\n"
-    expect vend("{insert}\nselect count(*) from receipts where at < now() - 3000000").stdout
-      .ends_with("count=1\n")
-    expect vend("select count(*) from receipts").stdout.ends_with("count=2\n")
-  })
-}
-
-test "whatever fails, a sale happens whole or not at all, and a second run finishes it"
-    with scenarios {
-  set_time_limit(120s)
-  with_shop(is_marked: false, () => check_all_or_nothing("db", input: "{sale("s1")}\n", reads: [
-    "db report",
-  ]))
-}
-
-test "whatever fails, what a client has been told stays true" with scenarios {
-  set_time_limit(120s)
-  with_shop(is_marked: false, () => {
-    _ = vend(sale("s1", until: :commit_delayed))
-    told = simulate(() => vend("ann: resume s1\nann: commit")).stdout
-    power_loss()
-
-    late = vend("deliver s1 1").stdout
-    if told.contains("attempt 1 is blocked") { expect late == "error: s1 attempt 1 is blocked\n" }
-
-    settled = vend("ann: resume s1\nann: commit")
-    if told.contains("committed") { expect settled.stdout.contains("attempt 2 had committed") }
-    expect settled.exit_code == 0
-    expect run_command("db report").stdout == report_after_s1
-  })
-}
-
-test "a delayed commit that races a resume is either found or blocked" with scenarios {
-  set_time_limit(120s)
-  with_shop(is_marked: false, () => {
-    _ = vend(sale("s1", until: :commit_delayed))
-    check_concurrent(
-      "db",
-      "db",
-      reads: ["db report"],
-      first_input: "ann: resume s1\n",
-      second_input: "deliver s1 1\n",
-    )
-  })
-}
-
-test "a run that was taken for dead can't commit after another has resumed its sale"
-    with scenarios {
-  with_shop(is_marked: false, () => {
-    stalled = start_command("db")
-    _ = ask(stalled, sale("a", until: :picked))
-    expect vend("ann: resume a\nann: commit").exit_code == 0
-
-    expect ask(stalled, "ann: commit\nselect count(*) from stock")
-      == "ann: error: a attempt 1 is blocked\n1 row\n  count=2\n"
-    expect finish(stalled) == 1
-  })
-}
-
 const example: [u8] = embed "../examples/interrupted.vend"
 const example_output: [u8] = embed "../examples/interrupted.out"
 
@@ -226,28 +151,6 @@ test "each run in README.md prints the block that follows it" with scenarios {
   })
 }
 
-test "a resumed sale can't take a second voucher by spelling its change another way"
-    with scenarios {
-  with_shop(is_marked: false, () => {
-    _ = vend(sale("s1", until: :picked))
-    for again in [
-      "DELETE from stock limit 1 returning pin",
-      "delete  from Stock limit 01 returning PIN;",
-      "delete from stock limit 1 returning pin -- once more",
-      "delete from stock limit 1 returning serial, now() as at",
-      "delete from stock limit 1",
-    ] {
-      expect vend("ann: resume s1\nann: {again}\nann: commit").stdout.ends_with(
-        "ann: error: that already ran as statement 1; run the sale from `begin`\n"
-          + "ann: error: not in a sale\n"
-      )
-    }
-
-    expect vend("ann: resume s1\nann: commit").exit_code == 0
-    expect vend("select count(*) from stock").stdout == "1 row\n  count=2\n"
-  })
-}
-
 test "whatever fails, a number that was shown is never given again" with scenarios {
   set_time_limit(120s)
   with_shop(is_marked: false, () => {
@@ -256,21 +159,6 @@ test "whatever fails, a number that was shown is never given again" with scenari
     power_loss()
 
     expect vend(draw).stdout.lines() is ["1 row", fresh] and not told.lines().has(fresh)
-  })
-}
-
-test "a resumed script that's run again doesn't pick a second voucher" with scenarios {
-  with_shop(is_marked: false, () => {
-    pick = "ann: select * from stock limit 1\nann: delete from stock where serial = :serial"
-    ending = "ann: insert into issued values ('s1', next(receipts), :pin)\nann: commit"
-    _ = vend("ann: begin s1")
-    _ = vend("ann: resume s1\n{pick}")
-    again = vend("ann: resume s1\n{pick}\n{ending}")
-
-    recovery = each("ann: resume s1\n{ending}", "ann: begin s1\n{pick}\n{ending}")
-    expect vend(recovery).exit_code == 0
-    expect run_command("db report").stdout == report_after_s1
-    expect not again.stdout.contains("2222")
   })
 }
 
@@ -1408,99 +1296,5 @@ test "a load that races a sale's commit doesn't put its voucher back" with scena
       first_input: "deliver s1 1\n",
       second_input: load,
     )
-  })
-}
-
-// One run has picked a voucher and ended. The scene is given a second, which has sent `begin` too.
-fn with_second_run(scene: fn(scenarios.HostProcess)) {
-  with_shop(() => {
-    _ = vend(sale("s1", until: :picked))
-    second = start_command("db")
-    expect ask(second, "ann: begin s1").contains("attempt 2 goes on")
-    scene(second)
-  })
-}
-
-test "a blocked attempt isn't shown the PIN that another vendor has sold" with scenarios {
-  with_second_run(second => {
-    ending = each("abandon s1 2", "ann: resume s1\nann: rollback")
-    expect vend("{ending}\n{sale("s2", vendor: "bob")}\nann: begin s1").stdout
-      .contains("bob: 1 row\n  pin='1111'\nbob: 1 row\nbob: s2 attempt 1 committed\n")
-    expect ask(second, "ann: {take_pin}") == "ann: error: s1 attempt 2 is blocked\n"
-  })
-}
-
-test "whatever blocked an attempt, its statement is refused, whether it's recorded or new"
-    with scenarios {
-  with_second_run(second => {
-    _ = vend(
-      each(
-        "ann: resume s1",
-        "ann: resume s1\nann: commit",
-        "ann: resume s1\nann: rollback",
-        "ann: resume s1\nann: select nope from stock",
-        "ann: resume s1\nabandon s1 3",
-        "abandon s1 2\nann: begin s1",
-      )
-    )
-
-    expect ask(second, "ann: {each(take_pin, "select 1 as n")}")
-      == "ann: error: s1 attempt 2 is blocked\n"
-  })
-}
-
-test "a blocked run that begins again is answered from the record of the commit" with scenarios {
-  with_second_run(second => {
-    expect vend("ann: resume s1\nann: commit").exit_code == 0
-    expect ask(second, "ann: {take_pin}") == "ann: error: s1 attempt 2 is blocked\n"
-    expect ask(second, "ann: begin s1").starts_with("ann: s1 attempt 3 had committed\n")
-    expect ask(second, "ann: {take_pin}") == "ann: 1 row\n  pin='1111'\n"
-  })
-}
-
-test "a batch goes on in a new run, which can't repeat a line of it" with scenarios {
-  with_shop(is_stocked: false, () => {
-    expect_run(0, """
-      > ann: begin b
-      ann: b attempt 1 began
-      > ann: insert into stock values (1, '1111', 20)
-      ann: 1 row
-      > ann: insert into stock values (2, '2222', 20)
-      ann: 1 row
-      """)
-
-    expect_run(1, """
-      > ann: resume b
-      ann: b attempt 1 is blocked; 2 answers matched, so attempt 2 goes on
-        1. insert into stock values (1, '1111', 20)
-           1 row
-        2. insert into stock values (2, '2222', 20)
-           1 row
-      > ann: insert into stock values (3, '3333', 20)
-      ann: 1 row
-      > ann: insert into stock values (2, '2222', 20) returning pin
-      ann: error: that already ran as statement 2; run the sale from `begin`
-      > ann: begin b
-      ann: b attempt 2 is blocked; 3 answers matched, so attempt 3 goes on
-        1. insert into stock values (1, '1111', 20)
-           1 row
-        2. insert into stock values (2, '2222', 20)
-           1 row
-        3. insert into stock values (3, '3333', 20)
-           1 row
-      > ann: insert into stock values (1, '1111', 20)
-      ann: 1 row
-      > ann: insert into stock values (2, '2222', 20)
-      ann: 1 row
-      > ann: insert into stock values (3, '3333', 20)
-      ann: 1 row
-      > ann: insert into stock values (4, '4444', 20)
-      ann: 1 row
-      > ann: commit
-      ann: b attempt 3 committed
-      > select count(*) from stock
-      1 row
-        count=4
-      """)
   })
 }
