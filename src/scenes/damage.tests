@@ -8,6 +8,11 @@ fn damage_report(offset: Int) -> CommandResult {
 
 fn cut_warning(count: Int) -> Text { "vend: cut {count} bytes off the end of the journal\n" }
 
+const foreign_file_report = CommandResult {
+  exit_code: 3,
+  stderr: "vend: the file named journal isn't one of this program's\n",
+}
+
 test "a damaged journal stops the script" with scenarios {
   with_shop(is_marked: false, () => {
     var bytes = journal_bytes()
@@ -60,10 +65,14 @@ test "a run stops if its journal is replaced, and another won't use a foreign fi
     _ = ask(running, "ann: commit")
     expect running.wait_for_exit(1m) == 3
     expect running.stdout() == "ann: a attempt 1 began\n"
-    expect run_command("db report") == CommandResult {
-      exit_code: 3,
-      stderr: "vend: the file named journal isn't one of this program's\n",
-    }
+    expect run_command("db report") == foreign_file_report
+  })
+}
+
+test "a foreign file that's longer than the signature isn't used either" with scenarios {
+  with_machine(() => {
+    write_file("db/journal", "Dear diary, today I sold a voucher.\n")
+    expect vend("sales") == foreign_file_report
   })
 }
 

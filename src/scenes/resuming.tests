@@ -2,7 +2,7 @@
 import server/scenarios {
   check_all_or_nothing, check_concurrent, power_loss, run_command, start_command, wait,
 }
-import ../main { ask, expect_run, finish, sale, take_pin, vend, with_shop }
+import ../main { ask, expect_run, finish, sale, take_pin, vend, with_machine, with_shop }
 
 test "a sale that's resumed later commits the time and the id that its client saw" with scenarios {
   with_shop(is_marked: false, () => {
@@ -15,6 +15,109 @@ test "a sale that's resumed later commits the time and the id that its client sa
     expect vend("{insert}\nselect count(*) from receipts where at < now() - 3000000").stdout
       .ends_with("count=1\n")
     expect vend("select count(*) from receipts").stdout.ends_with("count=2\n")
+  })
+}
+
+test "a lost reply is found, and just the latest attempt's delayed commit gets through"
+    with scenarios {
+  with_shop(() => {
+    expect_run(1, """
+      > ann: begin s1
+      ann: s1 attempt 1 began
+      > ann: delete from stock limit 1 returning pin
+      ann: 1 row
+        pin='1111'
+      > ann: commit unanswered
+      ann: s1 attempt 1 sent its commit and lost the connection
+      > ann: resume s1
+      ann: s1 attempt 1 had committed
+        1. delete from stock limit 1 returning pin
+           1 row
+             pin='1111'
+      > bob: resume s1
+      bob: error: s1 is ann's sale
+      > bob: begin s2
+      bob: s2 attempt 1 began
+      > bob: delete from stock limit 1 returning pin
+      bob: 1 row
+        pin='2222'
+      > deliver s2 1
+      error: s2 attempt 1 hasn't sent a commit
+      > bob: commit delayed
+      bob: s2 attempt 1 sent its commit and lost the connection
+      > bob: resume s2
+      bob: s2 attempt 1 is blocked; 1 answer matched, so attempt 2 goes on
+        1. delete from stock limit 1 returning pin
+           1 row
+             pin='2222'
+      """)
+
+    expect_run(1, """
+      > deliver s2 1
+      error: s2 attempt 1 is blocked
+      > select count(*) from stock
+      1 row
+        count=2
+      > bob: resume s2
+      bob: s2 attempt 2 is blocked; 1 answer matched, so attempt 3 goes on
+        1. delete from stock limit 1 returning pin
+           1 row
+             pin='2222'
+      > bob: commit delayed
+      bob: s2 attempt 3 sent its commit and lost the connection
+      > deliver s2 3
+      s2 attempt 3 committed
+      > deliver s2 3
+      s2 attempt 3 committed
+      > deliver s2 1
+      error: s2 attempt 1 is blocked
+      > select count(*) from stock
+      1 row
+        count=1
+      """)
+  })
+}
+
+test "rows in another order are a difference, which stands when they change back" with scenarios {
+  with_machine(() => {
+    expect_run(1, """
+      > create table prices (amount int primary key, price int)
+      created prices
+      > insert into prices values (20, 21), (50, 52)
+      2 rows
+      > ann: begin s1
+      ann: s1 attempt 1 began
+      > ann: select amount from prices order by price
+      ann: 2 rows
+        amount=20
+        amount=50
+      > ann: disconnect
+      ann: disconnected
+      > update prices set price = 60 where amount = 20
+      1 row
+      > ann: resume s1
+      ann: s1 attempt 1 did not commit: answer 1 differs
+        statement: select amount from prices order by price
+        saw: 2 rows
+          amount=20
+          amount=50
+        now: 2 rows
+          amount=50
+          amount=20
+      > update prices set price = 21 where amount = 20
+      1 row
+      > ann: resume s1
+      ann: s1 attempt 1 did not commit: answer 1 differs
+        statement: select amount from prices order by price
+        saw: 2 rows
+          amount=20
+          amount=50
+        now: 2 rows
+          amount=50
+          amount=20
+      > ann: begin s1
+      ann: s1 attempt 2 began
+      """)
   })
 }
 
@@ -100,6 +203,39 @@ test "a resumed script that's run again doesn't pick a second voucher" with scen
     expect vend(recovery).exit_code == 0
     expect run_command("db report").stdout == report_after_s1
     expect not again.stdout.contains("2222")
+  })
+}
+
+test "a lost debit has to be sent again, and is then made once, on the latest credit"
+    with scenarios {
+  with_machine(() => {
+    expect_run(1, """
+      > create table accounts (id int primary key, credit int)
+      created accounts
+      > insert into accounts values (1, 100)
+      1 row
+      > ann: begin s1
+      ann: s1 attempt 1 began
+      > ann: disconnect
+      ann: disconnected
+      > ann: update accounts set credit = credit - 10 where id = 1
+      ann: error: not in a sale
+      > ann: resume s1
+      ann: s1 attempt 1 is blocked; 0 answers matched, so attempt 2 goes on
+      > ann: commit
+      ann: error: this sale's statement 1 is: update accounts set credit = credit - 10 where id = 1
+      > ann: resume s1
+      ann: s1 attempt 2 is blocked; 0 answers matched, so attempt 3 goes on
+      > ann: update accounts set credit = credit - 10 where id = 1
+      ann: 1 row
+      > update accounts set credit = credit + 5
+      1 row
+      > ann: commit
+      ann: s1 attempt 3 committed
+      > select * from accounts
+      1 row
+        id=1 credit=95
+      """)
   })
 }
 

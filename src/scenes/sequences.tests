@@ -184,6 +184,28 @@ test "a number that has been given can't be set, whatever became of it" with sce
   })
 }
 
+test "a sequence can be set below a number that it has given, and passes over it" with scenarios {
+  with_machine(() => {
+    expect_run(1, """
+      > sequence receipts 53
+      receipts goes on from 53
+      > select next(receipts) as n
+      1 row
+        n=53
+      > sequence receipts 53
+      error: receipts has already given 53
+      > sequence receipts 52
+      receipts goes on from 52
+      > select next(receipts) as n
+      1 row
+        n=52
+      > select next(receipts) as n
+      1 row
+        n=54
+      """)
+  })
+}
+
 test "a mistyped setting can be mended after a sale has drawn from it" with scenarios {
   with_machine(() => {
     expect_run(0, """

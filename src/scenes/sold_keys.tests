@@ -96,6 +96,36 @@ test "a key is sold from its own table, even if its sale had inserted it" with s
   })
 }
 
+test "a null is refused before a hold is, but after a sold key" with scenarios {
+  with_shop(is_stocked: false, () => {
+    expect_run(1, """
+      > insert into stock values (1, '1111', 20)
+      1 row
+      > ann: begin s1
+      ann: s1 attempt 1 began
+      > ann: delete from stock limit 1 returning pin
+      ann: 1 row
+        pin='1111'
+      > bob: begin s2
+      bob: s2 attempt 1 began
+      > bob: delete from stock limit 1 returning pin
+      bob: 0 rows
+      > bob: insert into issued values ('s2', null, :pin)
+      bob: s2 attempt 1 did not commit: :pin needs an earlier answer with exactly one row
+      > update stock set pin = null
+      error: pin can't be null
+      > update stock set pin = '1212'
+      error: s1 holds stock 1
+      > ann: commit
+      ann: s1 attempt 1 committed
+      > insert into stock values (1, null, 20)
+      error: stock has already sold the key 1
+      > insert into stock values (2, null, 20)
+      error: pin can't be null
+      """)
+  })
+}
+
 test "only a commit that leaves a marked table without the row sells its key" with scenarios {
   with_shop(is_stocked: false, is_marked: false, () => {
     expect_run(0, """
