@@ -1,27 +1,38 @@
 import ./script
 
+// A run with an engine of its own, which hears of the others only through the journal's records.
+type Process { database: Engine, vendors: Sessions, loaded: Size = 0 }
+
+fn Process.new() -> Process { Process { database: Engine.new(), vendors: Sessions.new() } }
+
+// Carries out a line as one turn at the journal, and returns its reply.
+fn Process.say(edit self, line: Str, edit records: List<List<u8>>) -> Text {
+  for record in records[@loaded..] { @database.load(record) }
+  reply = @vendors.perform(script.parse(line) else panic("it isn't blank"), edit @database)
+  if @database.take_unsaved() is some(record) { records.push(record) }
+  @loaded = records.size
+  reply.text
+}
+
+// Its next line rebuilds the engine from the records, but its vendors stay connected.
+fn Process.forget_engine(edit self) { (@database, @loaded) = (Engine.new(), 0) }
+
 // Plays a transcript on a database with three vouchers in stock. A line that starts with `> ` is
-// the script's, and the rest are what it should print. `> restart` rebuilds the engine from its
-// records and drops every connection.
+// the script's, and the rest are what it should print. `> restart` goes on in a new run.
 fn expect_transcript(transcript: Str) {
-  var database = Engine.new(), vendors = Sessions.new(), records = List<List<u8>>()
-  setup: List<Text> = [
+  var records = List<List<u8>>(), run = Process.new(), played = List<Text>()
+  for line in [
     "create table stock (serial int primary key, pin text not null)",
     "create table issued (sale text primary key, serial int not null)",
     "insert into stock values (1, '1111'), (2, '2222'), (3, '3333')",
-  ]
-  lines = transcript.lines().filter_map(line => line.strip_prefix("> ").map(rest => "{rest}"))
-  var played = List<Text>()
-  for index, line in setup + lines {
-    if index >= setup.size { played.push("> {line}") }
-    if line == "restart" {
-      (database, vendors) = (Engine.new(), Sessions.new())
-      for record in records { database.load(record) }
-    } else {
-      reply = vendors.perform(script.parse(line) else panic("it isn't blank"), edit database)
-      if database.take_unsaved() is some(record) { records.push(record) }
-      if index >= setup.size { played.push(reply.text) }
-    }
+  ] {
+    _ = run.say(line, edit records)
+  }
+
+  for line in transcript.lines() {
+    sent = line.strip_prefix("> ") else continue
+    played.push(line)
+    if sent == "restart" { run = Process.new() } else { played.push(run.say(sent, edit records)) }
   }
 
   expect played.join("\n") == transcript
@@ -458,53 +469,49 @@ fn sale_script(seller: Seller, trouble: Trouble) -> Deque<Text> {
   lines
 }
 
-fn Sessions.say(edit self, line: Str, edit database: Engine) -> Text {
-  @perform(script.parse(line) else panic("it isn't blank"), edit database).text
-}
-
-fn count_of(rows: Str, edit database: Engine) -> Int {
-  var operator = Sessions.new()
-  reply = operator.say("select count(*) from {rows}", edit database)
+fn count_of(rows: Str, edit operator: Process, edit records: List<List<u8>>) -> Int {
+  reply = operator.say("select count(*) from {rows}", edit records)
   (reply.cut('=').1 else "").to_int() else panic("it's a count")
 }
 
 // Two runs of each vendor's script race each other, as if each had been taken for dead.
 test "a sale issues one whole voucher, however its runs are interrupted" (moves: List<Move>) {
-  var database = Engine.new(), network = Sessions.new(), told = Set<Seller>()
+  var records = List<List<u8>>(), operator = Process.new(), told = Set<Seller>()
   for line in [
     "create table stock (serial int primary key)",
     "create table issued (receipt int primary key, sale text, serial int)",
     "insert into stock values (1), (2), (3), (4)",
   ] {
-    _ = network.say(line, edit database)
+    _ = operator.say(line, edit records)
   }
 
-  var runs = List.filled(4, Sessions.new())
+  var runs = List.filled(4, Process.new())
   var scripts = List.filled_by(4, run => sale_script(Seller.all[run % 2], Trouble.all[run]))
   last_runs: List<Move> = [:kill(0, :nothing), :advance(0, 4), :kill(1, :nothing), :advance(1, 4)]
   for move in moves + last_runs + last_runs {
     match move {
       :kill(run, trouble) => {
-        runs[run] = Sessions.new()
+        runs[run] = Process.new()
         scripts[run] = sale_script(Seller.all[run % 2], trouble)
       }
-      :deliver(seller, attempt) => _ = network.say("deliver {seller.name} {attempt}", edit database)
+      :deliver(seller, attempt) => _ = operator.say("deliver {seller.name} {attempt}", edit records)
       :advance(run, lines) => for _ in 0..lines {
         line = scripts[run].pop_front() else break
-        if runs[run].say(line, edit database).lines()[0].ends_with(" committed") {
+        if runs[run].say(line, edit records).lines()[0].ends_with(" committed") {
           told.add(Seller.all[run % 2])
         }
       }
     }
 
     for seller in Seller.all {
-      issued = count_of("issued where sale = '{seller.name}'", edit database)
+      issued = count_of("issued where sale = '{seller.name}'", edit operator, edit records)
       expect issued == 1 or (issued == 0 and not told.has(seller))
     }
 
     for serial in 1..=4 {
-      in_stock = count_of("stock where serial = {serial}", edit database)
-      expect in_stock + count_of("issued where serial = {serial}", edit database) == 1
+      in_stock = count_of("stock where serial = {serial}", edit operator, edit records)
+      issued = count_of("issued where serial = {serial}", edit operator, edit records)
+      expect in_stock + issued == 1
     }
   }
 
@@ -512,19 +519,19 @@ test "a sale issues one whole voucher, however its runs are interrupted" (moves:
 }
 
 test "a run can't take up a record that another run has begun again" {
-  var database = Engine.new(), first = Sessions.new(), second = Sessions.new()
-  for line in ["ann: begin a", "ann: select next(n) as n"] { _ = first.say(line, edit database) }
+  var records = List<List<u8>>(), first = Process.new(), second = Process.new()
+  for line in ["ann: begin a", "ann: select next(n) as n"] { _ = first.say(line, edit records) }
   for line in ["ann: resume a", "ann: rollback", "ann: begin a", "ann: select next(n) as n"] {
-    _ = second.say(line, edit database)
+    _ = second.say(line, edit records)
   }
 
-  expect first.say("ann: commit", edit database) == "ann: error: a attempt 1 is blocked"
+  expect first.say("ann: commit", edit records) == "ann: error: a attempt 1 is blocked"
   for _ in 0..2 {
-    expect first.say("ann: resume a", edit database)
+    expect first.say("ann: resume a", edit records)
       == "ann: error: another run has begun this sale again; run it from `begin`"
   }
 
-  expect second.say("ann: commit", edit database) == "ann: a attempt 3 committed"
+  expect second.say("ann: commit", edit records) == "ann: a attempt 3 committed"
 }
 
 test "a sale sees the latest committed rows, and a rollback is reported after a restart" {
@@ -560,19 +567,6 @@ table Message      | lines: Str {
   deliver          | "deliver a 2\ndeliver a 3\ndeliver a 4"
 }
 
-// A run with an engine of its own, which hears of the others only through the journal.
-type Process { database: Engine, vendors: Sessions, loaded: Size = 0, has_taken: Bool = false }
-
-fn Process.new() -> Process { Process { database: Engine.new(), vendors: Sessions.new() } }
-
-fn Process.say(edit self, line: Str, edit records: List<List<u8>>) -> Text {
-  for record in records[@loaded..] { @database.load(record) }
-  reply = @vendors.say(line, edit @database)
-  if @database.take_unsaved() is some(record) { records.push(record) }
-  @loaded = records.size
-  reply
-}
-
 test "runs that each ask for a voucher once never take two between them" (
   moves: List<(RunNumber, Message)>,
 ) {
@@ -585,10 +579,11 @@ test "runs that each ask for a voucher once never take two between them" (
     _ = operator.say(line, edit records)
   }
 
+  var has_taken = Set<Int>()
   for (run, message) in moves {
     if message is :resume_and_take | :resume_and_shout {
-      if runs[run].has_taken { runs[run] = Process.new() }
-      runs[run].has_taken = true
+      if has_taken.has(run) { runs[run] = Process.new() }
+      has_taken.add(run)
     }
 
     for line in message.lines.lines() { _ = runs[run].say(line, edit records) }
@@ -617,7 +612,6 @@ test "however often a script is run again, its sale records each statement once"
   split: Reach,
   kills: List<Reach>,
 ) {
-  var database = Engine.new()
   texts = parts.keys().map(part => "{part.text}")
   first = texts.first_items(split)
   (begin, resume): (List<Text>, List<Text>) = (["begin a"], ["resume a"])
@@ -625,16 +619,16 @@ test "however often a script is run again, its sale records each statement once"
   for reach in kills { runs.push(resume + texts[first.size..].first_items(reach)) }
   runs.push(begin + texts + ["commit"])
 
-  var vendors = Sessions.new()
-  _ = vendors.say("create table stock (serial int primary key, sold int)", edit database)
-  _ = vendors.say("insert into stock (serial) values (1), (2), (3)", edit database)
+  var records = List<List<u8>>(), run = Process.new()
+  _ = run.say("create table stock (serial int primary key, sold int)", edit records)
+  _ = run.say("insert into stock (serial) values (1), (2), (3)", edit records)
   for requests in runs {
-    vendors = Sessions.new()
-    for request in requests { _ = vendors.say("ann: {request}", edit database) }
+    run = Process.new()
+    for request in requests { _ = run.say("ann: {request}", edit records) }
   }
 
-  expect database.sale("a").steps.map(step => step.text) == texts
-  expect database.sale("a").status is :committed
+  expect run.database.sale("a").steps.map(step => step.text) == texts
+  expect run.database.sale("a").status is :committed
 }
 
 test "a statement that's sent before a new run has resumed its sale is owed too" {
@@ -656,20 +650,20 @@ test "a statement that's sent before a new run has resumed its sale is owed too"
 }
 
 test "a lost statement is owed to a sale that couldn't be resumed yet, and to no other" {
-  var database = Engine.new(), early = Sessions.new(), late = Sessions.new()
+  var records = List<List<u8>>(), early = Process.new(), late = Process.new()
   lines: List<Text> = ["ann: resume a", "ann: select 1 as n"]
-  for line in each(lines, lines.reversed()) { _ = early.say(line, edit database) }
-  for line in ["ann: begin a", "ann: begin b"] { _ = late.say(line, edit database) }
+  for line in each(lines, lines.reversed()) { _ = early.say(line, edit records) }
+  for line in ["ann: begin a", "ann: begin b"] { _ = late.say(line, edit records) }
 
-  _ = early.say("ann: resume b", edit database)
-  expect early.say("ann: commit", edit database) == "ann: b attempt 2 committed"
-  _ = early.say("ann: resume a", edit database)
-  expect early.say("ann: commit", edit database)
+  _ = early.say("ann: resume b", edit records)
+  expect early.say("ann: commit", edit records) == "ann: b attempt 2 committed"
+  _ = early.say("ann: resume a", edit records)
+  expect early.say("ann: commit", edit records)
     == "ann: error: this sale's statement 1 is: select 1 as n"
 
   // After `begin`, the script states the whole sale afresh.
-  _ = early.say("ann: begin a", edit database)
-  expect early.say("ann: commit", edit database) == "ann: a attempt 3 committed"
+  _ = early.say("ann: begin a", edit records)
+  expect early.say("ann: commit", edit records) == "ann: a attempt 3 committed"
 }
 
 test "a table that exists can be marked, as often as you like" {
@@ -1152,7 +1146,7 @@ fn Shop.play(edit self, happening: Happening) {
       _ = @tell("vouchers {shelf.name}")
       @model.marked.add(shelf)
     }
-    :reload(till) => (@tills[till].database, @tills[till].loaded) = (Engine.new(), 0)
+    :reload(till) => @tills[till].forget_engine()
   }
 
   expect @tell("sales").lines()[1..].map(row => "{row}") == @model.listed()
