@@ -448,7 +448,11 @@ type Trouble = nothing | disconnect | unanswered | delayed
 type RunNumber = Int where 0 <= it < 4
 type Lines = Int where 1 <= it <= 6
 type AttemptNumber = Int where 1 <= it <= 4
-type Move = advance(RunNumber, Lines) | kill(RunNumber, Trouble) | deliver(Seller, AttemptNumber)
+
+type SellerStep =
+  | advance(RunNumber, Lines)
+  | kill(RunNumber, Trouble)
+  | deliver(Seller, AttemptNumber)
 
 // The key of `issued` is a receipt number, so only the engine keeps a sale from issuing twice.
 fn sale_script(seller: Seller, trouble: Trouble) -> Deque<Text> {
@@ -475,7 +479,7 @@ fn count_of(rows: Str, edit operator: Process, edit records: List<List<u8>>) -> 
 }
 
 // Two runs of each vendor's script race each other, as if each had been taken for dead.
-test "a sale issues one whole voucher, however its runs are interrupted" (moves: List<Move>) {
+test "a sale issues one whole voucher, however its runs are interrupted" (steps: List<SellerStep>) {
   var records = List<List<u8>>(), operator = Process.new(), told = Set<Seller>()
   for line in [
     "create table stock (serial int primary key)",
@@ -487,9 +491,14 @@ test "a sale issues one whole voucher, however its runs are interrupted" (moves:
 
   var runs = List.filled(4, Process.new())
   var scripts = List.filled_by(4, run => sale_script(Seller.all[run % 2], Trouble.all[run]))
-  last_runs: List<Move> = [:kill(0, :nothing), :advance(0, 4), :kill(1, :nothing), :advance(1, 4)]
-  for move in moves + last_runs + last_runs {
-    match move {
+  last_runs: List<SellerStep> = [
+    :kill(0, :nothing),
+    :advance(0, 4),
+    :kill(1, :nothing),
+    :advance(1, 4),
+  ]
+  for step in steps + last_runs + last_runs {
+    match step {
       :kill(run, trouble) => {
         runs[run] = Process.new()
         scripts[run] = sale_script(Seller.all[run % 2], trouble)
@@ -568,7 +577,7 @@ table Message      | lines: Str {
 }
 
 test "runs that each ask for a voucher once never take two between them" (
-  moves: List<(RunNumber, Message)>,
+  steps: List<(RunNumber, Message)>,
 ) {
   var records = List<List<u8>>(), operator = Process.new(), runs = List.filled(4, Process.new())
   for line in [
@@ -580,7 +589,7 @@ test "runs that each ask for a voucher once never take two between them" (
   }
 
   var has_taken = Set<Int>()
-  for (run, message) in moves {
+  for (run, message) in steps {
     if message is :resume_and_take | :resume_and_shout {
       if has_taken.has(run) { runs[run] = Process.new() }
       has_taken.add(run)
@@ -595,24 +604,24 @@ test "runs that each ask for a voucher once never take two between them" (
   }
 }
 
-table Part | text: Str {
-  look     | "select serial from stock limit 1"
-  count    | "select count(*) from stock"
-  draw     | "select next(receipts) as receipt"
-  remove   | "delete from stock limit 1"
-  mark     | "update stock set sold = 1 where sold is null limit 1"
-  add      | "insert into stock values (next(serials) + 9, null)"
+table ScriptLine | text: Str {
+  look           | "select serial from stock limit 1"
+  count          | "select count(*) from stock"
+  draw           | "select next(receipts) as receipt"
+  remove         | "delete from stock limit 1"
+  update         | "update stock set edits = 1 where edits is null limit 1"
+  add            | "insert into stock values (next(serials) + 9, null)"
 }
 
 type Reach = Int where 0 <= it <= 6
 
 // One script begins the sale, and a second resumes it and is killed again and again.
 test "however often a script is run again, its sale records each statement once" (
-  parts: Set<Part>,
+  lines: Set<ScriptLine>,
   split: Reach,
   kills: List<Reach>,
 ) {
-  texts = parts.keys().map(part => "{part.text}")
+  texts = lines.keys().map(line => "{line.text}")
   first = texts.first_items(split)
   (begin, resume): (List<Text>, List<Text>) = (["begin a"], ["resume a"])
   var runs: List<List<Text>> = [begin + first]
@@ -620,7 +629,7 @@ test "however often a script is run again, its sale records each statement once"
   runs.push(begin + texts + ["commit"])
 
   var records = List<List<u8>>(), run = Process.new()
-  _ = run.say("create table stock (serial int primary key, sold int)", edit records)
+  _ = run.say("create table stock (serial int primary key, edits int)", edit records)
   _ = run.say("insert into stock (serial) values (1), (2), (3)", edit records)
   for requests in runs {
     run = Process.new()
@@ -698,8 +707,8 @@ fn Ask.clauses(self, narrowing: Str) -> Text { "where serial >= {@from}{narrowin
 
 fn Ask.text(self, narrowing: Str = "") -> Text {
   match @verb {
-    :select => "select sold from {@shelf.name} {@clauses(narrowing)}"
-    :update => "update {@shelf.name} set sold = sold + 1 {@clauses(narrowing)}"
+    :select => "select edits from {@shelf.name} {@clauses(narrowing)}"
+    :update => "update {@shelf.name} set edits = edits + 1 {@clauses(narrowing)}"
     :delete => "delete from {@shelf.name} {@clauses(narrowing)}"
     :count => "select count(*) from {@shelf.name}"
     :insert => "insert into {@shelf.name} values ({@from}, 0), ({@from + 4}, 0) returning serial"
@@ -709,20 +718,20 @@ fn Ask.text(self, narrowing: Str = "") -> Text {
 fn with_shelves(edit records: List<List<u8>>) -> Process {
   var run = Process.new()
   for shelf in Shelf.all {
-    _ = run.say("create table {shelf.name} (serial int primary key, sold int)", edit records)
+    _ = run.say("create table {shelf.name} (serial int primary key, edits int)", edit records)
     _ = run.say("insert into {shelf.name} values (2, 0), (3, 0), (4, 0)", edit records)
   }
 
   run
 }
 
-type Turn = ask(Ask) | mark(Shelf) | reconnect
+type TwinStep = ask(Ask) | mark(Shelf) | reconnect
 
 // The twin is the same sale in a database that's never marked. The marks come from another run.
 // Where the held voucher fits a statement, the twin's is narrowed to that row.
 test "a marked table refuses just a second row, and all else is answered as if unmarked" (
   marked_first: Set<Shelf>,
-  turns: List<Turn>,
+  steps: List<TwinStep>,
 ) {
   var records = List<List<u8>>(), twin_records = List<List<u8>>()
   var till = with_shelves(edit records), twin = with_shelves(edit twin_records)
@@ -732,8 +741,8 @@ test "a marked table refuses just a second row, and all else is answered as if u
 
   var held: (Shelf, Text)? = none
   refusal = "a sale can take only one voucher"
-  for turn in marked_first.map(shelf => Turn.mark(shelf)) + turns {
-    match turn {
+  for step in marked_first.map(shelf => TwinStep.mark(shelf)) + steps {
+    match step {
       :mark(shelf) => {
         _ = operator.say("vouchers {shelf.name}", edit records)
         marked.add(shelf)
@@ -780,7 +789,7 @@ test "a marked table refuses just a second row, and all else is answered as if u
     == (picked.count(((shelf, _)) => marked.has(shelf)) <= 1)
 }
 
-type Act = ask(RunNumber, Ask) | send(RunNumber, Message) | kill(RunNumber) | outside(Ask)
+type RivalStep = ask(RunNumber, Ask) | send(RunNumber, Message) | kill(RunNumber) | outside(Ask)
 
 fn Process.shelved(edit self, edit records: List<List<u8>>) -> List<Text> {
   Shelf.all.flat_map(shelf => {
@@ -790,7 +799,7 @@ fn Process.shelved(edit self, edit records: List<List<u8>>) -> List<Text> {
 }
 
 test "whatever its runs send, a sale removes or changes at most one row of the marked tables" (
-  acts: List<Act>,
+  steps: List<RivalStep>,
 ) {
   var records = List<List<u8>>(), runs = List.filled(4, Process.new())
   var operator = with_shelves(edit records), taken = 0
@@ -798,9 +807,9 @@ test "whatever its runs send, a sale removes or changes at most one row of the m
     _ = operator.say(line, edit records)
   }
 
-  for act in acts + [:kill(0), :send(0, :resume), :send(0, :commit)] {
+  for step in steps + [:kill(0), :send(0, :resume), :send(0, :commit)] {
     before = operator.shelved(edit records)
-    match act {
+    match step {
       :ask(run, ask) => for line in ["ann: resume a", "ann: {ask.text()}"] {
         _ = runs[run].say(line, edit records)
       }
@@ -927,7 +936,8 @@ test "a statement's own error comes before a hold's, and a row that it doesn't s
     """)
 }
 
-// A model of holds, from the ticket's words. It has a row's `sold` under its shelf and serial.
+// A plain model of holds and sold keys, as README.md describes them. A row is known by its shelf
+// and serial, and has one other column, `edits`, which each update raises by one.
 type Spot = (Shelf, Int)
 data Work { changes: Map<Spot, Int?> = Map(), picked: Set<Spot> = Set() }
 
@@ -939,23 +949,24 @@ data ModelSale {
   held: Spot? = none,
 }
 
-// `open` has each till's sale, oldest first. `gone` has the keys that sales have sold.
+// `open` has each till's sale, oldest first. `sold` has the keys that sales have sold.
 data Model {
   rows: Map<Spot, Int>,
   marked: Set<Shelf> = Set(),
   open: Map<Int, ModelSale> = Map(),
-  gone: Set<Spot> = Set(),
+  sold: Set<Spot> = Set(),
 }
 
 fn Model.holder(self, spot: Spot) -> Int? {
   @open.keys().first_where(till => @open[till].held == spot)
 }
 
-fn Model.sold(self, spot: Spot, work: Work) -> Int? { work.changes.get(spot) else @rows.get(spot) }
+// It's none if there's no such row.
+fn Model.edits(self, spot: Spot, work: Work) -> Int? { work.changes.get(spot) else @rows.get(spot) }
 
 fn Model.found(self, ask: Ask, till: Int?, work: Work) -> List<Spot> {
   var spots = List.filled_by(9, serial => (ask.shelf, Int(serial)))
-  spots.retain(spot => @sold(spot, work) is not none)
+  spots.retain(spot => @edits(spot, work) is not none)
   if ask.verb is :count { return spots }
   spots.retain(spot => spot.1 >= ask.from)
   if till is not none {
@@ -971,11 +982,11 @@ fn Model.run(self, ask: Ask, till: Int?, edit work: Work) -> (Text, Spot?) {
   if ask.verb is :insert {
     for serial in [Int(ask.from), ask.from + 4] {
       spot = (ask.shelf, serial)
-      if @sold(spot, work) is not none or (@holder(spot) is some(holder) and holder != till) {
+      if @edits(spot, work) is not none or (@holder(spot) is some(holder) and holder != till) {
         fail Problem { message: "{ask.shelf.name} already has the key {serial}" }
       }
 
-      if @gone.has(spot) {
+      if @sold.has(spot) {
         fail Problem { message: "{ask.shelf.name} has already sold the key {serial}" }
       }
 
@@ -993,9 +1004,9 @@ fn Model.run(self, ask: Ask, till: Int?, edit work: Work) -> (Text, Spot?) {
       fail Problem { message: "{@open[holder].name} holds {ask.shelf.name} {spot.1}" }
     }
 
-    sold = @sold(spot, work) else panic("it was found")
-    if ask.verb is :select { answer.add("\n  sold={sold}") }
-    if ask.verb is :update { work.changes[spot] = some(sold + 1) }
+    edits = @edits(spot, work) else panic("it was found")
+    if ask.verb is :select { answer.add("\n  edits={edits}") }
+    if ask.verb is :update { work.changes[spot] = some(edits + 1) }
     if ask.verb is :delete { work.changes[spot] = none }
     work.picked.add(spot)
   }
@@ -1029,14 +1040,14 @@ fn Model.replay(edit self, till: Int) -> Int? {
 
 fn Model.apply(edit self, work: Work) {
   for spot, change in work.changes {
-    if change is some(sold) { @rows[spot] = sold } else { _ = @rows.swap_remove(spot) }
+    if change is some(edits) { @rows[spot] = edits } else { _ = @rows.swap_remove(spot) }
   }
 }
 
 fn Model.commit(edit self, work: Work) {
   @apply(work)
   for spot, change in work.changes {
-    if change is none and @marked.has(spot.0) { @gone.add(spot) }
+    if change is none and @marked.has(spot.0) { @sold.add(spot) }
   }
 }
 
@@ -1052,11 +1063,11 @@ fn Model.listed(self) -> List<Text> {
 
 fn Model.shelved(self) -> List<Text> {
   spots = @rows.keys().sorted_by(((shelf, serial)) => (Int(shelf), serial))
-  spots.map(spot => "{spot.0.name}  serial={spot.1} sold={@rows[spot]}")
+  spots.map(spot => "{spot.0.name}  serial={spot.1} edits={@rows[spot]}")
 }
 
-type Errand = ask(Ask) | resume | commit | roll_back | abandon
-type Happening = till(RunNumber, Errand) | outside(Ask) | mark(Shelf) | reload(RunNumber)
+type TillStep = ask(Ask) | resume | commit | roll_back | abandon
+type ShopStep = till(RunNumber, TillStep) | outside(Ask) | mark(Shelf) | reload(RunNumber)
 
 // Four tills and the owner, each a run of its own, and the model of what they should be told.
 type Shop {
@@ -1083,7 +1094,7 @@ fn Shop.send(edit self, till: RunNumber, request: Str) -> Text {
   "{@tills[till].say("t{till}: {request}", edit @records).trim_prefix("t{till}: ")}"
 }
 
-fn Shop.run_errand(edit self, till: RunNumber, errand: Errand) {
+fn Shop.play_till(edit self, till: RunNumber, step: TillStep) {
   if not @model.open.has(till) {
     @begun += 1
     @model.open[till] = ModelSale { name: "s{@begun}" }
@@ -1092,7 +1103,7 @@ fn Shop.run_errand(edit self, till: RunNumber, errand: Errand) {
 
   var sale = copy @model.open[till]
   attempt = "{sale.name} attempt {sale.attempt}"
-  match errand {
+  match step {
     :ask(ask) => {
       reply = @send(till, ask.text())
       (answer, picked) = @model.run(ask, till, edit sale.work) catch Problem(problem) {
@@ -1107,10 +1118,10 @@ fn Shop.run_errand(edit self, till: RunNumber, errand: Errand) {
       return
     }
     :resume | :commit => {
-      reply = @send(till, if errand is :commit { "commit" } else { "resume {sale.name}" })
+      reply = @send(till, if step is :commit { "commit" } else { "resume {sale.name}" })
       if @model.replay(till) is some(index) {
         expect reply.starts_with("{attempt} did not commit: answer {index + 1} differs")
-      } else if errand is :commit {
+      } else if step is :commit {
         expect reply == "{attempt} committed"
         @model.commit(@model.open[till].work)
       } else {
@@ -1127,9 +1138,9 @@ fn Shop.run_errand(edit self, till: RunNumber, errand: Errand) {
   @model.close(till)
 }
 
-fn Shop.play(edit self, happening: Happening) {
-  match happening {
-    :till(till, errand) => @run_errand(till, errand)
+fn Shop.play(edit self, step: ShopStep) {
+  match step {
+    :till(till, till_step) => @play_till(till, till_step)
     :outside(ask) => {
       var work = Work {}
       expected = {
@@ -1157,7 +1168,7 @@ fn Shop.play(edit self, happening: Happening) {
 test "four tills and their owner agree with a model of holds" (
   marked_first: Set<Shelf>,
   opening: List<(RunNumber, Verb, Serial)>,
-  happenings: List<Happening>,
+  steps: List<ShopStep>,
 ) {
   var shop = Shop.new()
   for shelf in marked_first { shop.play(:mark(shelf)) }
@@ -1165,7 +1176,7 @@ test "four tills and their owner agree with a model of holds" (
     shop.play(:till(till, :ask(Ask { verb, shelf: :stock, from, limit: 1 })))
   }
 
-  for happening in happenings { shop.play(happening) }
+  for step in steps { shop.play(step) }
   for till in 0..4 { shop.play(:till(till, :commit)) }
 }
 
@@ -1173,7 +1184,7 @@ test "four tills and their owner agree with a model of holds" (
 // again.
 test "sales that run to their commits agree with the model on which keys are sold" (
   marked_first: Set<Shelf>,
-  rounds: List<(RunNumber, Serial, List<Verb>, Happening)>,
+  rounds: List<(RunNumber, Serial, List<Verb>, ShopStep)>,
 ) {
   var shop = Shop.new()
   for shelf in marked_first { shop.play(:mark(shelf)) }
@@ -1190,14 +1201,14 @@ test "sales that run to their commits agree with the model on which keys are sol
 table Pick | text: Str {
   first    | "delete from stock limit 1 returning *"
   last     | "select * from stock order by serial desc limit 1"
-  unsold   | "update stock set sold = sold + 1 where sold = 0 order by sold limit 1 returning *"
+  updated  | "update stock set edits = edits + 1 where edits = 0 order by edits limit 1 returning *"
   only_one | "delete from stock where serial > 3 returning *"
 }
 
 // It doesn't ask the model what should happen. Whatever the others send, the sale gets through.
 test "a sale that picked once and otherwise inserts its own keys can always resume and commit" (
   pick: Pick,
-  acts: List<(RunNumber, Errand?, Ask, Bool)>,
+  steps: List<(RunNumber, TillStep?, Ask, Bool)>,
 ) {
   var shop = Shop.new(), ann = Process.new()
   for line in ["vouchers stock", "create table issued (receipt int primary key)"] {
@@ -1212,8 +1223,8 @@ test "a sale that picked once and otherwise inserts its own keys can always resu
   held = shop.tell("sales ann").cut_text("key=").1.map(key => "{key}") else panic("it's listed")
   look = "select * from stock where serial = {held}"
   voucher = shop.tell(look)
-  for index, (till, errand, ask, is_interrupted) in acts {
-    match errand {
+  for index, (till, step, ask, is_interrupted) in steps {
+    match step {
       none => _ = shop.tell(ask.text())
       some(:ask(asked)) => _ = shop.send(till, asked.text())
       some(:resume) => _ = shop.send(till, "begin s{till}")
@@ -1239,21 +1250,21 @@ test "a sale that picked once and otherwise inserts its own keys can always resu
 
 type Book = receipts | refunds
 type Page = Int where 0 <= it <= 12
-type Use = set(Page) | draw | draw_in_sale | restart
+type BookStep = set(Page) | draw | draw_in_sale | restart
 
 test "runs that set and draw numbers agree with a plain model, and open sales keep theirs" (
-  acts: List<(RunNumber, Book, Use)>,
+  steps: List<(RunNumber, Book, BookStep)>,
 ) {
   var records = List<List<u8>>(), runs = List.filled(4, Process.new())
   var upcoming = Map<Book, Int>(), given = Set<(Book, Int)>(), in_sales = List<(Book, Int)>()
   for book in Book.all {
-    _ = runs[0].say("create table {book.name} (n int primary key, act int)", edit records)
+    _ = runs[0].say("create table {book.name} (n int primary key, step int)", edit records)
   }
 
   for run in 0..4 { _ = runs[run].say("ann: begin s{run}", edit records) }
-  for index, (run, book, act) in acts {
+  for index, (run, book, step) in steps {
     edit next = upcoming.get_or_insert(book, 1)
-    match act {
+    match step {
       :set(page) => {
         reply = runs[run].say("sequence {book.name} {page}", edit records)
         if page == 0 {
@@ -1267,11 +1278,11 @@ test "runs that set and draw numbers agree with a plain model, and open sales ke
       }
       :draw | :draw_in_sale => {
         while given.has((book, next)) { next += 1 }
-        sender = if act is :draw { "" } else { "ann: " }
+        sender = if step is :draw { "" } else { "ann: " }
         insert = "{sender}insert into {book.name} values (next({book.name}), {index}) returning n"
         expect runs[run].say(insert, edit records) == "{sender}1 row\n  n={next}"
         given.add((book, next))
-        if act is :draw_in_sale { in_sales.push((book, next)) }
+        if step is :draw_in_sale { in_sales.push((book, next)) }
       }
       :restart => {
         runs[run] = Process.new()
@@ -1291,14 +1302,14 @@ test "runs that set and draw numbers agree with a plain model, and open sales ke
 }
 
 type Label = left | right
-type Remark = show(Label) | show_none(Label) | recall(Label) | restart | begin_again
+type RecallStep = show(Label) | show_none(Label) | recall(Label) | restart | begin_again
 
-test "`:COLUMN` is from the sale's latest answer with that column" (remarks: List<Remark>) {
+test "`:COLUMN` is from the sale's latest answer with that column" (steps: List<RecallStep>) {
   set_time_limit(120s)
   var records = List<List<u8>>(), till = with_shelves(edit records), latest = Map<Label, Int?>()
   _ = till.say("ann: begin a", edit records)
-  for index, remark in remarks {
-    match remark {
+  for index, step in steps {
+    match step {
       :show(label) => {
         _ = till.say("ann: select {index} as {label.name}", edit records)
         latest[label] = some(index)
