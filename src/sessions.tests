@@ -1,12 +1,15 @@
+// Transcripts of sessions, by subject. The tests with generated steps are in models/, and drive the
+// same Process.
+import ./models/shelves { Ask, Shelf, shelved, with_shelves }
 import ./script
 
 // A run with an engine of its own, which hears of the others only through the journal's records.
-type Process { database: Engine, vendors: Sessions, loaded: Size = 0 }
+pub type Process { pub readonly database: Engine, vendors: Sessions, loaded: Size = 0 }
 
-fn Process.new() -> Process { Process { database: Engine.new(), vendors: Sessions.new() } }
+pub fn Process.new() -> Process { Process { database: Engine.new(), vendors: Sessions.new() } }
 
 // Carries out a line as one turn at the journal, and returns its reply.
-fn Process.say(edit self, line: Str, edit records: List<List<u8>>) -> Text {
+pub fn Process.say(edit self, line: Str, edit records: List<List<u8>>) -> Text {
   for record in records[@loaded..] { @database.load(record) }
   reply = @vendors.perform(script.parse(line) else panic("it isn't blank"), edit @database)
   if @database.take_unsaved() is some(record) { records.push(record) }
@@ -15,7 +18,10 @@ fn Process.say(edit self, line: Str, edit records: List<List<u8>>) -> Text {
 }
 
 // Its next line rebuilds the engine from the records, but its vendors stay connected.
-fn Process.forget_engine(edit self) { (@database, @loaded) = (Engine.new(), 0) }
+pub fn Process.forget_engine(edit self) { (@database, @loaded) = (Engine.new(), 0) }
+
+// Which of four runs takes a generated step.
+pub type RunNumber = Int where 0 <= it < 4
 
 // Plays a transcript on a database with three vouchers in stock. A line that starts with `> ` is
 // the script's, and the rest are what it should print. `> restart` goes on in a new run.
@@ -445,7 +451,6 @@ test "a sale can't commit with only the first of two statements that were lost" 
 
 type Seller = ann | bob
 type Trouble = nothing | disconnect | unanswered | delayed
-type RunNumber = Int where 0 <= it < 4
 type Lines = Int where 1 <= it <= 6
 type AttemptNumber = Int where 1 <= it <= 4
 
@@ -692,39 +697,6 @@ test "a table that exists can be marked, as often as you like" {
     """)
 }
 
-type Shelf = stock | promo
-type Verb = select | update | delete | count | insert
-type Serial = Int where 1 <= it <= 4
-type Limit = Int where 0 <= it <= 2
-data Ask { verb: Verb, shelf: Shelf, from: Serial, limit: Limit }
-
-// Lists the rows that the statement's `where` and `limit` leave.
-fn Ask.preview(self, narrowing: Str) -> Text {
-  "select serial from {@shelf.name} {@clauses(narrowing)}"
-}
-
-fn Ask.clauses(self, narrowing: Str) -> Text { "where serial >= {@from}{narrowing} limit {@limit}" }
-
-fn Ask.text(self, narrowing: Str = "") -> Text {
-  match @verb {
-    :select => "select edits from {@shelf.name} {@clauses(narrowing)}"
-    :update => "update {@shelf.name} set edits = edits + 1 {@clauses(narrowing)}"
-    :delete => "delete from {@shelf.name} {@clauses(narrowing)}"
-    :count => "select count(*) from {@shelf.name}"
-    :insert => "insert into {@shelf.name} values ({@from}, 0), ({@from + 4}, 0) returning serial"
-  }
-}
-
-fn with_shelves(edit records: List<List<u8>>) -> Process {
-  var run = Process.new()
-  for shelf in Shelf.all {
-    _ = run.say("create table {shelf.name} (serial int primary key, edits int)", edit records)
-    _ = run.say("insert into {shelf.name} values (2, 0), (3, 0), (4, 0)", edit records)
-  }
-
-  run
-}
-
 type TwinStep = ask(Ask) | mark(Shelf) | reconnect
 
 // The twin is the same sale in a database that's never marked. The marks come from another run.
@@ -791,13 +763,6 @@ test "a marked table refuses just a second row, and all else is answered as if u
 
 type RivalStep = ask(RunNumber, Ask) | send(RunNumber, Message) | kill(RunNumber) | outside(Ask)
 
-fn Process.shelved(edit self, edit records: List<List<u8>>) -> List<Text> {
-  Shelf.all.flat_map(shelf => {
-    reply = @say("select * from {shelf.name}", edit records)
-    reply.lines()[1..].map(row => "{shelf.name}{row}")
-  })
-}
-
 test "whatever its runs send, a sale removes or changes at most one row of the marked tables" (
   steps: List<RivalStep>,
 ) {
@@ -808,7 +773,7 @@ test "whatever its runs send, a sale removes or changes at most one row of the m
   }
 
   for step in steps + [:kill(0), :send(0, :resume), :send(0, :commit)] {
-    before = operator.shelved(edit records)
+    before = shelved(edit operator, edit records)
     match step {
       :ask(run, ask) => for line in ["ann: resume a", "ann: {ask.text()}"] {
         _ = runs[run].say(line, edit records)
@@ -823,7 +788,7 @@ test "whatever its runs send, a sale removes or changes at most one row of the m
       }
     }
 
-    after = operator.shelved(edit records)
+    after = shelved(edit operator, edit records)
     taken += before.count(row => not after.has(row))
     expect taken <= 1
   }
@@ -934,318 +899,6 @@ test "a statement's own error comes before a hold's, and a row that it doesn't s
     > bob: select pin from stock where serial + 9223372036854775805 < 0
     bob: 0 rows
     """)
-}
-
-// A plain model of holds and sold keys, as README.md describes them. A row is known by its shelf
-// and serial, and has one other column, `edits`, which each update raises by one.
-type Spot = (Shelf, Int)
-data Work { changes: Map<Spot, Int?> = Map(), picked: Set<Spot> = Set() }
-
-data ModelSale {
-  name: Text,
-  attempt: Int = 1,
-  steps: List<(Ask, Text)> = [],
-  work: Work = Work {},
-  held: Spot? = none,
-}
-
-// `open` has each till's sale, oldest first. `sold` has the keys that sales have sold.
-data Model {
-  rows: Map<Spot, Int>,
-  marked: Set<Shelf> = Set(),
-  open: Map<Int, ModelSale> = Map(),
-  sold: Set<Spot> = Set(),
-}
-
-fn Model.holder(self, spot: Spot) -> Int? {
-  @open.keys().first_where(till => @open[till].held == spot)
-}
-
-// It's none if there's no such row.
-fn Model.edits(self, spot: Spot, work: Work) -> Int? { work.changes.get(spot) else @rows.get(spot) }
-
-fn Model.found(self, ask: Ask, till: Int?, work: Work) -> List<Spot> {
-  var spots = List.filled_by(9, serial => (ask.shelf, Int(serial)))
-  spots.retain(spot => @edits(spot, work) is not none)
-  if ask.verb is :count { return spots }
-  spots.retain(spot => spot.1 >= ask.from)
-  if till is not none {
-    own = spots.filter(spot => @holder(spot) == till)
-    spots = if own.is_empty() { spots.filter(spot => @holder(spot) is none) } else { own }
-  }
-
-  copy spots.first_items(ask.limit)
-}
-
-// Returns the answer, and the voucher that it picked.
-fn Model.run(self, ask: Ask, till: Int?, edit work: Work) -> (Text, Spot?) {
-  if ask.verb is :insert {
-    for serial in [Int(ask.from), ask.from + 4] {
-      spot = (ask.shelf, serial)
-      if @edits(spot, work) is not none or (@holder(spot) is some(holder) and holder != till) {
-        fail Problem { message: "{ask.shelf.name} already has the key {serial}" }
-      }
-
-      if @sold.has(spot) {
-        fail Problem { message: "{ask.shelf.name} has already sold the key {serial}" }
-      }
-
-      work.changes[spot] = some(0)
-    }
-
-    return ("2 rows\n  serial={ask.from}\n  serial={ask.from + 4}", none)
-  }
-
-  spots = @found(ask, till, work)
-  if ask.verb is :count { return ("1 row\n  count={spots.size}", none) }
-  var answer = "{spots.size.with_noun("row", "rows")}"
-  for spot in spots {
-    if till is none and ask.verb is not :select and @holder(spot) is some(holder) {
-      fail Problem { message: "{@open[holder].name} holds {ask.shelf.name} {spot.1}" }
-    }
-
-    edits = @edits(spot, work) else panic("it was found")
-    if ask.verb is :select { answer.add("\n  edits={edits}") }
-    if ask.verb is :update { work.changes[spot] = some(edits + 1) }
-    if ask.verb is :delete { work.changes[spot] = none }
-    work.picked.add(spot)
-  }
-
-  if till is some(number) and @marked.has(ask.shelf) and spots.first() is some(spot) {
-    held = @open[number].held else spot
-    if held != spot or @vouchers(work).size > 1 {
-      fail Problem { message: "a sale can take only one voucher" }
-    }
-
-    return (answer, spot)
-  }
-
-  (answer, none)
-}
-
-fn Model.vouchers(self, work: Work) -> List<Spot> {
-  work.picked.keys().filter(spot => @marked.has(spot.0))
-}
-
-// Returns the index of the first answer that differs.
-fn Model.replay(edit self, till: Int) -> Int? {
-  var work = Work {}
-  for index, (ask, answer) in @open[till].steps {
-    if (@run(ask, till, edit work).0 catch Problem(_) { return index }) != answer { return index }
-  }
-
-  @open[till].work = work
-  none
-}
-
-fn Model.apply(edit self, work: Work) {
-  for spot, change in work.changes {
-    if change is some(edits) { @rows[spot] = edits } else { _ = @rows.swap_remove(spot) }
-  }
-}
-
-fn Model.commit(edit self, work: Work) {
-  @apply(work)
-  for spot, change in work.changes {
-    if change is none and @marked.has(spot.0) { @sold.add(spot) }
-  }
-}
-
-fn Model.close(edit self, till: Int) { @open.retain((other, _) => other != till) }
-
-fn Model.listed(self) -> List<Text> {
-  @open.map((till, sale) => {
-    held =
-      sale.held.map(((shelf, key)) => "table='{shelf.name}' key={key}") else "table=null key=null"
-    "  sale='{sale.name}' vendor='t{till}' attempt={sale.attempt} {held}"
-  })
-}
-
-fn Model.shelved(self) -> List<Text> {
-  spots = @rows.keys().sorted_by(((shelf, serial)) => (Int(shelf), serial))
-  spots.map(spot => "{spot.0.name}  serial={spot.1} edits={@rows[spot]}")
-}
-
-type TillStep = ask(Ask) | resume | commit | roll_back | abandon
-type ShopStep = till(RunNumber, TillStep) | outside(Ask) | mark(Shelf) | reload(RunNumber)
-
-// Four tills and the owner, each a run of its own, and the model of what they should be told.
-type Shop {
-  records: List<List<u8>>,
-  owner: Process,
-  tills: List<Process>,
-  model: Model,
-  begun: Int = 0,
-}
-
-fn Shop.new() -> Shop {
-  var records = List<List<u8>>(), rows = Map<Spot, Int>()
-  owner = with_shelves(edit records)
-  for shelf in Shelf.all {
-    for serial in 2..=4 { rows[(shelf, serial)] = 0 }
-  }
-
-  Shop { records, owner, tills: List.filled(4, Process.new()), model: Model { rows } }
-}
-
-fn Shop.tell(edit self, line: Str) -> Text { @owner.say(line, edit @records) }
-
-fn Shop.send(edit self, till: RunNumber, request: Str) -> Text {
-  "{@tills[till].say("t{till}: {request}", edit @records).trim_prefix("t{till}: ")}"
-}
-
-fn Shop.play_till(edit self, till: RunNumber, step: TillStep) {
-  if not @model.open.has(till) {
-    @begun += 1
-    @model.open[till] = ModelSale { name: "s{@begun}" }
-    expect @send(till, "begin s{@begun}") == "s{@begun} attempt 1 began"
-  }
-
-  var sale = copy @model.open[till]
-  attempt = "{sale.name} attempt {sale.attempt}"
-  match step {
-    :ask(ask) => {
-      reply = @send(till, ask.text())
-      (answer, picked) = @model.run(ask, till, edit sale.work) catch Problem(problem) {
-        expect reply == "{attempt} did not commit: {problem.message}"
-        return @model.close(till)
-      }
-
-      expect reply == answer
-      sale.steps.push((ask, answer))
-      sale.held = picked else sale.held
-      @model.open[till] = sale
-      return
-    }
-    :resume | :commit => {
-      reply = @send(till, if step is :commit { "commit" } else { "resume {sale.name}" })
-      if @model.replay(till) is some(index) {
-        expect reply.starts_with("{attempt} did not commit: answer {index + 1} differs")
-      } else if step is :commit {
-        expect reply == "{attempt} committed"
-        @model.commit(@model.open[till].work)
-      } else {
-        expect reply.starts_with("{attempt} is blocked;")
-        @model.open[till].held = sale.held else @model.vouchers(@model.open[till].work).first()
-        @model.open[till].attempt += 1
-        return
-      }
-    }
-    :roll_back => expect @send(till, "rollback") == "{attempt} rolled back"
-    :abandon => expect @tell("abandon {sale.name} {sale.attempt}") == "{attempt} abandoned"
-  }
-
-  @model.close(till)
-}
-
-fn Shop.play(edit self, step: ShopStep) {
-  match step {
-    :till(till, till_step) => @play_till(till, till_step)
-    :outside(ask) => {
-      var work = Work {}
-      expected = {
-        answer = @model.run(ask, none, edit work).0
-        @model.apply(work)
-        answer
-      } catch Problem(problem) {
-        "error: {problem.message}"
-      }
-
-      expect @tell(ask.text()) == expected
-    }
-    :mark(shelf) => {
-      _ = @tell("vouchers {shelf.name}")
-      @model.marked.add(shelf)
-    }
-    :reload(till) => @tills[till].forget_engine()
-  }
-
-  expect @tell("sales").lines()[1..].map(row => "{row}") == @model.listed()
-  expect @owner.shelved(edit @records) == @model.shelved()
-}
-
-// In the opening, each till picks a row, so that there's something to quarrel over.
-test "four tills and their owner agree with a model of holds" (
-  marked_first: Set<Shelf>,
-  opening: List<(RunNumber, Verb, Serial)>,
-  steps: List<ShopStep>,
-) {
-  var shop = Shop.new()
-  for shelf in marked_first { shop.play(:mark(shelf)) }
-  for (till, verb, from) in opening.first_items(4) {
-    shop.play(:till(till, :ask(Ask { verb, shelf: :stock, from, limit: 1 })))
-  }
-
-  for step in steps { shop.play(step) }
-  for till in 0..4 { shop.play(:till(till, :commit)) }
-}
-
-// Each sale is one till's statements and its commit, so that many keys are sold and asked for
-// again.
-test "sales that run to their commits agree with the model on which keys are sold" (
-  marked_first: Set<Shelf>,
-  rounds: List<(RunNumber, Serial, List<Verb>, ShopStep)>,
-) {
-  var shop = Shop.new()
-  for shelf in marked_first { shop.play(:mark(shelf)) }
-  for (till, from, verbs, meanwhile) in rounds {
-    ask = Ask { verb: :delete, shelf: :stock, from, limit: 1 }
-    shop.play(:till(till, :ask(ask)))
-    for verb in verbs.first_items(2) { shop.play(:till(till, :ask(Ask { ..ask, verb }))) }
-    shop.play(meanwhile)
-    shop.play(:till(till, :commit))
-    shop.play(:outside(Ask { ..ask, verb: :insert }))
-  }
-}
-
-table Pick | text: Str {
-  first    | "delete from stock limit 1 returning *"
-  last     | "select * from stock order by serial desc limit 1"
-  updated  | "update stock set edits = edits + 1 where edits = 0 order by edits limit 1 returning *"
-  only_one | "delete from stock where serial > 3 returning *"
-}
-
-// It doesn't ask the model what should happen. Whatever the others send, the sale gets through.
-test "a sale that picked once and otherwise inserts its own keys can always resume and commit" (
-  pick: Pick,
-  steps: List<(RunNumber, TillStep?, Ask, Bool)>,
-) {
-  var shop = Shop.new(), ann = Process.new()
-  for line in ["vouchers stock", "create table issued (receipt int primary key)"] {
-    _ = shop.tell(line)
-  }
-
-  for request in ["begin a", "insert into issued values (next(receipts))", pick.text] {
-    expect ann.say("ann: {request}", edit shop.records).lines()[0] is "ann: a attempt 1 began"
-      | "ann: 1 row"
-  }
-
-  held = shop.tell("sales ann").cut_text("key=").1.map(key => "{key}") else panic("it's listed")
-  look = "select * from stock where serial = {held}"
-  voucher = shop.tell(look)
-  for index, (till, step, ask, is_interrupted) in steps {
-    match step {
-      none => _ = shop.tell(ask.text())
-      some(:ask(asked)) => _ = shop.send(till, asked.text())
-      some(:resume) => _ = shop.send(till, "begin s{till}")
-      some(:commit) => for request in ["begin q{index}", ask.text(), "commit"] {
-        _ = shop.send(till, request)
-      }
-      some(:roll_back) => _ = shop.send(till, "rollback")
-      some(:abandon) => _ = shop.tell("abandon s{till} 1")
-    }
-
-    expect shop.tell(look) == voucher
-    expect shop.tell("sales").lines().count(row => row.ends_with("'stock' key={held}")) == 1
-    if is_interrupted {
-      ann = Process.new()
-      expect ann.say("ann: resume a", edit shop.records).contains("matched")
-      expect ann.say("ann: insert into stock values ({index + 10}, 0)", edit shop.records)
-        == "ann: 1 row"
-    }
-  }
-
-  expect ann.say("ann: commit", edit shop.records).ends_with(" committed")
 }
 
 type Book = receipts | refunds
