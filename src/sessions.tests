@@ -43,6 +43,8 @@ fn expect_transcript(transcript: Str) {
   expect played.join("\n") == transcript
 }
 
+// Commits and rollbacks
+
 test "a sale's changes are its own until it commits" {
   expect_transcript("""
     > ann: begin a
@@ -135,6 +137,27 @@ test "a failed statement or a rollback ends the attempt, and later lines do noth
     """)
 }
 
+test "a sale sees the latest committed rows, and a rollback is reported after a restart" {
+  expect_transcript("""
+    > ann: begin a
+    ann: a attempt 1 began
+    > ann: delete from stock limit 1
+    ann: 1 row
+    > delete from stock where serial = 2
+    1 row
+    > ann: select serial from stock where pin is not null
+    ann: 1 row
+      serial=3
+    > ann: rollback
+    ann: a attempt 1 rolled back
+    > ann: rollback
+    ann: error: not in a sale
+    > restart
+    > ann: resume a
+    ann: a attempt 1 did not commit: it was rolled back
+    """)
+}
+
 test "after a refused begin, statements don't land in the vendor's previous sale" {
   expect_transcript("""
     > bob: begin b
@@ -147,6 +170,24 @@ test "after a refused begin, statements don't land in the vendor's previous sale
     ann: error: not in a sale
     """)
 }
+
+test "a sale that finds no voucher fails, and doesn't use an older one" {
+  expect_transcript("""
+    > ann: begin a
+    ann: a attempt 1 began
+    > ann: select serial from stock limit 1
+    ann: 1 row
+      serial=1
+    > ann: select serial from stock where serial > :serial + 5
+    ann: 0 rows
+    > ann: insert into issued values ('a', :serial)
+    ann: a attempt 1 did not commit: :serial needs an earlier answer with exactly one row
+    > select :serial as s
+    error: :serial needs an earlier answer with exactly one row
+    """)
+}
+
+// Resuming
 
 test "an interrupted sale goes on if its answers still hold" {
   expect_transcript("""
@@ -204,6 +245,36 @@ test "a difference is reported again, even after the data has changed back" {
       statement: insert into issued values ('a', 1)
       saw: 1 row
       now: error: issued already has the key 'a'
+    """)
+}
+
+test "a replay keeps generated numbers, and nobody else is given them" {
+  expect_transcript("""
+    > ann: begin a
+    ann: a attempt 1 began
+    > ann: insert into issued values ('a', next(receipts)) returning serial
+    ann: 1 row
+      serial=1
+    > restart
+    > select next(receipts) as n, next(others) as m
+    1 row
+      n=2 m=1
+    > insert into stock values (next(receipts), 'taken')
+    error: stock already has the key 3
+    > restart
+    > ann: resume a
+    ann: a attempt 1 is blocked; 1 answer matched, so attempt 2 goes on
+      1. insert into issued values ('a', next(receipts)) returning serial
+         1 row
+           serial=1
+    > ann: select :serial as kept, next(receipts) as fresh
+    ann: 1 row
+      kept=1 fresh=4
+    > ann: commit
+    ann: a attempt 2 committed
+    > select * from issued
+    1 row
+      sale='a' serial=1
     """)
 }
 
@@ -285,51 +356,7 @@ test "a delayed commit can't revive a blocked attempt" {
     """)
 }
 
-test "a replay keeps generated numbers, and nobody else is given them" {
-  expect_transcript("""
-    > ann: begin a
-    ann: a attempt 1 began
-    > ann: insert into issued values ('a', next(receipts)) returning serial
-    ann: 1 row
-      serial=1
-    > restart
-    > select next(receipts) as n, next(others) as m
-    1 row
-      n=2 m=1
-    > insert into stock values (next(receipts), 'taken')
-    error: stock already has the key 3
-    > restart
-    > ann: resume a
-    ann: a attempt 1 is blocked; 1 answer matched, so attempt 2 goes on
-      1. insert into issued values ('a', next(receipts)) returning serial
-         1 row
-           serial=1
-    > ann: select :serial as kept, next(receipts) as fresh
-    ann: 1 row
-      kept=1 fresh=4
-    > ann: commit
-    ann: a attempt 2 committed
-    > select * from issued
-    1 row
-      sale='a' serial=1
-    """)
-}
-
-test "a sale that finds no voucher fails, and doesn't use an older one" {
-  expect_transcript("""
-    > ann: begin a
-    ann: a attempt 1 began
-    > ann: select serial from stock limit 1
-    ann: 1 row
-      serial=1
-    > ann: select serial from stock where serial > :serial + 5
-    ann: 0 rows
-    > ann: insert into issued values ('a', :serial)
-    ann: a attempt 1 did not commit: :serial needs an earlier answer with exactly one row
-    > select :serial as s
-    error: :serial needs an earlier answer with exactly one row
-    """)
-}
+// Scripts that are run again
 
 test "a script that's run again is answered from the record until it has caught up" {
   expect_transcript("""
@@ -392,6 +419,24 @@ test "a script that doesn't agree with the record is refused" {
     """)
 }
 
+test "a run can't take up a record that another run has begun again" {
+  var records = List<List<u8>>(), first = Process.new(), second = Process.new()
+  for line in ["ann: begin a", "ann: select next(n) as n"] { _ = first.say(line, edit records) }
+  for line in ["ann: resume a", "ann: rollback", "ann: begin a", "ann: select next(n) as n"] {
+    _ = second.say(line, edit records)
+  }
+
+  expect first.say("ann: commit", edit records) == "ann: error: a attempt 1 is blocked"
+  for _ in 0..2 {
+    expect first.say("ann: resume a", edit records)
+      == "ann: error: another run has begun this sale again; run it from `begin`"
+  }
+
+  expect second.say("ann: commit", edit records) == "ann: a attempt 3 committed"
+}
+
+// Lost statements
+
 test "a sale can't go on or commit without a statement that was lost" {
   expect_transcript("""
     > ann: begin a
@@ -448,43 +493,6 @@ test "a sale can't commit with only the first of two statements that were lost" 
     """)
 }
 
-test "a run can't take up a record that another run has begun again" {
-  var records = List<List<u8>>(), first = Process.new(), second = Process.new()
-  for line in ["ann: begin a", "ann: select next(n) as n"] { _ = first.say(line, edit records) }
-  for line in ["ann: resume a", "ann: rollback", "ann: begin a", "ann: select next(n) as n"] {
-    _ = second.say(line, edit records)
-  }
-
-  expect first.say("ann: commit", edit records) == "ann: error: a attempt 1 is blocked"
-  for _ in 0..2 {
-    expect first.say("ann: resume a", edit records)
-      == "ann: error: another run has begun this sale again; run it from `begin`"
-  }
-
-  expect second.say("ann: commit", edit records) == "ann: a attempt 3 committed"
-}
-
-test "a sale sees the latest committed rows, and a rollback is reported after a restart" {
-  expect_transcript("""
-    > ann: begin a
-    ann: a attempt 1 began
-    > ann: delete from stock limit 1
-    ann: 1 row
-    > delete from stock where serial = 2
-    1 row
-    > ann: select serial from stock where pin is not null
-    ann: 1 row
-      serial=3
-    > ann: rollback
-    ann: a attempt 1 rolled back
-    > ann: rollback
-    ann: error: not in a sale
-    > restart
-    > ann: resume a
-    ann: a attempt 1 did not commit: it was rolled back
-    """)
-}
-
 test "a statement that's sent before a new run has resumed its sale is owed too" {
   expect_transcript("""
     > ann: begin a
@@ -520,6 +528,8 @@ test "a lost statement is owed to a sale that couldn't be resumed yet, and to no
   expect early.say("ann: commit", edit records) == "ann: a attempt 3 committed"
 }
 
+// Marks, holds and open sales
+
 test "a table that exists can be marked, as often as you like" {
   expect_transcript("""
     > VOUCHERS Stock
@@ -534,6 +544,53 @@ test "a table that exists can be marked, as often as you like" {
     > select count(*) from stock
     1 row
       count=3
+    """)
+}
+
+test "nobody can take the key of a held voucher that its sale inserted" {
+  expect_transcript("""
+    > vouchers stock
+    stock holds vouchers
+    > bob: begin b
+    bob: b attempt 1 began
+    > bob: insert into stock values (0, 'bob')
+    bob: 1 row
+    > ann: begin a
+    ann: a attempt 1 began
+    > ann: insert into stock values (0, 'ann')
+    ann: 1 row
+    > ann: select pin from stock limit 1
+    ann: 1 row
+      pin='ann'
+    > insert into stock values (0, 'owner')
+    error: stock already has the key 0
+    > bob: commit
+    bob: b attempt 1 did not commit: answer 1 differs
+      statement: insert into stock values (0, 'bob')
+      saw: 1 row
+      now: error: stock already has the key 0
+    > ann: commit
+    ann: a attempt 1 committed
+    """)
+}
+
+test "a statement's own error comes before a hold's, and a row that it doesn't see gives none" {
+  expect_transcript("""
+    > vouchers stock
+    stock holds vouchers
+    > ann: begin a
+    ann: a attempt 1 began
+    > ann: select pin from stock where serial = 3
+    ann: 1 row
+      pin='3333'
+    > update stock set pin = null where serial = 3
+    error: pin can't be null
+    > ann: select pin from stock where serial + 9223372036854775805 < 0 and serial < 2
+    ann: 0 rows
+    > bob: begin b
+    bob: b attempt 1 began
+    > bob: select pin from stock where serial + 9223372036854775805 < 0
+    bob: 0 rows
     """)
 }
 
@@ -594,52 +651,5 @@ test "an abandoned attempt is blocked, even while its script is answered from th
     0 rows
     > ann: resume a
     ann: a attempt 2 did not commit: it was abandoned
-    """)
-}
-
-test "nobody can take the key of a held voucher that its sale inserted" {
-  expect_transcript("""
-    > vouchers stock
-    stock holds vouchers
-    > bob: begin b
-    bob: b attempt 1 began
-    > bob: insert into stock values (0, 'bob')
-    bob: 1 row
-    > ann: begin a
-    ann: a attempt 1 began
-    > ann: insert into stock values (0, 'ann')
-    ann: 1 row
-    > ann: select pin from stock limit 1
-    ann: 1 row
-      pin='ann'
-    > insert into stock values (0, 'owner')
-    error: stock already has the key 0
-    > bob: commit
-    bob: b attempt 1 did not commit: answer 1 differs
-      statement: insert into stock values (0, 'bob')
-      saw: 1 row
-      now: error: stock already has the key 0
-    > ann: commit
-    ann: a attempt 1 committed
-    """)
-}
-
-test "a statement's own error comes before a hold's, and a row that it doesn't see gives none" {
-  expect_transcript("""
-    > vouchers stock
-    stock holds vouchers
-    > ann: begin a
-    ann: a attempt 1 began
-    > ann: select pin from stock where serial = 3
-    ann: 1 row
-      pin='3333'
-    > update stock set pin = null where serial = 3
-    error: pin can't be null
-    > ann: select pin from stock where serial + 9223372036854775805 < 0 and serial < 2
-    ann: 0 rows
-    > bob: begin b
-    bob: b attempt 1 began
-    > bob: select pin from stock where serial + 9223372036854775805 < 0
-    bob: 0 rows
     """)
 }
