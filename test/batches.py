@@ -3,25 +3,13 @@
 
 It compares the time that runs spend computing, which depends little on the disk or on other load.
 """
-import os
-import subprocess
 import sys
 from concurrent.futures import ThreadPoolExecutor
 
-PROGRAM = os.environ["PROGRAM"]
+from program import vend
+
 SIZE = int(sys.argv[1]) if len(sys.argv) > 1 else 40_000
 CREATE = "create table stock (serial int primary key, pin text not null, batch int)\nvouchers stock\n"
-
-
-def vend(database, script, ending, exit_code=0):
-    """Returns the run's time on the processor, outside the kernel."""
-    with open(f"{database}.vend", "w") as file:
-        file.write(script)
-    with subprocess.Popen([PROGRAM, database, file.name], stdout=subprocess.PIPE, text=True) as run:
-        output = run.stdout.read()
-        _, status, usage = os.wait4(run.pid, 0)
-    assert os.waitstatus_to_exitcode(status) == exit_code and output.endswith(ending), output[-300:]
-    return usage.ru_utime
 
 
 def rows(start, count, values="'{0:020}', 7)"):
@@ -58,8 +46,12 @@ def lost_and_sent_again(size):
 
 def times(kind, size):
     database = f"{kind.__name__}-{size}"
-    vend(database, CREATE, "stock holds vouchers\n")
-    return [vend(database, *run) for run in kind(size)]
+    seconds = []
+    for script, ending, *exit_code in [(CREATE, "stock holds vouchers\n"), *kind(size)]:
+        run = vend(script, database, *exit_code)
+        assert run.stdout.endswith(ending), run.stdout[-300:]
+        seconds.append(run.cpu_seconds)
+    return seconds[1:]
 
 
 # If each line's cost grew with the batch, ten times the lines would take a hundred times as long.

@@ -1,22 +1,16 @@
 #!/usr/bin/env python3
 """Takes a block, and then one line's record, out of the middle of a journal of 1,000 sales."""
-import os
-import subprocess
 from pathlib import Path
 
-PROGRAM = os.environ["PROGRAM"]
+from program import vend
+
 JOURNAL = Path("db/journal")
 SALES = 1000
 
 
-def vend(script):
-    done = subprocess.run([PROGRAM, "db"], input=script, capture_output=True, text=True)
-    return done.returncode, done.stdout, done.stderr
-
-
 def sell(numbers):
     sale = "ann: begin s{}\nann: delete from stock limit 1 returning pin\nann: commit\n"
-    assert vend("".join(sale.format(n) for n in numbers))[0] == 0
+    vend("".join(sale.format(n) for n in numbers))
 
 
 vend(
@@ -32,8 +26,10 @@ sell(range(SALES // 2, SALES))
 whole = JOURNAL.read_bytes()
 for damaged in (whole[: start + 5] + whole[start + 5 + 4096 :], whole[:start] + whole[end:]):
     JOURNAL.write_bytes(damaged)
-    assert vend("sales\n") == (3, "", f"vend: the journal is damaged at byte {start}\n")
+    refused = vend("sales\n", exit_code=3)
+    assert (refused.stdout, refused.stderr) == ("", f"vend: the journal is damaged at byte {start}\n")
     assert JOURNAL.read_bytes() == damaged
 
 JOURNAL.write_bytes(whole)
-assert vend("select count(*) from stock\n") == (0, "1 row\n  count=1\n", "")
+counted = vend("select count(*) from stock\n")
+assert (counted.stdout, counted.stderr) == ("1 row\n  count=1\n", "")

@@ -6,7 +6,6 @@ and it must be the one that the vendor was shown whenever it was told that the s
 That's done with an unmarked batch, and then with a marked one. There no sale may ever fail, or be
 shown any voucher but the one that it ends up with.
 """
-import os
 import random
 import re
 import shutil
@@ -14,15 +13,12 @@ import subprocess
 import time
 from concurrent.futures import ThreadPoolExecutor
 
-PROGRAM = os.environ["PROGRAM"]
+from program import PROGRAM, vend
+
 VENDORS = ["ann", "bob", "cy", "di"]
 SALES = 40
 KILLS = 30
 STOCK = 500
-
-
-def vend(script):
-    return subprocess.run([PROGRAM, "db"], input=script, capture_output=True, text=True, check=True)
 
 
 def sale(vendor, number):

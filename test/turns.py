@@ -1,12 +1,12 @@
 #!/usr/bin/env python3
 """Real processes wait for their turns behind slow scripts, and behind runs that are killed or stopped."""
-import os
 import select
 import signal
 import subprocess
 import time
 
-PROGRAM = os.environ["PROGRAM"]
+from program import PROGRAM, vend
+
 STOCK = 200_000
 COUNT = "select count(*) from stock"
 runs = []
@@ -35,7 +35,7 @@ def count(run):
 
 load = "create table stock (serial int primary key, pin text not null)\ninsert into stock values "
 load += ", ".join(f"({n}, '{n:020}')" for n in range(STOCK)) + "\n"
-subprocess.run([PROGRAM, "db"], input=load, text=True, capture_output=True, check=True)
+vend(load)
 with open("recall", "w") as file:
     file.write("delete from stock order by pin desc limit 1\n" * 5000)
 
