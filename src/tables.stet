@@ -41,7 +41,14 @@ pub type Tables { by_name: Map<Text, Table> }
 
 pub fn Tables.new() -> Tables { Tables { by_name: Map() } }
 
+// For a table that's known to have been created.
+fn Tables.table(self, name: Str) -> edit Table {
+  @by_name.get(name) else panic("tables are never dropped")
+}
+
 pub fn Tables.schema(self, name: Str) -> read Schema? { (try @by_name.get(name)).schema }
+
+pub fn Tables.rows(self, name: Str) -> read SortedMap<SortKey, Row> { @table(name).rows }
 
 pub fn Tables.holds_vouchers(self, name: Str) -> Bool {
   @by_name.get(name) is some(table) and table.holds_vouchers
@@ -62,6 +69,16 @@ pub spec fn Tables.row(self, name: Text, key: SortKey) -> Row? {
   (try @by_name.get(name)).rows.get(key)
 }
 
+spec fn have_same_rows(before: Tables, after: Tables) -> Bool {
+  every name: Text {
+    every key: SortKey { after.row(name, key) == before.row(name, key) }
+  }
+}
+
+spec fn have_same_marks(before: Tables, after: Tables) -> Bool {
+  every name: Text { after.holds_vouchers(name) == before.holds_vouchers(name) }
+}
+
 // What becomes of a row once the writes have been made, in order.
 pub spec fn row_after(writes: [Write], name: Text, key: SortKey, row: Row?) -> Row? {
   claim if any write in writes { write.is_at(name, key) } {
@@ -77,21 +94,16 @@ pub spec fn row_after(writes: [Write], name: Text, key: SortKey, row: Row?) -> R
 
 pub fn Tables.create(edit self, take schema: Schema) {
   require @schema(schema.name) is none
-  claim every name: Text {
-    every key: SortKey { @row(name, key) == (old self).row(name, key) }
-  }
+  claim have_same_rows(old self, self)
 
   name = copy schema.name
   @by_name[name] = Table { schema, rows: SortedMap.new() }
 }
 
 pub fn Tables.mark(edit self, name: Str) {
-  claim every other: Text {
-    every key: SortKey { @row(other, key) == (old self).row(other, key) }
-  }
+  claim have_same_rows(old self, self)
 
-  edit table = @by_name.get(name) else panic("tables are never dropped")
-  table.holds_vouchers = true
+  @table(name).holds_vouchers = true
 }
 
 // Every write has been made, and no other row has changed.
@@ -105,13 +117,13 @@ pub spec fn are_made(writes: [Write], before: Tables, after: Tables) -> Bool {
 
 pub fn Tables.apply(edit self, writes: [Write]) {
   claim are_made(writes, old self, self) and have_same_sold_keys(old self, self)
-  claim every name: Text { @holds_vouchers(name) == (old self).holds_vouchers(name) }
+  claim have_same_marks(old self, self)
 
   for done, write in writes {
     invariant are_made(writes[..done], old self, self) and have_same_sold_keys(old self, self)
-    invariant every name: Text { @holds_vouchers(name) == (old self).holds_vouchers(name) }
+    invariant have_same_marks(old self, self)
 
-    edit table = @by_name.get(write.table) else panic("tables are never dropped")
+    edit table = @table(write.table)
     _ = if write.row is some(row) {
       table.rows.put(write.key.sort_key(), row)
     } else {
@@ -134,15 +146,15 @@ pub spec fn are_sold(writes: [Write], before: Tables, after: Tables) -> Bool {
 
 // `writes` are those of a sale's commit.
 pub fn Tables.note_sold(edit self, writes: [Write]) {
-  claim are_sold(writes, old self, self) and are_made([], old self, self)
-  claim every name: Text { @holds_vouchers(name) == (old self).holds_vouchers(name) }
+  claim are_sold(writes, old self, self) and have_same_rows(old self, self)
+  claim have_same_marks(old self, self)
 
   for done, write in writes {
-    invariant are_sold(writes[..done], old self, self) and are_made([], old self, self)
-    invariant every name: Text { @holds_vouchers(name) == (old self).holds_vouchers(name) }
+    invariant are_sold(writes[..done], old self, self) and have_same_rows(old self, self)
+    invariant have_same_marks(old self, self)
 
     if write.row is none and @holds_vouchers(write.table) {
-      @by_name[write.table].sold.add(write.key.sort_key())
+      @table(write.table).sold.add(write.key.sort_key())
     }
   }
 }
@@ -402,8 +414,7 @@ pub fn Draft.scan<E>(
   range: KeyRange,
   visit: fn(Row) -> Bool fails E,
 ) {
-  table = tables.by_name.get(name) else panic("tables are never dropped")
-  var committed = range.narrow(table.rows.iter())
+  var committed = range.narrow(tables.rows(name).iter())
   var waiting = committed.next()
 
   if @by_table.get(name) is some(changes) {
@@ -425,8 +436,7 @@ pub fn Draft.get(self, tables: Tables, name: Str, key: Value) -> Row? {
 
   at = key.sort_key()
   if @by_table.get(name) is some(changes) and changes.get(at) is some(write) { return write.row }
-  table = tables.by_name.get(name) else panic("tables are never dropped")
-  table.rows.get(at)
+  tables.rows(name).get(at)
 }
 
 pub fn Draft.has(self, tables: Tables, name: Str, key: Value) -> Bool {
