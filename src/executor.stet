@@ -1,8 +1,9 @@
 // Runs statements. It uses no ports, so the same data always gives the same answer.
 import ./formulas { Formula, Problem, Scope, Test }
 import ./holds { Holds, Voucher }
+import ./key_ranges { KeyRange }
 import ./statements { Assignment, Expression, Insertion, Output, Selection, Statement }
-import ./tables { Column, Draft, KeyRange, Schema, Tables, Write, are_free }
+import ./tables { Column, Draft, Schema, Tables, Write, are_free }
 import ./values { Answer, Row, Value }
 
 // Puts the statement's changes in the draft. If it fails, some of them may be there, so the caller

@@ -1,7 +1,8 @@
 // Expressions and conditions whose names and kinds have been checked. Checking them before any row
 // is read means that a mistake fails whatever the table holds.
+import ./key_ranges { KeyRange }
 import ./statements { Comparison, Condition, Expression, Operand, Sign }
-import ./tables { Column, KeyRange }
+import ./tables { Column }
 import ./values { Kind, Row, Value }
 
 // Why a statement failed.

@@ -1,7 +1,10 @@
 // The committed rows, and the drafts that hold an attempt's changes until it commits.
 import sorted { SortedMap }
 import ./holds { Holds, Voucher }
+import ./key_ranges { KeyRange }
 import ./values { Kind, Row, SortKey, Value }
+
+part sold_keys
 
 pub data Column { name: Text, kind: Kind, is_required: Bool = false }
 
@@ -13,18 +16,6 @@ pub data Write { table: Text, key: Value, row: Row? }
 
 spec fn Write.is_at(self, name: Text, key: SortKey) -> Bool {
   @table == name and @key.sort_key() == key
-}
-
-// Both ends are included, and none leaves that end open.
-pub data KeyRange { low: SortKey? = none, high: SortKey? = none }
-
-pub fn KeyRange.only(key: Value) -> KeyRange {
-  KeyRange { low: key.sort_key(), high: key.sort_key() }
-}
-
-pub fn KeyRange.has(self, key: Value) -> Bool {
-  at = key.sort_key()
-  (@low is not some(low) or low <= at) and (@high is not some(high) or at <= high)
 }
 
 // A key in `sold` may have a row too, if an older version let it be inserted again.
@@ -52,16 +43,6 @@ pub fn Tables.rows(self, name: Str) -> read SortedMap<SortKey, Row> { @table(nam
 
 pub fn Tables.holds_vouchers(self, name: Str) -> Bool {
   @by_name.get(name) is some(table) and table.holds_vouchers
-}
-
-pub fn Tables.has_sold(self, name: Str, key: SortKey) -> Bool {
-  @by_name.get(name) is some(table) and table.sold.has(key)
-}
-
-pub spec fn have_same_sold_keys(before: Tables, after: Tables) -> Bool {
-  every name: Text {
-    every key: SortKey { after.has_sold(name, key) == before.has_sold(name, key) }
-  }
 }
 
 // The committed row that has this key, if there is one.
@@ -128,71 +109,6 @@ pub fn Tables.apply(edit self, writes: [Write]) {
       table.rows.put(write.key.sort_key(), row)
     } else {
       table.rows.remove(write.key.sort_key())
-    }
-  }
-}
-
-// The keys that the writes delete from marked tables have been added to those sold, and no others.
-pub spec fn are_sold(writes: [Write], before: Tables, after: Tables) -> Bool {
-  every name: Text {
-    every key: SortKey {
-      after.has_sold(name, key)
-        == (before.has_sold(name, key)
-          or before.holds_vouchers(name)
-            and any write in writes { write.is_at(name, key) and write.row is none })
-    }
-  }
-}
-
-// `writes` are those of a sale's commit.
-pub fn Tables.note_sold(edit self, writes: [Write]) {
-  claim are_sold(writes, old self, self) and have_same_rows(old self, self)
-  claim have_same_marks(old self, self)
-
-  for done, write in writes {
-    invariant are_sold(writes[..done], old self, self) and have_same_rows(old self, self)
-    invariant have_same_marks(old self, self)
-
-    if write.row is none and @holds_vouchers(write.table) {
-      @table(write.table).sold.add(write.key.sort_key())
-    }
-  }
-}
-
-spec fn loses_voucher(before: Tables, after: Tables, name: Text, key: SortKey) -> Bool {
-  before.holds_vouchers(name) and before.row(name, key) is not none and after.row(name, key) is none
-}
-
-pub spec fn sell_each_lost_voucher(before: Tables, after: Tables) -> Bool {
-  every name: Text {
-    every key: SortKey {
-      if loses_voucher(before, after, name, key) { after.has_sold(name, key) }
-    }
-  }
-}
-
-// A sold key that had no row still has none.
-pub spec fn keep_sold_keys_out(before: Tables, after: Tables) -> Bool {
-  every name: Text {
-    every key: SortKey {
-      if before.has_sold(name, key) and before.row(name, key) is none {
-        after.row(name, key) is none
-      }
-    }
-  }
-}
-
-pub spec fn lose_at_most_one_voucher(before: Tables, after: Tables) -> Bool {
-  every name: Text {
-    every key: SortKey {
-      every other_name: Text {
-        every other_key: SortKey {
-          if loses_voucher(before, after, name, key)
-              and loses_voucher(before, after, other_name, other_key) {
-            name == other_name and key == other_key
-          }
-        }
-      }
     }
   }
 }
@@ -399,11 +315,6 @@ pub fn Draft.writes(self) -> List<Write> {
   }
 
   writes
-}
-
-fn KeyRange.narrow<V>(self, entries: sorted.Iter<SortKey, V>) -> sorted.Iter<SortKey, V> {
-  from_low = if @low is some(low) { entries.at_least(low) } else { entries }
-  if @high is some(high) { from_low.at_most(high) } else { from_low }
 }
 
 // Visits the table's rows within the range in the order of their keys, until `visit` returns false.
