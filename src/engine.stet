@@ -2,15 +2,17 @@
 // journal before it reports anything, and other processes load them from there.
 import bytes { Bytes }
 import uuid
+import ./drafts { Draft }
 import ./executor
 import ./formulas { Problem }
+import ./hold_rules
 import ./parser
 import ./replay
 import ./sales { Ending, Sale, Standing, Step, Ticket }
 import ./sequences { Start }
 import ./state { Event, State }
 import ./statements { Input, Statement }
-import ./tables { Draft, Schema }
+import ./tables { Schema }
 import ./values { Answer, SortKey, Value }
 
 // One record of the journal. Its events take effect together or not at all.
@@ -290,7 +292,7 @@ pub fn Engine.run_alone(edit self, statement: Statement) -> Answer {
   var draft = Draft.new()
   inputs = @inputs(statement.inputs, none)
   answer = executor.run(statement, inputs, @state.tables, @state.sales.holds, none, edit draft)
-  proof tables.spared_rows_stay(draft, @state.sales.holds, none)
+  proof hold_rules.spared_rows_stay(draft, @state.sales.holds, none)
   writes = draft.writes()
   if not writes.is_empty() { @record(:written(writes)) }
   answer
@@ -569,7 +571,7 @@ pub fn Engine.commit(edit self, ticket: Ticket) -> Verdict {
   @check_live(ticket)
   match @replay(ticket.sale) {
     :matched(draft) => {
-      proof tables.spared_rows_stay(draft, @state.sales.holds, ticket.sale)
+      proof hold_rules.spared_rows_stay(draft, @state.sales.holds, ticket.sale)
       @record(:changed(ticket, :commit(draft.writes())))
       :committed
     }

@@ -1,9 +1,11 @@
 // Runs statements. It uses no ports, so the same data always gives the same answer.
+import ./drafts { Draft }
 import ./formulas { Formula, Problem, Scope, Test }
+import ./hold_rules { are_free, picks_are_free, picks_only, spares }
 import ./holds { Holds, Voucher }
 import ./key_ranges { KeyRange }
 import ./statements { Assignment, Expression, Insertion, Output, Selection, Statement }
-import ./tables { Column, Draft, Schema, Tables, Write, are_free }
+import ./tables { Column, Schema, Tables, Write }
 import ./values { Answer, Row, Value }
 
 // Puts the statement's changes in the draft. If it fails, some of them may be there, so the caller
@@ -36,15 +38,15 @@ pub fn run(
   claim if (old draft).restocks_nothing(tables) { draft.restocks_nothing(tables) }
 
   // Nothing changes a voucher that another holds, and no other sale picks it.
-  claim if succeeds and (old draft).spares(holds, sale) { draft.spares(holds, sale) }
+  claim if succeeds and spares(old draft, holds, sale) { spares(draft, holds, sale) }
   claim if sale is not none and statement.action is not :count(_) {
     every Target.select(target, _, _, _) returned rows {
       are_free(rows, target.schema, holds, sale)
     }
   }
 
-  claim if sale is not none and (old draft).picks_are_free(holds, sale) {
-    draft.picks_are_free(holds, sale)
+  claim if sale is not none and picks_are_free(old draft, holds, sale) {
+    picks_are_free(draft, holds, sale)
   }
 
   claim if succeeds and result.count > 0 and statement.action.picks_from() is some(name) {
@@ -98,8 +100,8 @@ pub fn run_in_sale(
     }
   }
 
-  claim if succeeds and holds.held_by(sale) is some(held) and (old draft).picks_only(held, tables) {
-    draft.picks_only(held, tables)
+  claim if succeeds and holds.held_by(sale) is some(held) and picks_only(old draft, held, tables) {
+    picks_only(draft, held, tables)
   }
 
   given = run(statement, inputs, tables, holds, sale, edit draft)
@@ -218,7 +220,7 @@ fn Target.insert(self, insertion: Insertion, edit draft: Draft) -> List<Row> {
   claim if (old draft).restocks_nothing(@tables) { draft.restocks_nothing(@tables) }
   claim if (old draft).deletes_only_picked() { draft.deletes_only_picked() }
 
-  claim if (old draft).spares(@holds, @sale) { draft.spares(@holds, @sale) }
+  claim if spares(old draft, @holds, @sale) { spares(draft, @holds, @sale) }
 
   names = insertion.columns else @schema.columns.map(column => column.name)
   positions = names.map(name => @scope.position(name))
@@ -257,9 +259,9 @@ fn Target.update(
   claim if (old draft).deletes_only_picked() { draft.deletes_only_picked() }
 
   claim if succeeds
-      and (old draft).spares(@holds, @sale)
+      and spares(old draft, @holds, @sale)
       and are_free(result, @schema, @holds, @sale) {
-    draft.spares(@holds, @sale)
+    spares(draft, @holds, @sale)
   }
 
   changes = assignments.map(assignment => {
@@ -270,9 +272,9 @@ fn Target.update(
 
   var rows = @pick(selection, edit draft)
   for done, edit row in rows {
-    invariant if (old draft).spares(@holds, @sale)
+    invariant if spares(old draft, @holds, @sale)
         and are_free(rows[..done], @schema, @holds, @sale) {
-      draft.spares(@holds, @sale)
+      spares(draft, @holds, @sale)
     }
 
     invariant if (old draft).deletes_only_picked() { draft.deletes_only_picked() }
@@ -290,15 +292,15 @@ fn Target.delete(self, selection: Selection, edit draft: Draft) -> List<Row> {
   claim if (old draft).deletes_only_picked() { draft.deletes_only_picked() }
 
   claim if succeeds
-      and (old draft).spares(@holds, @sale)
+      and spares(old draft, @holds, @sale)
       and are_free(result, @schema, @holds, @sale) {
-    draft.spares(@holds, @sale)
+    spares(draft, @holds, @sale)
   }
 
   rows = @pick(selection, edit draft)
   for row in rows {
-    invariant if (old draft).spares(@holds, @sale) and are_free(rows, @schema, @holds, @sale) {
-      draft.spares(@holds, @sale)
+    invariant if spares(old draft, @holds, @sale) and are_free(rows, @schema, @holds, @sale) {
+      spares(draft, @holds, @sale)
     }
 
     draft.write(Write { table: @schema.name, key: row[@schema.key], row: none })
@@ -310,10 +312,10 @@ fn Target.delete(self, selection: Selection, edit draft: Draft) -> List<Row> {
 fn Target.put(self, row: Row, edit draft: Draft) {
   claim if (old draft).restocks_nothing(@tables) { draft.restocks_nothing(@tables) }
   claim if (old draft).deletes_only_picked() { draft.deletes_only_picked() }
-  claim if (old draft).spares(@holds, @sale)
+  claim if spares(old draft, @holds, @sale)
       and row.get(@schema.key) is some(key)
       and not @holds.keeps_from(@sale, @schema.name, key) {
-    draft.spares(@holds, @sale)
+    spares(draft, @holds, @sale)
   }
 
   // A sold key's row may be in an older database, and can then still be updated.

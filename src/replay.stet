@@ -1,9 +1,11 @@
 // Runs a sale's recorded statements again, on the data and the holds as they are now.
+import ./drafts { Draft }
 import ./executor
+import ./hold_rules { respects_holds }
 import ./holds { Holds }
 import ./parser
 import ./sales { Difference, Response, Step }
-import ./tables { Draft, Tables }
+import ./tables { Tables }
 
 // `matched` holds the changes that the statements made this time.
 pub type Replay = matched(Draft) | differed(Difference)
@@ -57,12 +59,6 @@ pub spec fn is_first_difference(
     and outcome(step, tables, holds, sale, draft) is some(now)
     and now.response == difference.now
     and now.response != :answered(step.answer)
-}
-
-pub spec fn respects_holds(draft: Draft, tables: Tables, holds: Holds, sale: Str) -> Bool {
-  draft.spares(holds, sale)
-    and draft.picks_are_free(holds, sale)
-    and (holds.held_by(sale) is not some(held) or draft.picks_only(held, tables))
 }
 
 proof fn no_match_after_a_difference(

@@ -1,5 +1,6 @@
 // Carries out a script's commands, and keeps each vendor's connection.
 import ./backlog { Backlog }
+import ./drafts { Draft }
 import ./engine { Engine, Opening, Refusal }
 import ./formulas { Problem }
 import ./progress { Mismatch, Progress }
@@ -7,7 +8,6 @@ import ./replies { Reply }
 import ./sales { Standing, Ticket }
 import ./script { Command, Delivery, Request }
 import ./statements { Statement }
-import ./tables { Draft }
 
 // A connection is all that an interruption loses.
 type Connection { ticket: Ticket, draft: Draft }

@@ -1,3 +1,5 @@
+import ./tables { Column }
+
 type SmallKey = Int where 0 <= it < 6
 data Edit { key: SmallKey, value: u8? }
 
