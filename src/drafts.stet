@@ -1,20 +1,13 @@
 // The changes that an attempt has made, which nobody else sees until it commits.
 import sorted { SortedMap }
-import ./holds { Voucher }
 import ./key_ranges { KeyRange }
+import ./picks { Picks }
 import ./tables { Schema, Tables, Write, row_after }
 import ./values { Row, SortKey, Value }
 
-// Which of a table's rows have been picked.
-pub type Picked = one(key: Value) | several
-
 // Changes that lie over the committed rows. Whoever reads through a draft sees the latest
-// committed version of each row that the draft hasn't touched. `picked` covers unmarked tables too,
-// since one may be marked while the sale is open.
-pub type Draft {
-  by_table: Map<Text, SortedMap<SortKey, Write>>,
-  pub readonly picked: Map<Text, Picked>,
-}
+// committed version of each row that the draft hasn't touched.
+pub type Draft { by_table: Map<Text, SortedMap<SortKey, Write>>, pub readonly picks: Picks }
   // Each write is filed under its own table and key.
   claim every name, changes in @by_table {
     changes.is_valid() and every entry in changes.entries() { entry.value.is_at(name, entry.key) }
@@ -38,29 +31,10 @@ pub spec fn Draft.is_applied(self, before: Tables, after: Tables) -> Bool {
   }
 }
 
-pub spec fn Draft.may_have_picked(self, name: Text, key: SortKey) -> Bool {
-  @picked.get(name) is some(picked) and (picked is not :one(only) or only.sort_key() == key)
-}
-
-pub spec fn Draft.keeps_picks_of(self, earlier: Draft) -> Bool {
-  every name: Text {
-    every key: SortKey {
-      if earlier.may_have_picked(name, key) { @may_have_picked(name, key) }
-    }
-  }
-}
-
-// Each of these rows counts as picked.
-pub spec fn Draft.covers(self, schema: Schema, rows: [Row]) -> Bool {
-  every row in rows {
-    if row.get(schema.key) is some(key) { @may_have_picked(schema.name, key.sort_key()) }
-  }
-}
-
 pub spec fn Draft.deletes_only_picked(self) -> Bool {
   every name: Text {
     every key: SortKey {
-      if @write_at(name, key) is some(write) and write.row is none { @may_have_picked(name, key) }
+      if @write_at(name, key) is some(write) and write.row is none { @picks.may_have(name, key) }
     }
   }
 }
@@ -68,10 +42,10 @@ pub spec fn Draft.deletes_only_picked(self) -> Bool {
 // It has picked no more than one row of the marked tables, and deletes no row that it hasn't
 // picked.
 pub spec fn Draft.has_one_voucher_at_most(self, tables: Tables) -> Bool {
-  @deletes_only_picked() and every name, picked in @picked {
+  @deletes_only_picked() and every name, picked in @picks.by_table {
     if tables.holds_vouchers(name) {
       picked is :one(_)
-        and every other, _ in @picked { other == name or not tables.holds_vouchers(other) }
+        and every other, _ in @picks.by_table { other == name or not tables.holds_vouchers(other) }
     }
   }
 }
@@ -89,41 +63,14 @@ pub spec fn Draft.restocks_nothing(self, tables: Tables) -> Bool {
   }
 }
 
-pub fn Draft.new() -> Draft { Draft { by_table: Map(), picked: Map() } }
+pub fn Draft.new() -> Draft { Draft { by_table: Map(), picks: Picks.new() } }
 
-// Notes the rows that a statement has picked, which all have different keys.
+// Notes the rows that a statement has picked.
 pub fn Draft.pick(edit self, schema: Schema, rows: [Row]) {
-  claim @covers(schema, rows)
+  claim @picks.covers(schema, rows) and @picks.keeps(old @picks)
   claim if (old self).deletes_only_picked() { @deletes_only_picked() }
-  claim @keeps_picks_of(old self)
 
-  first = Picked.one((rows.first() else return)[schema.key])
-  edit picked = @picked.get_or_insert(schema.name, first)
-  if rows.size > 1 or picked != first { picked = :several }
-}
-
-// Whether more than one row has been picked, from all the marked tables together.
-pub fn Draft.has_several_vouchers(self, tables: Tables) -> Bool {
-  @picked.any(
-    (name, picked) => tables.holds_vouchers(name)
-      and (picked is :several
-        or @picked.any((other, _) => other != name and tables.holds_vouchers(other)))
-  )
-}
-
-// The row that has been picked from the marked tables, for a draft that doesn't have several.
-pub fn Draft.voucher(self, tables: Tables) -> Voucher? {
-  claim if result is some(voucher) {
-    tables.holds_vouchers(voucher.table) and @picked.get(voucher.table) == :one(voucher.key)
-  } else {
-    every name, picked in @picked { picked is :several or not tables.holds_vouchers(name) }
-  }
-
-  for name, picked in @picked {
-    if picked is :one(key) and tables.holds_vouchers(name) { return Voucher { table: name, key } }
-  }
-
-  none
+  @picks.add(schema, rows)
 }
 
 pub fn Draft.write(edit self, take write: Write) {
@@ -139,7 +86,7 @@ pub fn Draft.write(edit self, take write: Write) {
 
   claim if (old self).deletes_only_picked()
       and (old write.row is not none
-        or @may_have_picked(old write.table, (old write.key).sort_key())) {
+        or @picks.may_have(old write.table, (old write.key).sort_key())) {
     @deletes_only_picked()
   }
 

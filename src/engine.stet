@@ -422,7 +422,7 @@ pub fn Engine.resume(edit self, name: Str, vendor: Str) -> Opening {
   // From then on, it holds the voucher that its replay picked.
   claim if succeeds
       and result is :resumed(_, draft)
-      and draft.voucher(@state.tables) is some(voucher) {
+      and draft.picks.voucher(@state.tables) is some(voucher) {
     @state.sales.holds.held_by(name) == voucher
   }
 
@@ -450,7 +450,7 @@ fn Engine.replay(self, name: Str) -> replay.Replay {
 // isn't worked out from the record, since it depends on the rows and the marks of the moment.
 fn Engine.hold(edit self, ticket: Ticket, draft: Draft) {
   if @state.sales.holds.held_by(ticket.sale) is none
-      and draft.voucher(@state.tables) is some(voucher) {
+      and draft.picks.voucher(@state.tables) is some(voucher) {
     @record(:changed(ticket, :hold(voucher)))
   }
 }
@@ -494,7 +494,7 @@ pub fn Engine.execute(
     if result.answer.count > 0
         and statement.action.picks_from() is some(table)
         and @state.tables.holds_vouchers(table) {
-      draft.picked.get(table) is some(:one(key))
+      draft.picks.by_table.get(table) is some(:one(key))
         and @state.sales.holds.held_by(ticket.sale) is some(held)
         and held.table == table
         and held.key == key

@@ -24,14 +24,14 @@ pub fn run(
   claim if (old draft).deletes_only_picked() { draft.deletes_only_picked() }
   claim every name: Text {
     if succeeds and (statement.action.picks_from() != name or result.count == 0) {
-      draft.picked.get(name) == (old draft).picked.get(name)
+      draft.picks.by_table.get(name) == (old draft).picks.by_table.get(name)
     }
   }
 
   // Each row that it finds is picked, unless it only counts them. No earlier pick is forgotten.
-  claim draft.keeps_picks_of(old draft)
+  claim draft.picks.keeps(old draft.picks)
   claim if statement.action is not :count(_) {
-    every Target.select(target, _, _, _) returned rows { draft.covers(target.schema, rows) }
+    every Target.select(target, _, _, _) returned rows { draft.picks.covers(target.schema, rows) }
   }
 
   // No sold key is put back.
@@ -50,7 +50,7 @@ pub fn run(
   }
 
   claim if succeeds and result.count > 0 and statement.action.picks_from() is some(name) {
-    draft.picked.has(name)
+    draft.picks.by_table.has(name)
   }
 
   name = statement.action.table()
@@ -84,9 +84,9 @@ pub fn run_in_sale(
   sale: Str,
   edit draft: Draft,
 ) -> Answer fails Problem {
-  claim draft.keeps_picks_of(old draft)
+  claim draft.picks.keeps(old draft.picks)
   claim if statement.action is not :count(_) {
-    every Target.select(target, _, _, _) returned rows { draft.covers(target.schema, rows) }
+    every Target.select(target, _, _, _) returned rows { draft.picks.covers(target.schema, rows) }
   }
 
   claim if succeeds and (old draft).has_one_voucher_at_most(tables) {
@@ -106,8 +106,8 @@ pub fn run_in_sale(
 
   given = run(statement, inputs, tables, holds, sale, edit draft)
   if not picked_voucher(statement, given, tables) { return given }
-  holds_another = holds.held_by(sale) is some(held) and draft.voucher(tables) != held
-  if holds_another or draft.has_several_vouchers(tables) {
+  holds_another = holds.held_by(sale) is some(held) and draft.picks.voucher(tables) != held
+  if holds_another or draft.picks.has_several_vouchers(tables) {
     fail Problem { message: "a sale can take only one voucher" }
   }
 

@@ -29,14 +29,14 @@ pub proof fn spared_rows_stay(draft: Draft, holds: Holds, sale: Str?) {
 
 // Where it has picked a single row of a table, that isn't one that another holds.
 pub spec fn picks_are_free(draft: Draft, holds: Holds, sale: Str?) -> Bool {
-  every name, picked in draft.picked {
+  every name, picked in draft.picks.by_table {
     if picked is :one(key) { not holds.keeps_from(sale, name, key) }
   }
 }
 
 // It has picked no other row of the marked tables.
 pub spec fn picks_only(draft: Draft, voucher: Voucher, tables: Tables) -> Bool {
-  every name, picked in draft.picked {
+  every name, picked in draft.picks.by_table {
     if tables.holds_vouchers(name) { name == voucher.table and picked == :one(voucher.key) }
   }
 }
