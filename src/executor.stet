@@ -4,7 +4,7 @@ import ./formulas { Formula, Problem, Scope, Test }
 import ./hold_rules { are_free, picks_are_free, picks_only, spares }
 import ./holds { Holds, Voucher }
 import ./key_ranges { KeyRange }
-import ./statements { Assignment, Expression, Insertion, Output, Selection, Statement }
+import ./statements { Assignment, Condition, Expression, Insertion, Output, Selection, Statement }
 import ./tables { Column, Schema, Tables, Write }
 import ./values { Answer, Row, Value }
 
@@ -30,19 +30,15 @@ pub fn run(
 
   // Each row that it finds is picked, unless it only counts them. No earlier pick is forgotten.
   claim draft.picks.keeps(old draft.picks)
-  claim if statement.action is not :count(_) {
-    every Target.select(target, _, _, _) returned rows { draft.picks.covers(target.schema, rows) }
-  }
+  claim every Target.select(target, _, _) returned rows { draft.picks.covers(target.schema, rows) }
 
   // No sold key is put back.
   claim if (old draft).restocks_nothing(tables) { draft.restocks_nothing(tables) }
 
   // Nothing changes a voucher that another holds, and no other sale picks it.
   claim if succeeds and spares(old draft, holds, sale) { spares(draft, holds, sale) }
-  claim if sale is not none and statement.action is not :count(_) {
-    every Target.select(target, _, _, _) returned rows {
-      are_free(rows, target.schema, holds, sale)
-    }
+  claim if sale is not none {
+    every Target.select(target, _, _) returned rows { are_free(rows, target.schema, holds, sale) }
   }
 
   claim if sale is not none and picks_are_free(old draft, holds, sale) {
@@ -60,8 +56,8 @@ pub fn run(
   rows = match statement.action {
     :compute => panic("it has no table")
     :select(selection) => target.pick(selection, edit draft)
-    :count(selection) => {
-      count = target.select(selection, draft, none).size
+    :count(_, conditions) => {
+      count = target.count(conditions, draft)
       return Answer { count: 1, columns: ["count"], rows: [[:int(count)]] }
     }
     :insert(insertion) => target.insert(insertion, edit draft)
@@ -85,19 +81,15 @@ pub fn run_in_sale(
   edit draft: Draft,
 ) -> Answer fails Problem {
   claim draft.picks.keeps(old draft.picks)
-  claim if statement.action is not :count(_) {
-    every Target.select(target, _, _, _) returned rows { draft.picks.covers(target.schema, rows) }
-  }
+  claim every Target.select(target, _, _) returned rows { draft.picks.covers(target.schema, rows) }
 
   claim if succeeds and (old draft).has_one_voucher_at_most(tables) {
     draft.has_one_voucher_at_most(tables)
   }
 
   // It picks no voucher that another sale holds, and a holder picks none but its own.
-  claim if statement.action is not :count(_) {
-    every Target.select(target, _, _, _) returned rows {
-      are_free(rows, target.schema, holds, sale)
-    }
+  claim every Target.select(target, _, _) returned rows {
+    are_free(rows, target.schema, holds, sale)
   }
 
   claim if succeeds and holds.held_by(sale) is some(held) and picks_only(old draft, held, tables) {
@@ -138,7 +130,7 @@ fn answer(scope: Scope, outputs: [Output], rows: [Row]) -> Answer {
   Answer { count: rows.size, columns, rows: rows.map(row => formulas.map(each => each.value(row))) }
 }
 
-// The table that a statement is about, and the sale that it's part of.
+// The table that a statement is about, and the sale that it's part of, if it's in one.
 type Target {
   tables: read Tables,
   holds: read Holds,
@@ -147,15 +139,27 @@ type Target {
   scope: Scope,
 }
 
-// If it's choosing for a sale, it passes over the vouchers that other sales hold. And if the one
-// that this sale holds passes the tests, it finds no other.
-fn Target.select(self, selection: Selection, draft: Draft, for_sale: Str?) -> List<Row> {
-  claim if succeeds and for_sale is not none { are_free(result, @schema, @holds, for_sale) }
+// A count picks nothing, so it takes no notice of holds.
+fn Target.count(self, conditions: [Condition], draft: Draft) -> Size {
+  tests = conditions.map(condition => @scope.test(condition))
+  var count: Size = 0
+  draft.scan(@tables, @schema.name, formulas.key_range(tests, @schema.key), row => {
+    if tests.all(test => test.holds(row)) { count += 1 }
+    true
+  })
+
+  count
+}
+
+// In a sale, it passes over the vouchers that other sales hold. And if the one that this sale holds
+// passes the tests, it finds no other.
+fn Target.select(self, selection: Selection, draft: Draft) -> List<Row> {
+  claim if succeeds and @sale is not none { are_free(result, @schema, @holds, @sale) }
 
   tests = selection.conditions.map(condition => @scope.test(condition))
   order = selection.order.map(by => (@scope.position(by.column), by.is_descending))
   var range = formulas.key_range(tests, @schema.key)
-  if for_sale is some(sale)
+  if @sale is some(sale)
       and @holds.held_by(sale) is some(voucher)
       and @fits(voucher, range, tests, draft) {
     range = KeyRange.only(voucher.key)
@@ -165,9 +169,9 @@ fn Target.select(self, selection: Selection, draft: Draft, for_sale: Str?) -> Li
   needs_sorting = order.first() is some(first) and first != (@schema.key, false)
   var rows = List<Row>()
   draft.scan(@tables, @schema.name, range, row => {
-    invariant if for_sale is not none { are_free(rows, @schema, @holds, for_sale) }
+    invariant if @sale is not none { are_free(rows, @schema, @holds, @sale) }
 
-    if for_sale is not none and @holds.keeps_from(for_sale, @schema.name, row[@schema.key]) {
+    if @sale is not none and @holds.keeps_from(@sale, @schema.name, row[@schema.key]) {
       return true
     }
 
@@ -189,7 +193,7 @@ fn Target.fits(self, voucher: Voucher, range: KeyRange, tests: [Test], draft: Dr
 }
 
 fn Target.pick(self, selection: Selection, edit draft: Draft) -> List<Row> {
-  rows = @select(selection, draft, @sale)
+  rows = @select(selection, draft)
   draft.pick(@schema, rows)
   rows
 }

@@ -145,7 +145,7 @@ fn Parser.select(edit self) -> Statement {
   if @eat_call("count") {
     for token in ["*", ")"] { @scanner.expect_token(token) }
     @need("from")
-    return Statement { action: :count(@filter(@name())) }
+    return Statement { action: :count(@name(), @conditions()) }
   }
 
   outputs = @list(Parser.output)
@@ -189,18 +189,18 @@ fn Parser.output(edit self) -> Output {
   fail @scanner.error("expected `as` and a name for this value")
 }
 
-fn Parser.filter(edit self, take table: Text) -> Selection {
-  var selection = Selection { table }
+fn Parser.conditions(edit self) -> List<Condition> {
+  var conditions = List<Condition>()
   if @eat("where") {
-    selection.conditions.push(@condition())
-    while @eat("and") { selection.conditions.push(@condition()) }
+    conditions.push(@condition())
+    while @eat("and") { conditions.push(@condition()) }
   }
 
-  selection
+  conditions
 }
 
 fn Parser.selection(edit self, take table: Text) -> Selection {
-  var selection = @filter(table)
+  var selection = Selection { table, conditions: @conditions() }
   if @eat("order") {
     @need("by")
     selection.order = @list(Parser.ordering)

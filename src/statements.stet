@@ -48,7 +48,7 @@ pub data Insertion { table: Text, columns: List<Text>?, rows: List<List<Expressi
 pub type Action =
   | compute
   | select(Selection)
-  | count(Selection)
+  | count(table: Text, List<Condition>)
   | insert(Insertion)
   | update(Selection, List<Assignment>)
   | delete(Selection)
@@ -56,7 +56,8 @@ pub type Action =
 pub fn Action.table(self) -> Str? {
   match self {
     :compute => none
-    :select(chosen) | :count(chosen) | :update(chosen, _) | :delete(chosen) => chosen.table
+    :select(chosen) | :update(chosen, _) | :delete(chosen) => chosen.table
+    :count(table, _) => table
     :insert(insertion) => insertion.table
   }
 }
@@ -65,7 +66,7 @@ pub fn Action.table(self) -> Str? {
 pub fn Action.picks_from(self) -> Str? {
   match self {
     :select(chosen) | :update(chosen, _) | :delete(chosen) => chosen.table
-    :compute | :count(_) | :insert(_) => none
+    :compute | :count(_, _) | :insert(_) => none
   }
 }
 
@@ -83,7 +84,7 @@ pub data Intent { action: Action, inputs: List<Input>, outputs: List<Output> = [
 
 pub fn Statement.intent(self) -> Intent {
   match @action {
-    :compute | :select(_) | :count(_) => Intent {
+    :compute | :select(_) | :count(_, _) => Intent {
       action: @action,
       inputs: @inputs,
       outputs: @outputs,
