@@ -354,5 +354,6 @@ lists all that they take on trust.
 The journal's checksums are checked as it's read. A run panics if an index or a sum that isn't proved
 safe is out of range, if a recorded statement no longer parses, or if an attempt that has sent its
 commit is asked to record a statement or send another. It also checks that a voucher is free as a
-statement takes the hold, and that lost statements are answered in their order. A forged entry with a
-good checksum can make it panic too, as by creating a table twice.
+statement takes the hold, and that lost statements are answered in their order. For an update, *No
+restocking* rests on a check of each row that it has found. A forged entry with a good checksum can make
+a run panic too, as by creating a table twice.

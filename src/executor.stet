@@ -220,11 +220,22 @@ fn comes_before(a: Row, b: Row, order: [(Size, Bool)]) -> Bool {
   false
 }
 
-fn Target.insert(self, insertion: Insertion, edit draft: Draft) -> List<Row> {
-  claim if (old draft).restocks_nothing(@tables) { draft.restocks_nothing(@tables) }
-  claim if (old draft).deletes_only_picked() { draft.deletes_only_picked() }
+// `run` claims these of a whole statement, so each function that writes to the draft claims them of
+// its own part. First, it puts no sold key back, and deletes no row without picking it.
+spec fn Target.keeps_voucher_rules(self, before: Draft, after: Draft) -> Bool {
+  (not before.restocks_nothing(@tables) or after.restocks_nothing(@tables))
+    and (not before.deletes_only_picked() or after.deletes_only_picked())
+}
 
-  claim if spares(old draft, @holds, @sale) { spares(draft, @holds, @sale) }
+// Second, it writes to no voucher that another holds. Outside a sale, an update or a delete can
+// find a held one, so theirs is only claimed for free rows, and `refuse_held` refuses the rest.
+spec fn Target.keeps_off_holds(self, before: Draft, after: Draft) -> Bool {
+  not spares(before, @holds, @sale) or spares(after, @holds, @sale)
+}
+
+fn Target.insert(self, insertion: Insertion, edit draft: Draft) -> List<Row> {
+  claim @keeps_voucher_rules(old draft, draft)
+  claim @keeps_off_holds(old draft, draft)
 
   names = insertion.columns else @schema.columns.map(column => column.name)
   positions = names.map(name => @scope.position(name))
@@ -240,17 +251,24 @@ fn Target.insert(self, insertion: Insertion, edit draft: Draft) -> List<Row> {
       row[position] = formula_for(@schema.columns[position], given[index], no_columns).value([])
     }
 
-    // A held voucher may be one that its holder has inserted, and so not be in the table yet.
-    key = row[@schema.key]
-    if draft.has(@tables, @schema.name, key) or @holds.keeps_from(@sale, @schema.name, key) {
-      fail Problem { message: "{@schema.name} already has the key {key.literal()}" }
-    }
-
+    @check_new_key(row[@schema.key], draft)
     @put(row, edit draft)
     rows.push(row)
   }
 
   rows
+}
+
+// Decides whether a key may be inserted.
+fn Target.check_new_key(self, key: Value, draft: Draft) {
+  // A held voucher may be one that its holder has inserted, and so not be in the table yet.
+  if draft.has(@tables, @schema.name, key) or @holds.keeps_from(@sale, @schema.name, key) {
+    fail Problem { message: "{@schema.name} already has the key {key.literal()}" }
+  }
+
+  if @tables.has_sold(@schema.name, key.sort_key()) {
+    fail Problem { message: "{@schema.name} has already sold the key {key.literal()}" }
+  }
 }
 
 fn Target.update(
@@ -259,13 +277,9 @@ fn Target.update(
   assignments: [Assignment],
   edit draft: Draft,
 ) -> List<Row> {
-  claim if (old draft).restocks_nothing(@tables) { draft.restocks_nothing(@tables) }
-  claim if (old draft).deletes_only_picked() { draft.deletes_only_picked() }
-
-  claim if succeeds
-      and spares(old draft, @holds, @sale)
-      and are_free(result, @schema, @holds, @sale) {
-    spares(draft, @holds, @sale)
+  claim @keeps_voucher_rules(old draft, draft)
+  claim if succeeds and are_free(result, @schema, @holds, @sale) {
+    @keeps_off_holds(old draft, draft)
   }
 
   changes = assignments.map(assignment => {
@@ -276,15 +290,17 @@ fn Target.update(
 
   var rows = @pick(selection, edit draft)
   for done, edit row in rows {
-    invariant if spares(old draft, @holds, @sale)
-        and are_free(rows[..done], @schema, @holds, @sale) {
-      spares(draft, @holds, @sale)
+    invariant if are_free(rows[..done], @schema, @holds, @sale) {
+      @keeps_off_holds(old draft, draft)
     }
 
     invariant if (old draft).deletes_only_picked() { draft.deletes_only_picked() }
 
     before = copy row
     for (position, formula) in changes { row[position] = formula.value(before) }
+
+    // What a scan finds is only tested, so the proof that nothing is restocked rests on this line.
+    if @is_gone(row[@schema.key], draft) { panic("a scan only finds rows that are there") }
     @put(row, edit draft)
   }
 
@@ -292,20 +308,14 @@ fn Target.update(
 }
 
 fn Target.delete(self, selection: Selection, edit draft: Draft) -> List<Row> {
-  claim if (old draft).restocks_nothing(@tables) { draft.restocks_nothing(@tables) }
-  claim if (old draft).deletes_only_picked() { draft.deletes_only_picked() }
-
-  claim if succeeds
-      and spares(old draft, @holds, @sale)
-      and are_free(result, @schema, @holds, @sale) {
-    spares(draft, @holds, @sale)
+  claim @keeps_voucher_rules(old draft, draft)
+  claim if succeeds and are_free(result, @schema, @holds, @sale) {
+    @keeps_off_holds(old draft, draft)
   }
 
   rows = @pick(selection, edit draft)
   for row in rows {
-    invariant if spares(old draft, @holds, @sale) and are_free(rows, @schema, @holds, @sale) {
-      spares(draft, @holds, @sale)
-    }
+    invariant if are_free(rows, @schema, @holds, @sale) { @keeps_off_holds(old draft, draft) }
 
     draft.write(Write { table: @schema.name, key: row[@schema.key], row: none })
   }
@@ -313,19 +323,16 @@ fn Target.delete(self, selection: Selection, edit draft: Draft) -> List<Row> {
   rows
 }
 
-fn Target.put(self, row: Row, edit draft: Draft) {
-  claim if (old draft).restocks_nothing(@tables) { draft.restocks_nothing(@tables) }
-  claim if (old draft).deletes_only_picked() { draft.deletes_only_picked() }
-  claim if spares(old draft, @holds, @sale)
-      and row.get(@schema.key) is some(key)
-      and not @holds.keeps_from(@sale, @schema.name, key) {
-    spares(draft, @holds, @sale)
-  }
+// A sold key that an older version let back in still has a row, until that's deleted.
+fn Target.is_gone(self, key: Value, draft: Draft) -> Bool {
+  @tables.has_sold(@schema.name, key.sort_key()) and not draft.has(@tables, @schema.name, key)
+}
 
-  // A sold key's row may be in an older database, and can then still be updated.
-  key = row[@schema.key]
-  if @tables.has_sold(@schema.name, key.sort_key()) and not draft.has(@tables, @schema.name, key) {
-    fail Problem { message: "{@schema.name} has already sold the key {key.literal()}" }
+fn Target.put(self, row: Row, edit draft: Draft) {
+  proved require row.get(@schema.key) is some(key) and not @is_gone(key, draft)
+  claim @keeps_voucher_rules(old draft, draft)
+  claim if row.get(@schema.key) is some(key) and not @holds.keeps_from(@sale, @schema.name, key) {
+    @keeps_off_holds(old draft, draft)
   }
 
   for position, column in @schema.columns {
@@ -334,7 +341,7 @@ fn Target.put(self, row: Row, edit draft: Draft) {
     }
   }
 
-  draft.write(Write { table: @schema.name, key, row })
+  draft.write(Write { table: @schema.name, key: row[@schema.key], row })
 }
 
 fn formula_for(column: Column, value: Expression, scope: Scope) -> Formula {
