@@ -301,6 +301,7 @@ lists all that they take on trust.
   `returning`.
 - *Complete commits.* A commit is sent only once the script has got to the end of its copy of the record,
   and has sent again the text of each statement that went unanswered since the run last said `begin`.
+  Then a commit that isn't delayed does reach the engine.
 
 **Sequences**
 - *Fresh numbers.* Each `next()` is given a number of its own, which its sequence has never given before,

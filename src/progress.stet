@@ -10,14 +10,14 @@ import ./values { Answer }
 pub type Mismatch = expected(index: Size, text: Text) | already_ran(index: Size) | begun_again
 
 // The script has reached `position`. If it resumed a sale that it hadn't begun, it skipped the
-// first `skipped_count` steps, and `inherited` has the index of the first with each intent.
+// first `skipped_count` steps. `skipped_by_intent` has the index of the first with each intent.
 pub type Progress {
   pub readonly steps: List<Step>,
   pub readonly position: Size,
   skipped_count: Size,
-  inherited: Map<Intent, Size>,
+  skipped_by_intent: Map<Intent, Size>,
 } where skipped_count <= position <= steps.size
-  claim is_index(@inherited, @steps[..@skipped_count])
+  claim is_index(@skipped_by_intent, @steps[..@skipped_count])
   claim every method { @skipped() == (old self).skipped() }
 
 pub spec fn Progress.skipped(self) -> [Step] { @steps[..@skipped_count] }
@@ -48,20 +48,20 @@ pub spec fn repeats(statement: Statement, step: Step) -> Bool {
 }
 
 pub fn Progress.at_start(steps: [Step]) -> Progress {
-  Progress { steps: copy steps, position: 0, skipped_count: 0, inherited: Map() }
+  Progress { steps: copy steps, position: 0, skipped_count: 0, skipped_by_intent: Map() }
 }
 
 pub fn Progress.at_end(steps: [Step]) -> Progress {
   claim result.skipped() == steps
 
-  var inherited = Map<Intent, Size>()
+  var skipped_by_intent = Map<Intent, Size>()
   for at, step in steps {
-    invariant is_index(inherited, steps[..at])
+    invariant is_index(skipped_by_intent, steps[..at])
 
-    _ = inherited.get_or_insert(parser.parse_recorded(step.text).intent(), at)
+    _ = skipped_by_intent.get_or_insert(parser.parse_recorded(step.text).intent(), at)
   }
 
-  Progress { steps: copy steps, position: steps.size, skipped_count: steps.size, inherited }
+  Progress { steps: copy steps, position: steps.size, skipped_count: steps.size, skipped_by_intent }
 }
 
 // Keeps the script's place in the sale's current record, which has to begin with all that the
@@ -94,7 +94,7 @@ pub fn Progress.check_new(self, statement: Statement) fails Mismatch {
     succeeds and every step in @skipped() { not repeats(statement, step) }
   }
 
-  if @inherited.get(statement.intent()) is some(index) { fail Mismatch.already_ran(index) }
+  if @skipped_by_intent.get(statement.intent()) is some(index) { fail Mismatch.already_ran(index) }
 }
 
 pub fn Progress.add(edit self, take step: Step) {

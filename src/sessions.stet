@@ -9,6 +9,10 @@ import ./sales { Standing, Ticket }
 import ./script { Command, Delivery, Request }
 import ./statements { Statement }
 
+// The comments on the claims of `perform` and `serve` name the rules in README.md that they carry.
+// The terms that they use are in this part.
+part session_rules
+
 // A connection is all that an interruption loses.
 type Connection { ticket: Ticket, draft: Draft }
 
@@ -24,10 +28,10 @@ pub type Sessions { by_vendor: Map<Text, Session> }
 pub fn Sessions.new() -> Sessions { Sessions { by_vendor: Map() } }
 
 pub fn Sessions.perform(edit self, command: Command, edit database: Engine) -> Reply {
-  // Whatever it changes is left for the caller to save.
+  // Saving: whatever it changes is left for the caller to save.
   claim identical(database.saved, old database.saved)
 
-  // A vendor's statement reaches the engine as it was written, and its reply comes back unchanged.
+  // Recorded answers
   claim before Engine.execute(_, _, text, statement, _) {
     command is :request(_, request) and request == :execute(text, statement)
   }
@@ -36,47 +40,30 @@ pub fn Sessions.perform(edit self, command: Command, edit database: Engine) -> R
     every Session.serve returned reply { result.text == "{vendor}: {reply.text}" }
   }
 
-  // A blocked attempt's statement is never answered, and its vendor is told why.
+  // Blocked statements
   claim if command is :request(vendor, :execute(_, _))
       and (old @by_vendor).get(vendor) is some(session)
-      and session.connection is some(connection)
-      and (old database).state.sales.standing(connection.ticket) is :blocked {
-    not result.is_ok
-      and result.text == "{vendor}: {replies.refusal(:blocked(connection.ticket)).text}"
+      and session.blocked_attempt(old database) is some(ticket) {
+    not result.is_ok and result.text == "{vendor}: {replies.refusal(:blocked(ticket)).text}"
   }
 
-  // A late commit can't act for a later attempt, and it's reported as good just if its own
-  // committed.
-  claim if command is :deliver(ticket) {
-    result.is_ok == (database.state.sales.standing(ticket) is :committed)
-      and ((old database).state.sales.standing(ticket) is :live
-        or identical(database, old database))
-  }
+  // Late lines and True reports
+  claim if command is :deliver(ticket) { changes_only_if_live(ticket, old database, database) }
+  claim if command is :deliver(ticket) { reports_delivery(result, ticket, database) }
 
-  // An attempt is reported as abandoned just if it was live, and then it's blocked.
+  // Abandoning
   claim if command is :abandon(ticket) {
-    result.is_ok == ((old database).state.sales.standing(ticket) is :live)
-      and if result.is_ok {
-        database.state.sales.standing(ticket) is :blocked
-      } else {
-        identical(database, old database)
-      }
+    reports_abandoning(result, ticket, old database, database)
   }
 
-  // A mark is reported as good just if it has been made.
+  // Marks
   claim if command is :sql(:mark(table)) {
     result.is_ok == database.state.tables.holds_vouchers(table)
   }
 
-  // A setting that's reported as good is of a number that's unused and comes next. Any other
-  // changes nothing.
+  // Settings
   claim if command is :sql(:set_sequence(name, next)) {
-    if result.is_ok {
-      database.state.sequences.latest(name) == next - 1
-        and not database.state.sequences.has_given(name, next)
-    } else {
-      identical(database, old database)
-    }
+    reports_setting(result, name, next, old database, database)
   }
 
   match command {
@@ -115,120 +102,47 @@ pub fn Sessions.perform(edit self, command: Command, edit database: Engine) -> R
   }
 }
 
-// If it's connected, its copy of the sale's record is the same as the engine's.
-spec fn Session.agrees_with(self, database: Engine) -> Bool {
-  name = @connection?.ticket.sale else return true
-  @progress.get(name) is some(place)
-    and database.state.sales.by_name.get(name) is some(sale)
-    and place.steps == sale.steps
-}
-
-spec fn Session.is_live(self, database: Engine) -> Bool {
-  @connection is some(connection) and database.state.sales.standing(connection.ticket) is :live
-}
-
-// The script has been answered for each statement that it sent, and for each in its copy.
-spec fn Session.is_caught_up(self, ticket: Ticket) -> Bool {
-  @progress.get(ticket.sale) is some(place)
-    and place.position == place.steps.size
-    and @backlog.owed(ticket.sale).is_empty()
-}
-
 // The connection is taken away first, and only put back by a request that leaves the sale going.
 // So after anything has gone wrong, the vendor's next lines can't land in the wrong sale.
 fn Session.serve(edit self, request: Request, edit database: Engine) -> Reply {
-  // A script that didn't begin a sale skips the whole record that it finds, and that's never
-  // forgotten while it keeps its place.
-  claim every name, place in @progress {
-    if request is not :begin(begun) or begun != name {
-      if (old @progress).get(name) is some(earlier) {
-        place.skipped() == earlier.skipped()
-      } else {
-        database.state.sales.by_name.get(name) is some(sale) and place.skipped() == sale.steps
-      }
-    }
-  }
+  spec is_connecting = request is :begin(_) | :resume(_)
 
-  // No statement that it skipped is run a second time.
-  claim before Engine.execute(_, ticket, _, statement, _) {
-    (old @progress).get(ticket.sale) is some(place)
-      and every step in place.skipped() { not progress.repeats(statement, step) }
-  }
+  // Late lines
+  claim is_connecting or (old self).is_live(old database) or identical(database, old database)
 
-  // The answer that a vendor is shown is the one in the record, at the script's place in it.
-  claim if request is :execute(text, _) and succeeds and result.is_ok {
-    @connection is some(connection)
-      and (old @progress).get(connection.ticket.sale) is some(earlier)
-      and @progress.get(connection.ticket.sale) is some(place)
-      and place.position == earlier.position + 1
-      and place.steps[earlier.position].text == text
-      and result == replies.answer(place.steps[earlier.position].answer)
-  }
+  // True reports
+  claim if succeeds and result.is_ok { was_carried_out(request, old self, database) }
 
-  // A statement is refused as blocked just if its attempt is, even if the record has its answer.
-  claim if request is :execute(_, _) and (old @connection) is some(connection) {
-    (fails Refusal.blocked(ticket) and ticket == connection.ticket)
-      == ((old database).state.sales.standing(connection.ticket) is :blocked)
-  }
-
-  claim if request is :begin(_) | :resume(_) or (old self).agrees_with(old database) {
-    @agrees_with(database)
-  }
-
-  claim if request is :begin(name) | :resume(name) {
-    @backlog.sale == name
-  } else {
-    @backlog.sale == (old @backlog).sale
-  }
-
-  // A statement that isn't answered is owed to the sale that the vendor last named. If it hasn't
-  // named one, that could be any.
-  claim if request is :execute(text, _) and not (succeeds and result.is_ok) {
-    every name: Text {
-      if @backlog.sale is none or @backlog.sale == name { @backlog.owed(name).has(text) }
-    }
-  }
-
-  // It stays owed until it's answered in that sale, or the script says `begin`. If it could have
-  // been for any sale, it's owed to the first that's named.
-  claim every name: Text {
-    every owed in (old @backlog).owed(name) {
-      @backlog.owed(name).has(owed) or match request {
-        :execute(text, _) =>
-          text == owed and succeeds and result.is_ok and @connection?.ticket.sale == name
-        :begin(named) => named == name or (old @backlog).sale is none
-        :resume(named) => named != name and (old @backlog).sale is none
-        else => false
-      }
-    }
-  }
-
-  // A commit is only sent for all that the script has asked for, and no more.
-  claim before Engine.commit(_, ticket) { (old self).is_caught_up(ticket) }
-  claim before Engine.delay_commit(_, ticket) { (old self).is_caught_up(ticket) }
-
-  // Then it does reach the engine. So does a run's first `resume` of a sale.
-  claim if request is :commit(:prompt | :unanswered)
-      and (old @connection) is some(connection)
-      and (old self).is_caught_up(connection.ticket) {
-    Engine.commit(_, connection.ticket) called
-  }
-
+  // Resuming
   claim if request is :resume(name) and not (old @progress).has(name) {
     Engine.resume(_, name, old @vendor) called
   }
 
-  // A vendor whose attempt is over changes nothing until it connects again.
-  claim if request is not :begin(_) | :resume(_) and not (old self).is_live(old database) {
-    identical(database, old database)
+  // Recorded answers
+  claim if request is :execute(text, _) and succeeds and result.is_ok {
+    shows_recorded_answer(result, text, old self, self)
   }
 
-  // It gets a good reply to a commit or a rollback only if that has happened.
-  claim if succeeds and result.is_ok and request is :commit(:prompt) | :roll_back {
-    (old @connection) is some(connection)
-      and database.state.sales.standing(connection.ticket)
-        == if request is :roll_back { Standing.blocked } else { Standing.committed }
+  // Running again
+  claim if is_connecting or (old self).agrees_with(old database) { @agrees_with(database) }
+
+  // Blocked statements, even if the record has the answer
+  claim if request is :execute(_, _) and (old @connection) is some(connection) {
+    (fails Refusal.blocked(ticket) and ticket == connection.ticket)
+      == ((old self).blocked_attempt(old database) is not none)
   }
+
+  // No repeats
+  claim keeps_skipped(request, old self, self, database)
+  claim before Engine.execute(_, ticket, _, statement, _) { (old self).is_new(ticket, statement) }
+
+  // Complete commits
+  claim follows_named_sale(request, old @backlog, @backlog)
+  claim if request is :execute(text, _) and not (succeeds and result.is_ok) { @owes(text) }
+  claim keeps_owed(request, succeeds and result.is_ok, old @backlog, self)
+  claim before Engine.commit(_, ticket) { (old self).is_caught_up(ticket) }
+  claim before Engine.delay_commit(_, ticket) { (old self).is_caught_up(ticket) }
+  claim if request is :commit(:prompt | :unanswered) { (old self).commits_if_caught_up() }
 
   held = @connection.take()
   match request {
