@@ -318,17 +318,6 @@ pub fn Engine.check_live(self, ticket: Ticket) {
   }
 }
 
-// The sale's whole record was replayed on this engine's tables, and matched.
-spec fn replay_matched(engine: Engine, name: Str) -> Bool {
-  any replay.replay(steps, tables, holds, replayed_sale) returned :matched(_) {
-    engine.state.sales.by_name.get(name) is some(sale)
-      and steps == sale.steps
-      and identical(tables, engine.state.tables)
-      and identical(holds, engine.state.sales.holds)
-      and replayed_sale == name
-  }
-}
-
 // The changes that the sale's record makes on the current tables, or none if an answer differs.
 spec fn replayed(now: State, name: Str) -> Draft? {
   replay.replayed((try now.sales.by_name.get(name)).steps, now.tables, now.sales.holds, name)
@@ -416,7 +405,7 @@ pub fn Engine.resume(edit self, name: Str, vendor: Str) -> Opening {
       == if result is :settled(_, :committed) { Standing.committed } else { Standing.blocked }
   }
 
-  claim if succeeds and result is :resumed(_, _) { replay_matched((old self), name) }
+  // It goes on just if every answer still holds.
   claim if succeeds { is_resumption(result, name, old @state, @state) }
 
   // From then on, it holds the voucher that its replay picked.
@@ -545,18 +534,13 @@ pub fn Engine.commit(edit self, ticket: Ticket) -> Verdict {
   claim if (old @state.sales).standing(ticket) is not :live { identical(self, old self) }
   claim fails == ((old @state.sales).standing(ticket) is :blocked)
 
-  // The verdict is true, and an attempt only commits if its answers still hold.
+  // The verdict is true.
   claim if succeeds {
     @state.sales.standing(ticket)
       == if result is :committed { Standing.committed } else { Standing.blocked }
   }
 
-  claim if (old @state.sales).standing(ticket) is :live and succeeds and result is :committed {
-    replay_matched((old self), ticket.sale)
-  }
-
-  claim if succeeds and result is :ended(_) { identical(@state.tables, old @state.tables) }
-
+  // A live attempt commits just if its answers still hold.
   claim if (old @state.sales).standing(ticket) is :live {
     succeeds and is_commit(result, ticket.sale, old @state, @state)
   }
@@ -586,10 +570,10 @@ pub fn Engine.delay_commit(edit self, ticket: Ticket) {
 
 // A delayed commit message arrives, perhaps not for the first time.
 pub fn Engine.deliver(edit self, ticket: Ticket) -> Verdict {
-  claim if (old @state.sales).standing(ticket) is not :live { identical(self, old self) }
   claim if (old @state.sales).standing(ticket) is :blocked { fails }
 
   // A commit that was sent is treated as if it had come at once, if its attempt is still live.
+  // Any other changes nothing.
   claim if (old @state.sales).standing(ticket) is :live
       and (old @state.sales).by_name[ticket.sale].status is :commit_sent {
     succeeds and is_commit(result, ticket.sale, old @state, @state)

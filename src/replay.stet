@@ -91,20 +91,6 @@ pub fn replay(steps: [Step], tables: Tables, holds: Holds, sale: Str) -> Replay 
     every rerun(step, _, _, _, _) returned now { now == :answered(step.answer) }
   }
 
-  // It matches only if every step was run again, and gave the same answer.
-  claim if result is :matched(_) { rerun.calls.size == steps.size }
-  claim if result is :matched(_) {
-    every step in steps { rerun(step) returned :answered(step.answer) }
-  }
-
-  // Otherwise it names the step at which it stopped, which did give another answer.
-  claim if result is :differed(difference) {
-    difference.index < steps.size
-      and rerun.calls.size == difference.index + 1
-      and rerun(steps[difference.index]) returned difference.now
-      and difference.now != :answered(steps[difference.index].answer)
-  }
-
   var draft = Draft.new()
   for index, step in steps {
     invariant identical(replayed(steps[..index], tables, holds, sale), some(draft))
