@@ -106,7 +106,7 @@ spec fn keeps_holds(before: State, after: State) -> Bool {
   every name: Text {
     if before.sales.holds.held_by(name) is some(voucher) {
       after.sales.holds.held_by(name) == voucher
-        or after.sales.by_name.get(name) is some(sale) and sale.status is :committed | :ended(_)
+        or after.sales.by_name.get(name) is some(sale) and not sale.is_open()
     }
   }
 }
@@ -338,18 +338,19 @@ spec fn is_resumption(opening: Opening, name: Str, before: State, after: State) 
   match opening {
     :began(_) => false
     :resumed(ticket, draft) => {
-      sale.status is :open | :commit_sent
+      sale.is_open()
         and identical(replayed(before, name), some(draft))
         and ticket.sale == name
         and ticket.attempt == sale.attempt + 1
         and after.sales.standing(ticket) is :live
     }
     :settled(ticket, verdict) => ticket == Ticket { sale: name, attempt: sale.attempt }
-      and match sale.status {
-        :committed => verdict is :committed
-        :ended(ending) => verdict == :ended(ending)
-        :open | :commit_sent =>
-          replayed(before, name) is none and names_first_difference(verdict, before, name)
+      and if sale.is_open() {
+        replayed(before, name) is none and names_first_difference(verdict, before, name)
+      } else if sale.status is :ended(ending) {
+        verdict == :ended(ending)
+      } else {
+        verdict is :committed
       }
   }
 }

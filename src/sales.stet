@@ -37,7 +37,12 @@ fn Sale.add(edit self, step: Step) {
   @steps.push(step)
 }
 
-pub fn Sale.is_open(self) -> Bool { @status is :open | :commit_sent }
+pub fn Sale.is_open(self) -> Bool {
+  // Both the code and its claims call this, so it has a claim of its own.
+  claim result == (@status is not :committed | :ended(_))
+
+  @status is :open | :commit_sent
+}
 
 // What the owner is shown of an open sale.
 pub data Listing { ticket: Ticket, vendor: Text, held: Voucher? }
@@ -69,15 +74,12 @@ pub type Sales { pub readonly by_name: Map<Text, Sale>, pub readonly holds: Hold
   }
 
   // Only an open sale holds a voucher.
-  claim every name, _ in @holds.by_sale {
-    @by_name.get(name) is some(sale) and sale.status is :open | :commit_sent
-  }
+  claim every name, _ in @holds.by_sale { @by_name.get(name) is some(sale) and sale.is_open() }
 
   // And it keeps that voucher for as long as it's open.
   claim every method {
     every name: Text {
-      if (old @holds).held_by(name) is some(voucher)
-          and @by_name[name].status is :open | :commit_sent {
+      if (old @holds).held_by(name) is some(voucher) and @by_name[name].is_open() {
         @holds.held_by(name) == voucher
       }
     }
