@@ -69,6 +69,11 @@ pub fn Draft.new() -> Draft { Draft { by_table: Map(), picks: Picks.new() } }
 pub fn Draft.pick(edit self, schema: Schema, rows: [Row]) {
   claim @picks.covers(schema, rows) and @picks.keeps(old @picks)
   claim if (old self).deletes_only_picked() { @deletes_only_picked() }
+  claim every name: Text {
+    if name != schema.name or rows.is_empty() {
+      @picks.by_table.get(name) == (old @picks).by_table.get(name)
+    }
+  }
 
   @picks.add(schema, rows)
 }

@@ -252,6 +252,11 @@ fn Engine.inputs(edit self, wanted: [Input], sale: Str?) -> List<Value> {
   now = Clock.now()
   var given = List<Value>()
   for done, input in wanted {
+    invariant @state.sequences.remembers(old @state.sequences)
+    invariant every name: Text {
+      @state.sequences.latest(name) >= (old @state.sequences).latest(name)
+    }
+
     invariant are_fresh(wanted[..done], given, old @state, @state)
 
     given.push(match input {
@@ -439,6 +444,17 @@ fn Engine.replay(self, name: Str) -> replay.Replay {
 // Gives the sale the voucher that it has picked, unless it holds one already. That's an event, and
 // isn't worked out from the record, since it depends on the rows and the marks of the moment.
 fn Engine.hold(edit self, ticket: Ticket, draft: Draft) {
+  claim every name: Text {
+    identical(@state.sales.by_name.get(name), (old @state.sales).by_name.get(name))
+  }
+
+  claim @state.sales.holds.held_by(ticket.sale)
+    == if (old @state.sales).holds.held_by(ticket.sale) is some(held) {
+      some(held)
+    } else {
+      draft.picks.voucher(@state.tables)
+    }
+
   if @state.sales.holds.held_by(ticket.sale) is none
       and draft.picks.voucher(@state.tables) is some(voucher) {
     @record(:changed(ticket, :hold(voucher)))

@@ -26,6 +26,8 @@ pub fn run(
     if succeeds and (statement.action.picks_from() != name or result.count == 0) {
       draft.picks.by_table.get(name) == (old draft).picks.by_table.get(name)
     }
+  } by {
+    cases statement.action
   }
 
   // Each row that it finds is picked, unless it only counts them. No earlier pick is forgotten.
@@ -111,6 +113,8 @@ pub fn picked_voucher(statement: Statement, given: Answer, tables: Tables) -> Bo
 }
 
 fn answer(scope: Scope, outputs: [Output], rows: [Row]) -> Answer {
+  claim if succeeds { result.count == rows.size }
+
   if outputs.is_empty() { return Answer { count: rows.size } }
 
   var columns = List<Text>(), formulas = List<Formula>()

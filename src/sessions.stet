@@ -139,7 +139,7 @@ fn Session.serve(edit self, request: Request, edit database: Engine) -> Reply {
   // Complete commits
   claim follows_named_sale(request, old @backlog, @backlog)
   claim if request is :execute(text, _) and not (succeeds and result.is_ok) { @owes(text) }
-  claim keeps_owed(request, succeeds and result.is_ok, old @backlog, self)
+  claim keeps_owed(request, succeeds and result.is_ok, old @backlog, self) by { cases request }
   claim before Engine.commit(_, ticket) { (old self).is_caught_up(ticket) }
   claim before Engine.delay_commit(_, ticket) { (old self).is_caught_up(ticket) }
   claim if request is :commit(:prompt | :unanswered) { (old self).commits_if_caught_up() }
