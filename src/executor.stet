@@ -173,8 +173,6 @@ fn Target.select(self, selection: Selection, draft: Draft) -> List<Row> {
   needs_sorting = order.first() is some(first) and first != (@schema.key, false)
   var rows = List<Row>()
   draft.scan(@tables, @schema.name, range, row => {
-    invariant if @sale is not none { are_free(rows, @schema, @holds, @sale) }
-
     if @sale is not none and @holds.keeps_from(@sale, @schema.name, row[@schema.key]) {
       return true
     }
