@@ -98,7 +98,7 @@ and a replay that differs over a price, and its output is in examples/interrupte
 ## Scripts
 
 Each line of a script is one of these, where `ann` stands for any vendor. `--` starts a comment anywhere
-outside quotes or a name, even in `50--5`.
+but in quotes or the name of a vendor or a sale, so `50--5` is just 50.
 
 | Line | What it does |
 |-|-|
@@ -244,8 +244,8 @@ file couldn't be left, as when the run was killed just then, a power cut can sti
 ## What's proved
 
 `stet prove` proves these rules for every state of the **engine**, which is the database in memory, and
-for every call that doesn't panic. They start from a line that has been parsed, and the next section
-lists all that they take on trust.
+for every call that doesn't panic. They start from a line that has been parsed, and the next two
+sections say what they take on trust.
 
 **Attempts**
 - *One commit.* At most one attempt at a sale ever commits, and a sale changes the tables only then.
@@ -257,8 +257,8 @@ lists all that they take on trust.
   happened.
 - *Abandoning.* `abandon` succeeds just if that attempt is open, and then blocks it. Otherwise it changes
   nothing.
-- *Resuming.* A run's first `resume` of a sale reaches the engine. When the engine resumes a vendor's
-  own sale, it leaves the old attempt either committed or blocked, and its verdict says which.
+- *Resuming.* A `resume` of a sale that's new to the run reaches the engine. When the engine resumes a
+  vendor's own sale, it leaves the old attempt either committed or blocked, and its verdict says which.
 
 **Replays and commits**
 - *Replaying.* A replay runs the recorded statements in order, with their recorded values, on the current
@@ -301,7 +301,7 @@ lists all that they take on trust.
   `returning`.
 - *Complete commits.* A commit is sent only once the script has got to the end of its copy of the record,
   and has sent again the text of each statement that went unanswered since the run last said `begin`.
-  Then a commit that isn't delayed does reach the engine.
+  A connected vendor's commit then reaches the engine, unless it's `commit delayed`.
 
 **Sequences**
 - *Fresh numbers.* Each `next()` is given a number of its own, which its sequence has never given before,
